@@ -1,0 +1,23 @@
+# Notes
+
+## Open questions about the spec
+1. **A reading, then a passing check, then a failing one.** The spec adds "the offset of the first
+   failing check after" a reading, but also says that a correction never reaches back past a passing
+   check. Here the second sentence wins, so that reading stays raw.
+2. **Two failing checks in a row.** The second could be read as covering everything since the last
+   pass. The spec also says "exactly the offset of the first failing check after it", so each covers
+   only the readings since the check before it, and offsets never add up.
+3. **A reading at the very instant of a check.** The check isn't "after" it, so it counts as taken
+   just after the check, and the next check decides it.
+4. **A mistyped reading or check.** The spec has no way to withdraw or amend one, so neither has the
+   program. It refuses a different value for the same electrode and time. Does the crew need one?
+
+## Rules that must always hold
+1. A corrected reading is the raw reading plus exactly the offset of the first failing check after
+   it, or the raw reading if there is none.
+2. A correction never touches a reading from before the electrode's last passing check.
+3. A correction never touches another electrode's readings.
+4. Recording the same check twice changes nothing the second time.
+5. Replaying the journal gives the same corrected values as the original session.
+6. An import or a check is saved whole or not at all, and once it's confirmed, no crash loses it.
+7. A raw reading that has been stored is never changed or lost.
