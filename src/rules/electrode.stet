@@ -90,3 +90,86 @@ pub fn Electrode.correction_at(self, at: Moment) -> Correction? {
     :failed(offset) => Correction { checked_at: next.key, offset }
   }
 }
+
+// The times from `start` up to, but not including, `end`. Either side may be open.
+pub data Period { start: Moment? = none, end: Moment? = none }
+
+pub spec fn Period.covers(self, at: Moment) -> Bool {
+  (@start is not some(start) or start <= at) and (@end is not some(end) or at < end)
+}
+
+pub data CorrectedReading { at: Moment, raw: Measured, correction: Correction? }
+
+pub fn CorrectedReading.value(self) -> Millivolts {
+  claim never panics
+  claim result.units == @raw.units + if @correction is some(due) { due.offset.units } else { 0 }
+
+  correction = @correction else return @raw
+  @raw + correction.offset
+}
+
+// Lists the readings in a period, oldest first, each with its correction.
+pub fn Electrode.corrected(self, period: Period) -> List<CorrectedReading> {
+  claim every reading in result {
+    period.covers(reading.at)
+      and @readings.get(reading.at) == reading.raw
+      and reading.correction == @correction_at(reading.at)
+  }
+
+  claim every at: Moment {
+    if @readings.has(at) and period.covers(at) {
+      any reading in result { reading.at == at }
+    }
+  }
+
+  claim every i in 1..result.size { result[i - 1].at < result[i].at }
+
+  var readings = @readings.iter()
+  if period.start is some(start) { readings = readings.at_least(start) }
+  if period.end is some(end) { readings = readings.less_than(end) }
+  listed = readings.map((at, raw) => CorrectedReading { at, raw, correction: @correction_at(at) })
+
+  spec entries = readings.entries()
+  prove every i in 1..entries.size { entries[i - 1].key < entries[i].key } by {
+    readings.is_ascending_when_valid()
+    unfold sorted.is_ascending(entries)
+  }
+
+  prove listed.size == entries.size
+  prove every i in 0..entries.size { listed[i].at == entries[i].key }
+  prove every at: Moment {
+    if @readings.has(at) and period.covers(at) { sorted.index_of(entries, at) >= 0 }
+  }
+
+  prove every at: Moment {
+    if @readings.has(at) and period.covers(at) { listed[sorted.index_of(entries, at)].at == at }
+  }
+
+  listed
+}
+
+// Lists the failing checks, oldest first.
+pub fn Electrode.corrections(self) -> List<Correction> {
+  @checks.iter().filter_map((checked_at, verdict) => match verdict {
+    :passed => none
+    :failed(offset) => some(Correction { checked_at, offset })
+  })
+}
+
+// Lists the readings that a correction applies to, oldest first.
+pub fn Electrode.touched_by(self, correction: Correction) -> List<CorrectedReading> {
+  require @checks.get(correction.checked_at) == :failed(correction.offset)
+
+  claim every reading in result {
+    @readings.get(reading.at) == reading.raw and reading.correction == correction
+  }
+
+  claim every at: Moment {
+    if @readings.has(at) and @is_due(at, correction) {
+      any reading in result { reading.at == at }
+    }
+  }
+
+  var earlier = @checks.iter().less_than(correction.checked_at).descending()
+  @corrected(Period { start: earlier.next()?.key, end: correction.checked_at })
+}

@@ -40,3 +40,35 @@ test "the first reading and the first check for a time are kept" {
   expect electrode.add_reading(hour(9), -900) == -850
   expect electrode.readings.get(hour(9)) == -850
 }
+
+// Has a reading of -850 mV every five hours, from 0 to 35.
+fn sample() -> Electrode {
+  var electrode = with_checks([(10, :passed), (20, :failed(-12.5)), (27, :failed(3))])
+  for at in reverse 0..8 { expect electrode.add_reading(hour(at * 5), -850) is none }
+  electrode
+}
+
+test "readings are listed in order, with their offsets added" {
+  expect sample().corrected(Period {}).map(reading => reading.value())
+    == [-850, -850, -862.5, -862.5, -847, -847, -850, -850]
+}
+
+test "a period has its start and not its end, and checks outside it still count" {
+  listed = sample().corrected(Period { start: hour(5), end: hour(15) })
+  expect listed.map(reading => (reading.at, reading.value()))
+    == [(hour(5), -850), (hour(10), -862.5)]
+  expect sample().corrected(Period { start: hour(15), end: hour(5) }).is_empty()
+}
+
+test "each correction touches the readings since the check before it" {
+  electrode = sample()
+  expect electrode.corrections().map(each => electrode.touched_by(each).map(reading => reading.at))
+    == [[hour(10), hour(15)], [hour(20), hour(25)]]
+}
+
+test "the largest reading takes the largest offset" {
+  largest: Measured = 999_999_999_999_999.999
+  correction = Correction { checked_at: hour(1), offset: largest }
+  expect CorrectedReading { at: hour(0), raw: largest, correction }.value()
+    == 1_999_999_999_999_999.998
+}
