@@ -1,0 +1,119 @@
+// Every electrode's readings and checks. They change only through `History.apply`, whether a change
+// comes from a command or from the journal.
+pub module
+
+import ./electrode { Electrode, Measured, Verdict }
+
+// Spaces at the ends or invisible characters would split one electrode's history in two.
+pub type Name = Text
+  where is_name(it), "can't be empty, start or end with a space, or hold a control character"
+
+fn is_name(text: Str) -> Bool {
+  chars = text.char_list()
+  chars.first() is some(first)
+    and not first.is_space()
+    and chars.last() is some(last)
+    and not last.is_space()
+    and not chars.any(char => char.is_unsafe_to_print())
+}
+
+pub data Reading { at: Moment, raw: Measured }
+pub data Series { electrode: Name, readings: List<Reading> }
+pub data Check { electrode: Name, at: Moment, verdict: Verdict }
+pub type Change = imported(List<Series>) | checked(Check)
+
+// A change gave a second, different value for one electrode and time.
+pub type Conflict =
+  | reading(electrode: Text, given: Reading, stored: Measured)
+  | check(given: Check, stored: Verdict)
+
+pub type History { pub readonly electrodes: Map<Text, Electrode> }
+
+pub fn History.new() -> History { History { electrodes: Map() } }
+
+pub fn History.raw(self, name: Str, at: Moment) -> Measured? {
+  electrode = try @electrodes.get(name)
+  electrode.readings.get(at)
+}
+
+pub fn History.verdict(self, name: Str, at: Moment) -> Verdict? {
+  electrode = try @electrodes.get(name)
+  electrode.checks.get(at)
+}
+
+// Applies a change, and returns how many readings or checks were new. After a conflict, part of an
+// import may have been applied, so the history must be thrown away.
+pub fn History.apply(edit self, change: Change) -> Int fails Conflict {
+  // No change alters or loses a stored reading or check.
+  claim every name: Text, at: Moment {
+    if (old self).raw(name, at) is some(raw) { @raw(name, at) == raw }
+  }
+
+  claim every name: Text, at: Moment {
+    if (old self).verdict(name, at) is some(verdict) { @verdict(name, at) == verdict }
+  }
+
+  // A check is refused only if it contradicts a stored one. It leaves the other electrodes exactly
+  // as they were.
+  claim if change is :checked(check) {
+    fails
+        == ((old self).verdict(check.electrode, check.at) is some(stored)
+          and stored != check.verdict)
+      and (fails or @verdict(check.electrode, check.at) == check.verdict)
+      and every name: Text {
+        name == check.electrode or identical(@electrodes.get(name), (old @electrodes).get(name))
+      }
+  }
+
+  // An import stores every one of its readings.
+  claim if succeeds and change is :imported(all) {
+    every series in all {
+      every reading in series.readings { @raw(series.electrode, reading.at) == reading.raw }
+    }
+  }
+
+  match change {
+    :checked(check) => if @add_check(check) { 1 } else { 0 }
+    :imported(all) => {
+      var added = 0
+      for series in all {
+        for reading in series.readings {
+          if @add_reading(series.electrode, reading) { added += 1 }
+        }
+      }
+
+      added
+    }
+  }
+}
+
+// Returns whether the reading was new.
+fn History.add_reading(edit self, name: Str, reading: Reading) -> Bool {
+  edit electrode = @electrodes.get_or_insert_by(name, () => Electrode.new())
+  stored = electrode.add_reading(reading.at, reading.raw) else return true
+  if stored != reading.raw { fail Conflict.reading(name, reading, stored) }
+  false
+}
+
+// Returns whether the check was new.
+fn History.add_check(edit self, check: Check) -> Bool {
+  if @verdict(check.electrode, check.at) is some(stored) {
+    if stored != check.verdict { fail Conflict.check(check, stored) }
+    return false
+  }
+
+  edit electrode = @electrodes.get_or_insert_by(check.electrode, () => Electrode.new())
+  _ = electrode.add_check(check.at, check.verdict)
+  true
+}
+
+// Applying the same check twice changes nothing the second time.
+pub fn second_check_changes_nothing(take history: History, check: Check) -> ProofOnly<Bool> {
+  claim result
+
+  var once = history
+  _ = once.apply(:checked(check)) catch _ { return proof_only(true) }
+  var twice = copy once
+  added = twice.apply(:checked(check)) catch _ { return proof_only(false) }
+  proof_only(added == 0 and identical(twice, once))
+}

@@ -1,0 +1,47 @@
+fn hour(n: Int) -> Moment { Moment.epoch() + 1h * n }
+
+fn one_reading(electrode: Name, at: Int, raw: Measured) -> Change {
+  :imported([Series { electrode, readings: [Reading { at: hour(at), raw }] }])
+}
+
+fn one_check(electrode: Name, at: Int, verdict: Verdict) -> Change {
+  :checked(Check { electrode, at: hour(at), verdict })
+}
+
+test "a correction stays with its own electrode" {
+  var history = History.new()
+  for change in [
+    one_reading("A", 1, -850),
+    one_reading("B", 1, -850),
+    one_check("A", 2, :failed(5)),
+  ] {
+    expect history.apply(change) == 1
+  }
+
+  expect history.electrodes["A"].correction_at(hour(1))?.offset == 5
+  expect history.electrodes["B"].correction_at(hour(1)) is none
+}
+
+test "a repeat adds nothing" {
+  change =
+    each(one_reading("A", 1, -850), one_check("A", 2, :failed(5)), one_check("A", 2, :passed))
+  var history = History.new()
+  expect history.apply(change) == 1
+  expect history.apply(change) == 0
+}
+
+test "a different value for the same electrode and time is refused" {
+  var history = History.new()
+  _ = history.apply(one_reading("A", 1, -850))
+  _ = history.apply(one_check("A", 1, :failed(5)))
+  expect history.apply(one_reading("A", 1, -851)) fails Conflict.reading("A", _, -850)
+  expect history.apply(one_check("A", 1, each(Verdict.passed, :failed(6)))) fails Conflict.check(
+    _,
+    :failed(5),
+  )
+}
+
+test "a name has no space at its ends, and nothing invisible" {
+  expect is_name(each("A", "Tank 4, north", "Süd-1"))
+  expect not is_name(each("", " A", "A ", "A\u{a0}", "A\nB", "A\u{1b}"))
+}
