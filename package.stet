@@ -6,3 +6,6 @@ limits src/main.stet
 
 // The correction rules. They're granted nothing, so they can't reach a file or the clock.
 folder src/rules restricted
+
+// The crew's command: its arguments, the files that it imports, and what it prints.
+folder src/command trusted

@@ -1,0 +1,62 @@
+const header = "electrode,time,potential_mv\n"
+
+fn reading(at: Str, raw: Measured) -> Reading {
+  Reading { at: time.parse(at) else panic("that's a time"), raw }
+}
+
+test "rows are grouped by electrode" {
+  rows = "A,2026-03-01T08:00:00Z,-850.125\nB,2026-03-01T08:00:00Z,+3\nA,2026-02-01T08:00:00Z,0"
+  expect parse(header + rows) == [
+    Series {
+      electrode: "A",
+      readings: [reading("2026-03-01T08:00:00Z", -850.125), reading("2026-02-01T08:00:00Z", 0)],
+    },
+    Series { electrode: "B", readings: [reading("2026-03-01T08:00:00Z", 3)] },
+  ]
+  expect parse(header).is_empty()
+}
+
+test "a spreadsheet's export is read" {
+  text = "\u{feff}time, note, potential_mv, electrode\r\n"
+    + "2026-03-01T02:00:00-06:00,wet, -850 ,\"Tank 4, north\"\r\n\r\n"
+  expect parse(text)
+    == [Series { electrode: "Tank 4, north", readings: [reading("2026-03-01T08:00:00Z", -850)] }]
+}
+
+test "every column has to be there" {
+  expect parse("") fails BadFile { line: 1, problem: "the header has no column named electrode" }
+  expect parse("electrode,time,potential_v\n") fails BadFile {
+    line: 1,
+    problem: "the header has no column named potential_mv",
+  }
+}
+
+test "a bad row is refused by its line, and nothing is rounded or guessed" {
+  (row, column) = each(
+    (",2026-03-01T08:00:00Z,1", "electrode"),
+    ("A,2026-03-01T08:00:00,1", "time"),
+    ("A,2026-03-01,1", "time"),
+    ("A,2026-02-30T08:00:00Z,1", "time"),
+    ("A,2026-03-01T08:00:00Z,", "potential_mv"),
+    ("A,2026-03-01T08:00:00Z,NaN", "potential_mv"),
+    ("A,2026-03-01T08:00:00Z,-850.0005", "potential_mv"),
+    ("A,2026-03-01T08:00:00Z,1e15", "potential_mv"),
+  )
+  _ = parse("{header}A,2026-01-01T00:00:00Z,1\n{row}\n") catch bad {
+    expect bad.line == 3 and bad.problem.starts_with("{column} has to be")
+    return
+  }
+
+  expect false
+}
+
+test "a decimal comma isn't taken for the end of the number" {
+  expect parse("{header}A,2026-03-01T08:00:00Z,-850,5\n") fails BadFile { line: 2, .. }
+}
+
+test "a damaged file is read or refused, without a panic" (position: u16, new_byte: u8?) {
+  var input = copy "{header}\"A, b\",2026-03-01T02:00:00.5-06:00,-8.5e2\r\n".bytes
+  index = Int(position) % input.size
+  if new_byte is some(byte) { input[index] = byte } else { input.truncate(index) }
+  _ = parse(input.utf8_lossy()) catch bad { expect 1 <= bad.line <= 3 }
+}
