@@ -2,10 +2,15 @@ stet 55 sha384:26ddffcae810c9e652173bd82c143449b901fbec22662ef3d37be99e9c436ea6b
 
 // All that this program may access. If its code needs more, stet check says what to add.
 limits src/main.stet
-  may run nothing
+  may edit $1
+  may read args
+  only src/storage/ may use files except files.read
 
 // The correction rules. They're granted nothing, so they can't reach a file or the clock.
 folder src/rules restricted
+
+// The journal, which is the only code that writes files.
+folder src/storage trusted
 
 // The crew's command: its arguments, the files that it imports, and what it prints.
 folder src/command trusted

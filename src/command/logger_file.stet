@@ -4,7 +4,7 @@ import time
 import rules/electrode { Measured, Millivolts }
 import rules/history { Name, Reading, Series }
 
-pub type BadFile { line: Int, problem: Text }
+pub data BadFile { line: Int, problem: Text }
 
 const columns: [Str; 3] = ["electrode", "time", "potential_mv"]
 

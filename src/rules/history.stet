@@ -2,6 +2,7 @@
 // comes from a command or from the journal.
 pub module
 
+import bytes { Bytes }
 import ./electrode { Electrode, Measured, Verdict }
 
 // Spaces at the ends or invisible characters would split one electrode's history in two.
@@ -22,6 +23,8 @@ pub data Series { electrode: Name, readings: List<Reading> }
 pub data Check { electrode: Name, at: Moment, verdict: Verdict }
 pub type Change = imported(List<Series>) | checked(Check)
 
+pub Change is Bytes { is_saved = true }
+
 // A change gave a second, different value for one electrode and time.
 pub type Conflict =
   | reading(electrode: Text, given: Reading, stored: Measured)
@@ -39,6 +42,19 @@ pub fn History.raw(self, name: Str, at: Moment) -> Measured? {
 pub fn History.verdict(self, name: Str, at: Moment) -> Verdict? {
   electrode = try @electrodes.get(name)
   electrode.checks.get(at)
+}
+
+// Leaves out of an import the readings that are stored already, since a logger's downloads overlap.
+pub fn History.without_repeats(self, change: Change) -> Change {
+  match change {
+    :checked(check) => :checked(check)
+    :imported(all) => :imported(all.map(series => Series {
+      electrode: series.electrode,
+      readings: series.readings.filter(
+        reading => @raw(series.electrode, reading.at) != reading.raw
+      ),
+    }))
+  }
 }
 
 // Applies a change, and returns how many readings or checks were new. After a conflict, part of an

@@ -1,0 +1,55 @@
+// The commands that add to the store.
+import cli
+import error
+import io
+import rules/electrode { Verdict }
+import rules/history { Change, Conflict }
+import storage/journal
+import ./failure { Failure }
+import ./logger_file
+import ./times
+
+pub fn import_file(store: Path, file: cli.File) {
+  text = io.read_text(file.path()) catch e { fail Failure.broken(e.unquoted()) }
+  all = logger_file.parse(text) catch bad {
+    fail Failure.refused("{file.text()}, line {bad.line}: {bad.problem}. Nothing was imported")
+  }
+
+  rows = all.sum(series => series.readings.size)
+  added = commit(store, :imported(all)).added
+  Console.print(
+    "imported {added.with_noun("reading", "readings")}, and skipped {(rows - added).with_noun("repeat", "repeats")}"
+  )
+}
+
+fn commit(store: Path, change: Change) -> journal.Committed fails Failure {
+  journal.commit(store, change) catch e {
+    fail match e {
+      Conflict(conflict) => Failure.refused("{describe_conflict(conflict)}. Nothing was changed")
+      io.Error(problem) => Failure.broken(problem.unquoted())
+      error.Error(problem) => Failure.broken(describe_journal_error(problem))
+      journal.NeedsRoom(_) =>
+        Failure.broken("the disk needs room for a copy of the journal, to recover from a crash")
+    }
+  }
+}
+
+fn describe_journal_error(problem: error.Error) -> Text {
+  if problem.had_no_effect() { return problem.operator_message() }
+  "{problem.operator_message()}. The change may have been saved, and it's safe to run this again"
+}
+
+fn describe_conflict(conflict: Conflict) -> Text {
+  match conflict {
+    :reading(electrode, given, stored) =>
+      "{electrode} can't read both {stored} and {given.raw} mV at {times.text(given.at)}"
+    :check(given, stored) => "{given.electrode} already has a check at {times.text(given.at)}, which {describe_verdict(stored)}"
+  }
+}
+
+fn describe_verdict(verdict: Verdict) -> Text {
+  match verdict {
+    :passed => "passed"
+    :failed(offset) => "failed with an offset of {offset} mV"
+  }
+}

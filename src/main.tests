@@ -1,0 +1,81 @@
+// These tests run the real main on a simulated machine.
+import server/scenarios { CommandResult, read_file_bytes, run_command, write_file }
+
+const readings_header = "electrode,time,potential_mv\n"
+
+const spring = readings_header + """
+  A,2026-03-01T08:00:00Z,-850
+  A,2026-04-01T08:00:00Z,-851.5
+  A,2026-05-01T08:00:00Z,-853
+  B,2026-04-01T08:00:00Z,-900
+  """
+
+fn with_tool(scene: fn()) {
+  scenarios.run(main, autostart: false, files: [("spring.csv", spring)], scene)
+}
+
+// Runs a command on the store, expects it to succeed, and returns what it printed.
+fn output_of(command: Str) -> Text {
+  outcome = run_command("store {command}")
+  expect outcome.exit_code == 0
+  outcome.stdout
+}
+
+// Leaves out the zeros that the log keeps after its records, since their number varies.
+fn journal_bytes() -> List<u8> {
+  var journal = read_file_bytes("store/journal.0") else panic("the store has a journal")
+  while journal.last() == 0 { _ = journal.pop() }
+  journal
+}
+
+fn refusal(message: Str) -> CommandResult {
+  CommandResult { exit_code: 1, stderr: "electrodes: {message}\n" }
+}
+
+test "an import is kept, and its readings are skipped when they come again" with scenarios {
+  with_tool(() => {
+    expect output_of("import spring.csv") == "imported 4 readings, and skipped 0 repeats\n"
+    journal = journal_bytes()
+    expect output_of("import spring.csv") == "imported 0 readings, and skipped 4 repeats\n"
+    expect journal_bytes() == journal
+
+    write_file(
+      "more.csv",
+      "{spring}\nB,2026-05-01T08:00:00Z,-901\nB,2026-05-01T09:00:00+01:00,-901",
+    )
+    expect output_of("import more.csv") == "imported 1 reading, and skipped 5 repeats\n"
+  })
+}
+
+test "a refused import stores none of its rows" with scenarios {
+  (row, message) = each(
+    (
+      "A,2026-03-01T08:00:00Z,-1",
+      "A can't read both -850.000 and -1.000 mV at 2026-03-01T08:00:00Z. Nothing was changed",
+    ),
+    (
+      "C,2026-01-01T00:00:00Z,2",
+      "C can't read both 1.000 and 2.000 mV at 2026-01-01T00:00:00Z. Nothing was changed",
+    ),
+    (
+      "C,soon,2",
+      "more.csv, line 3: time has to be a time with its zone, such as 2026-03-01T08:00:00Z. Nothing was imported",
+    ),
+  )
+  with_tool(() => {
+    _ = output_of("import spring.csv")
+    good = "{readings_header}C,2026-01-01T00:00:00Z,1\n"
+    write_file("more.csv", good + row)
+    expect run_command("store import more.csv") == refusal(message)
+    write_file("more.csv", good)
+    expect output_of("import more.csv") == "imported 1 reading, and skipped 0 repeats\n"
+  })
+}
+
+test "a missing file and a wrong command line have their own exit codes" with scenarios {
+  with_tool(() => {
+    expect run_command("store import none.csv")
+      == CommandResult { exit_code: 3, stderr: "electrodes: none.csv: no such file or folder\n" }
+    expect run_command("store export").exit_code == 2
+  })
+}

@@ -1,0 +1,60 @@
+// Keeps the history in a folder, as a journal with one record for each import or check.
+//
+// The log keeps a record whole or not at all, so a change must never be split over several. Nothing
+// in a history is ever replaced, so a checkpoint would save nothing, and none is made.
+pub module
+
+import bytes
+import io
+import rules/history { Change, History }
+import server/wal
+
+const log_name = "journal"
+
+// The history after a change, and how many readings or checks the change added to it.
+pub data Committed { history: History, added: Int }
+
+// After a crash, the log needs room for a copy of itself before it can vouch for its last record.
+pub type NeedsRoom {}
+
+// Saves a change, and creates the store if there's none. It waits while another command uses it.
+pub fn commit(folder: Path, change: Change) -> Committed {
+  // A change that added anything is only confirmed once the log has synced it.
+  claim if succeeds and result.added > 0 { wal.BlockingLog.append returned _ }
+
+  // There is only one record, and it holds the very change that was applied.
+  claim wal.BlockingLog.append.calls.size <= 1
+  claim before wal.BlockingLog.append(_, record) {
+    last History.apply(_, applied) returned _ and bytes.spells(record, applied)
+  }
+
+  io.make_folders(folder)
+  _lock = io.lock("{folder}/")
+  var history = History.new()
+  var log = wal.open_blocking(folder, log_name, record => replay(edit history, record))
+  if not log.repair() { fail NeedsRoom {} }
+
+  // Applying it first keeps a change that would be refused out of the journal. If the append fails,
+  // this history is dropped.
+  fresh = history.without_repeats(change)
+  added = history.apply(fresh)
+  if added > 0 { log.append(bytes.encode(fresh)) }
+  Committed { history, added }
+}
+
+// Returns false if the record isn't a change that this history can take.
+fn replay(edit history: History, record: [u8]) -> Bool {
+  change = bytes.try_decode<Change>(record) else return false
+  _ = history.apply(change) catch _ { return false }
+  true
+}
+
+// Replaying a change's record does exactly what applying the change did.
+pub fn replay_repeats_the_session(history: History, change: Change) -> ProofOnly<Bool> {
+  claim result
+
+  var session = copy history, replayed = copy history
+  _ = session.apply(change) catch _ { return proof_only(true) }
+  was_taken = replay(edit replayed, bytes.encode(change))
+  proof_only(was_taken and identical(replayed, session))
+}
