@@ -79,3 +79,62 @@ test "a missing file and a wrong command line have their own exit codes" with sc
     expect run_command("store export").exit_code == 2
   })
 }
+
+const list_header = "electrode,time,raw_mv,offset_mv,corrected_mv,failed_check\n"
+
+// Returns one column of a table that a command prints.
+fn column_of(command: Str, column: Int) -> List<Text> {
+  output_of(command).lines()[1..].map(line => Text(line.split(',').list()[column]))
+}
+
+test "readings are listed by electrode and then by time, in UTC" with scenarios {
+  with_tool(() => {
+    write_file(
+      "old.csv",
+      "{readings_header}B,2019-12-31T20:00:00-06:00,7\n\"=1,2\",2030-01-01T00:00:00Z,0",
+    )
+    _ = output_of("import spring.csv")
+    _ = output_of("import old.csv")
+    expect output_of("list") == list_header + """
+      "'=1,2",2030-01-01T00:00:00Z,0.000,,0.000,
+      A,2026-03-01T08:00:00Z,-850.000,,-850.000,
+      A,2026-04-01T08:00:00Z,-851.500,,-851.500,
+      A,2026-05-01T08:00:00Z,-853.000,,-853.000,
+      B,2020-01-01T02:00:00Z,7.000,,7.000,
+      B,2026-04-01T08:00:00Z,-900.000,,-900.000,
+
+      """
+    expect column_of("list --electrode B", 2) == ["7.000", "-900.000"]
+  })
+}
+
+test "a range has the whole of its first and last days" with scenarios {
+  with_tool(() => {
+    write_file(
+      "edges.csv",
+      readings_header + """
+        A,0000-01-01T00:00:00Z,0
+        A,2024-02-28T23:59:59.999999Z,1
+        A,2024-02-29T00:00:00Z,2
+        A,2024-02-29T23:59:59.999999Z,3
+        A,2024-03-01T00:00:00Z,4
+        A,9999-12-31T23:59:59Z,5
+        """,
+    )
+    _ = output_of("import edges.csv")
+    expect column_of("list --from 2024-02-29 --to 2024-02-29", 2) == ["2.000", "3.000"]
+    expect column_of("list --to 2024-02-28", 2) == ["0.000", "1.000"]
+    expect column_of("list --from 2024-03-01 --to 9999-12-31", 2) == ["4.000", "5.000"]
+    expect output_of("list --from 2025-01-01 --to 2025-12-31") == list_header
+    expect run_command("store list --from 2024-03-01 --to 2024-02-29").exit_code == 2
+  })
+}
+
+test "a mistyped store or electrode isn't taken for an empty one" with scenarios {
+  with_tool(() => {
+    _ = output_of("import spring.csv")
+    expect run_command("{each("stoer", ".")} list")
+      == refusal("there's no store in that folder. An import or a check creates one")
+    expect run_command("store list --electrode a") == refusal("the store has no electrode named a")
+  })
+}

@@ -2,16 +2,41 @@
 pub module
 
 import cli
+import time
+import rules/electrode { Period }
 import ./changes
+import ./reports
 
 // Keeps reference electrodes' readings in the folder STORE, and corrects them when a check fails.
 data Arguments { store: cli.File, command: Command }
 
 type Command =
   | import_file(file: cli.File)  // add the readings in a CSV file (electrode,time,potential_mv)
+  | list(Listing)                // print corrected readings
+
+data Listing {
+  electrode: Text?,   // only this electrode
+  first: time.Date?,  // the first day, in UTC
+  last: time.Date?,   // the last day, in UTC
+} where are_in_order(first, last), "--from is after --to"
+
+fn are_in_order(first: time.Date?, last: time.Date?) -> Bool {
+  first is not some(start) or last is not some(end) or start <= end
+}
+
+fn Listing.period(self) -> Period {
+  Period {
+    start: @first.map(day => day.start_of_day()),
+    end: @last.map(day => day.start_of_day() + 24h),
+  }
+}
 
 Arguments is cli.Cli { store as "STORE", command as "COMMAND" }
 Command is cli.Cli { import_file as "import" }
+
+Listing is cli.Cli {
+  electrode as "--electrode NAME", first as "--from DATE", last as "--to DATE"
+}
 
 // Runs the command that the arguments name, and returns the exit code.
 pub fn run() -> u8 {
@@ -26,5 +51,6 @@ pub fn run() -> u8 {
 fn dispatch(store: Path, command: Command) {
   match command {
     :import_file(file) => changes.import_file(store, file)
+    :list(listing) => reports.list(store, listing.electrode, listing.period())
   }
 }

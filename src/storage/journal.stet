@@ -5,6 +5,7 @@
 pub module
 
 import bytes
+import error
 import io
 import rules/history { Change, History }
 import server/wal
@@ -16,6 +17,28 @@ pub data Committed { history: History, added: Int }
 
 // After a crash, the log needs room for a copy of itself before it can vouch for its last record.
 pub type NeedsRoom {}
+
+pub type NoStore {}
+
+// Replays the journal, and changes no file. It waits while another command is saving a change.
+pub fn load(folder: Path) -> History {
+  claim never uses files except [files.read, io.lock]
+
+  _lock = io.lock("{folder}/", shared: true) catch io.Error { reason: :missing, .. } {
+    fail NoStore {}
+  }
+
+  var history = History.new()
+  wal.read(
+    folder,
+    log_name,
+    record => replay(edit history, record),
+  ) catch error.Error { cause: :missing, .. } {
+    fail NoStore {}
+  }
+
+  history
+}
 
 // Saves a change, and creates the store if there's none. It waits while another command uses it.
 pub fn commit(folder: Path, change: Change) -> Committed {
