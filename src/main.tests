@@ -138,3 +138,82 @@ test "a mistyped store or electrode isn't taken for an empty one" with scenarios
     expect run_command("store list --electrode a") == refusal("the store has no electrode named a")
   })
 }
+
+const march_pass = "check A 2026-03-15T10:00:00Z passed"
+const may_failure = "check A 2026-05-15T10:00:00Z failed -12.5"
+
+test "a failing check corrects its electrode's readings since the last pass" with scenarios {
+  with_tool(() => {
+    _ = output_of("import spring.csv")
+    expect run_command("store {march_pass}")
+      == CommandResult { stdout: "recorded: at 2026-03-15T10:00:00Z, A passed\n" }
+    expect output_of(may_failure)
+      == "recorded: at 2026-05-15T10:00:00Z, A failed with an offset of -12.500 mV, which corrects 2 readings\n"
+    expect output_of("list") == list_header + """
+      A,2026-03-01T08:00:00Z,-850.000,,-850.000,
+      A,2026-04-01T08:00:00Z,-851.500,-12.500,-864.000,2026-05-15T10:00:00Z
+      A,2026-05-01T08:00:00Z,-853.000,-12.500,-865.500,2026-05-15T10:00:00Z
+      B,2026-04-01T08:00:00Z,-900.000,,-900.000,
+
+      """
+  })
+}
+
+test "the order in which readings and checks are entered doesn't matter" with scenarios {
+  var commands: List<Str> = [march_pass, may_failure]
+  if each(false, true) { commands.reverse() }
+  commands.insert(each(0..3), "import spring.csv")
+  with_tool(() => {
+    for command in commands { _ = output_of(command) }
+    expect column_of("list", 4) == ["-850.000", "-864.000", "-865.500", "-900.000"]
+  })
+}
+
+test "a check that's repeated or contradicted leaves the journal alone" with scenarios {
+  with_tool(() => {
+    _ = output_of("import spring.csv")
+    _ = output_of(may_failure)
+    journal = journal_bytes()
+    for again in [may_failure, "check A 2026-05-15T12:00:00+02:00 failed -12.50"] {
+      expect output_of(again).starts_with("already recorded: ")
+    }
+
+    for verdict in ["passed", "failed 12.5"] {
+      expect run_command("store check A 2026-05-15T10:00:00Z {verdict}") == refusal(
+        "A already has a check at 2026-05-15T10:00:00Z, which failed with an offset of -12.500 mV. Nothing was changed"
+      )
+    }
+
+    expect journal_bytes() == journal
+  })
+}
+
+test "a check of an electrode with no readings is kept, with a warning" with scenarios {
+  with_tool(() => {
+    _ = output_of("import spring.csv")
+    expect run_command("store check a 2026-03-15T10:00:00Z passed") == CommandResult {
+      stdout: "recorded: at 2026-03-15T10:00:00Z, a passed\n",
+      stderr: "electrodes: the store has no readings of a yet\n",
+    }
+  })
+}
+
+test "a check needs a name, a whole time, a verdict and an exact offset" with scenarios {
+  with_tool(() => {
+    for operands in [
+      "'' 2026-05-15T10:00:00Z passed",
+      "A 2026-05-15 passed",
+      "A 2026-05-15T10:00:00 passed",
+      "A +012026-05-15T10:00:00Z passed",
+      "A 2026-05-15T10:00:00Z",
+      "A 2026-05-15T10:00:00Z passed 3",
+      "A 2026-05-15T10:00:00Z failed",
+      "A 2026-05-15T10:00:00Z failed 0.0001",
+      "A 2026-05-15T10:00:00Z failed 1e15",
+    ] {
+      expect run_command("store check {operands}").exit_code == 2
+    }
+
+    expect read_file_bytes("store/journal.0") is none
+  })
+}

@@ -3,16 +3,35 @@ pub module
 
 import cli
 import time
-import rules/electrode { Period }
+import rules/electrode { Measured, Period, Verdict }
+import rules/history { Check, Name }
 import ./changes
 import ./reports
+import ./times
 
 // Keeps reference electrodes' readings in the folder STORE, and corrects them when a check fails.
 data Arguments { store: cli.File, command: Command }
 
 type Command =
-  | import_file(file: cli.File)  // add the readings in a CSV file (electrode,time,potential_mv)
-  | list(Listing)                // print corrected readings
+  // add the readings in a CSV file (electrode,time,potential_mv)
+  | import_file(file: cli.File)
+  // record a check, ending in `passed` or `failed OFFSET`
+  | check(electrode: Name, time: times.Argument, Outcome)
+  // print corrected readings
+  | list(Listing)
+
+type Outcome =
+  // the electrode agreed with the master electrode
+  | passed
+  // it didn't: add OFFSET mV to its readings since the previous check
+  | failed(offset: Measured)
+
+fn Outcome.verdict(self) -> Verdict {
+  match self {
+    :passed => :passed
+    :failed(offset) => :failed(offset)
+  }
+}
 
 data Listing {
   electrode: Text?,   // only this electrode
@@ -51,6 +70,8 @@ pub fn run() -> u8 {
 fn dispatch(store: Path, command: Command) {
   match command {
     :import_file(file) => changes.import_file(store, file)
+    :check(electrode, checked, outcome) =>
+      changes.record_check(store, Check { electrode, at: checked.at, verdict: outcome.verdict() })
     :list(listing) => reports.list(store, listing.electrode, listing.period())
   }
 }

@@ -2,8 +2,8 @@
 import cli
 import error
 import io
-import rules/electrode { Verdict }
-import rules/history { Change, Conflict }
+import rules/electrode { Correction, Verdict }
+import rules/history { Change, Check, Conflict }
 import storage/journal
 import ./failure { Failure }
 import ./logger_file
@@ -20,6 +20,25 @@ pub fn import_file(store: Path, file: cli.File) {
   Console.print(
     "imported {added.with_noun("reading", "readings")}, and skipped {(rows - added).with_noun("repeat", "repeats")}"
   )
+}
+
+pub fn record_check(store: Path, check: Check) {
+  committed = commit(store, :checked(check))
+  electrode = committed.history.electrodes[check.electrode]
+  if electrode.readings.is_empty() {
+    io.print_error("electrodes: the store has no readings of {check.electrode} yet")
+  }
+
+  status = if committed.added > 0 { "recorded" } else { "already recorded" }
+  summary =
+    "{status}: at {times.text(check.at)}, {check.electrode} {describe_verdict(check.verdict)}"
+  match check.verdict {
+    :passed => Console.print(summary)
+    :failed(offset) => {
+      touched = electrode.touched_by(Correction { checked_at: check.at, offset })
+      Console.print("{summary}, which corrects {touched.size.with_noun("reading", "readings")}")
+    }
+  }
 }
 
 fn commit(store: Path, change: Change) -> journal.Committed fails Failure {

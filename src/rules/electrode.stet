@@ -158,7 +158,7 @@ pub fn Electrode.corrections(self) -> List<Correction> {
 
 // Lists the readings that a correction applies to, oldest first.
 pub fn Electrode.touched_by(self, correction: Correction) -> List<CorrectedReading> {
-  require @checks.get(correction.checked_at) == :failed(correction.offset)
+  proved require @checks.get(correction.checked_at) == :failed(correction.offset)
 
   claim every reading in result {
     @readings.get(reading.at) == reading.raw and reading.correction == correction

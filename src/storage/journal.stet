@@ -45,6 +45,10 @@ pub fn commit(folder: Path, change: Change) -> Committed {
   // A change that added anything is only confirmed once the log has synced it.
   claim if succeeds and result.added > 0 { wal.BlockingLog.append returned _ }
 
+  claim if succeeds and change is :checked(check) {
+    result.history.verdict(check.electrode, check.at) == check.verdict
+  }
+
   // There is only one record, and it holds the very change that was applied.
   claim wal.BlockingLog.append.calls.size <= 1
   claim before wal.BlockingLog.append(_, record) {
