@@ -217,3 +217,54 @@ test "a check needs a name, a whole time, a verdict and an exact offset" with sc
     expect read_file_bytes("store/journal.0") is none
   })
 }
+
+const corrections_header = "electrode,failed_check,offset_mv,readings,first_reading,last_reading\n"
+
+test "each correction shows the readings that it touched" with scenarios {
+  with_tool(() => {
+    for command in [
+      "import spring.csv",
+      march_pass,
+      may_failure,
+      "check B 2026-01-01T00:00:00Z failed 2",
+    ] {
+      _ = output_of(command)
+    }
+
+    b_row = "B,2026-01-01T00:00:00Z,2.000,0,,\n"
+    expect output_of("corrections")
+      == corrections_header
+        + "A,2026-05-15T10:00:00Z,-12.500,2,2026-04-01T08:00:00Z,2026-05-01T08:00:00Z\n"
+        + b_row
+    expect output_of("corrections --electrode B") == corrections_header + b_row
+    expect output_of("touched A 2026-05-15T10:00:00Z") == list_header + """
+      A,2026-04-01T08:00:00Z,-851.500,-12.500,-864.000,2026-05-15T10:00:00Z
+      A,2026-05-01T08:00:00Z,-853.000,-12.500,-865.500,2026-05-15T10:00:00Z
+
+      """
+    expect output_of("touched B 2026-01-01T00:00:00Z") == list_header
+  })
+}
+
+test "a pass that's entered late takes its readings back from a correction" with scenarios {
+  with_tool(() => {
+    _ = output_of("import spring.csv")
+    _ = output_of(may_failure)
+    expect column_of("touched A 2026-05-15T10:00:00Z", 2) == ["-850.000", "-851.500", "-853.000"]
+    _ = output_of(march_pass)
+    expect column_of("touched A 2026-05-15T10:00:00Z", 2) == ["-851.500", "-853.000"]
+  })
+}
+
+test "only a failing check has touched readings" with scenarios {
+  with_tool(() => {
+    _ = output_of(march_pass)
+    for at in ["2026-03-15T10:00:00Z", "2026-03-15T10:00:01Z"] {
+      expect run_command("store touched A {at}") == refusal("A has no failing check at {at}")
+    }
+
+    for command in ["touched C 2026-03-15T10:00:00Z", "corrections --electrode C"] {
+      expect run_command("store {command}") == refusal("the store has no electrode named C")
+    }
+  })
+}

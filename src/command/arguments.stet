@@ -19,6 +19,10 @@ type Command =
   | check(electrode: Name, time: times.Argument, Outcome)
   // print corrected readings
   | list(Listing)
+  // print each failing check, and the span of readings that it corrects
+  | corrections(Selection)
+  // print the readings that the failing check at TIME corrects
+  | touched(electrode: Text, time: times.Argument)
 
 type Outcome =
   // the electrode agreed with the master electrode
@@ -31,6 +35,10 @@ fn Outcome.verdict(self) -> Verdict {
     :passed => :passed
     :failed(offset) => :failed(offset)
   }
+}
+
+data Selection {
+  electrode: Text?,  // only this electrode
 }
 
 data Listing {
@@ -52,6 +60,7 @@ fn Listing.period(self) -> Period {
 
 Arguments is cli.Cli { store as "STORE", command as "COMMAND" }
 Command is cli.Cli { import_file as "import" }
+Selection is cli.Cli { electrode as "--electrode NAME" }
 
 Listing is cli.Cli {
   electrode as "--electrode NAME", first as "--from DATE", last as "--to DATE"
@@ -73,5 +82,7 @@ fn dispatch(store: Path, command: Command) {
     :check(electrode, checked, outcome) =>
       changes.record_check(store, Check { electrode, at: checked.at, verdict: outcome.verdict() })
     :list(listing) => reports.list(store, listing.electrode, listing.period())
+    :corrections(selection) => reports.corrections(store, selection.electrode)
+    :touched(electrode, checked) => reports.touched(store, electrode, checked.at)
   }
 }

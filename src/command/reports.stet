@@ -2,13 +2,14 @@
 import csv
 import error
 import io
-import rules/electrode { CorrectedReading, Period }
+import rules/electrode { CorrectedReading, Correction, Period }
 import rules/history { History }
 import storage/journal
 import ./failure { Failure }
 import ./times
 
 const readings_header = "electrode,time,raw_mv,offset_mv,corrected_mv,failed_check\n"
+const corrections_header = "electrode,failed_check,offset_mv,readings,first_reading,last_reading\n"
 
 // Prints the corrected readings in a period, of one electrode or of all.
 pub fn list(store: Path, only: Text?, period: Period) {
@@ -21,6 +22,46 @@ pub fn list(store: Path, only: Text?, period: Period) {
       for reading in history.electrodes[name].corrected(period) { add(reading_row(cell, reading)) }
     }
   })
+}
+
+// Prints a row for each failing check, with the span of readings that it corrects.
+pub fn corrections(store: Path, only: Text?) {
+  history = load(store)
+  names = chosen_names(history, only)
+  print(add => {
+    add(corrections_header)
+    for name in names {
+      electrode = history.electrodes[name]
+      for correction in electrode.corrections() {
+        add(correction_row(name_cell(name), correction, electrode.touched_by(correction)))
+      }
+    }
+  })
+}
+
+// Prints the readings that one failing check corrects.
+pub fn touched(store: Path, name: Str, checked_at: Moment) {
+  history = load(store)
+  electrode = history.electrodes.get(name) else fail unknown_electrode(name)
+  some(:failed(offset)) = electrode.checks.get(checked_at)
+    else fail Failure.refused("{name} has no failing check at {times.text(checked_at)}")
+
+  readings = electrode.touched_by(Correction { checked_at, offset })
+  cell = name_cell(name)
+  print(add => {
+    add(readings_header)
+    for reading in readings { add(reading_row(cell, reading)) }
+  })
+}
+
+fn correction_row(
+  electrode_cell: Str,
+  correction: Correction,
+  readings: [CorrectedReading],
+) -> Text {
+  start = "{electrode_cell},{times.text(correction.checked_at)},{correction.offset},{readings.size}"
+  (some(first), some(last)) = (readings.first(), readings.last()) else return "{start},,\n"
+  "{start},{times.text(first.at)},{times.text(last.at)}\n"
 }
 
 fn reading_row(electrode_cell: Str, reading: CorrectedReading) -> Text {
@@ -37,15 +78,15 @@ fn name_cell(name: Str) -> Text {
   writer.take_text().trim_suffix("\n")
 }
 
-// An unknown name is refused, so that a typo doesn't look like an electrode with no readings.
 fn chosen_names(history: History, only: Text?) -> List<Text> {
   name = only else return history.electrodes.keys().sorted()
-  if not history.electrodes.has(name) {
-    fail Failure.refused("the store has no electrode named {name}")
-  }
+  if not history.electrodes.has(name) { fail unknown_electrode(name) }
 
   [name]
 }
+
+// An unknown name is refused, so that a typo doesn't look like an electrode with no readings.
+fn unknown_electrode(name: Str) -> Failure { :refused("the store has no electrode named {name}") }
 
 fn load(store: Path) -> History fails Failure {
   journal.load(store) catch e {

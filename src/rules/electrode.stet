@@ -150,6 +150,10 @@ pub fn Electrode.corrected(self, period: Period) -> List<CorrectedReading> {
 
 // Lists the failing checks, oldest first.
 pub fn Electrode.corrections(self) -> List<Correction> {
+  claim every correction in result {
+    @checks.get(correction.checked_at) == :failed(correction.offset)
+  }
+
   @checks.iter().filter_map((checked_at, verdict) => match verdict {
     :passed => none
     :failed(offset) => some(Correction { checked_at, offset })
