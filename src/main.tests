@@ -268,3 +268,104 @@ test "only a failing check has touched readings" with scenarios {
     }
   })
 }
+
+// A model, written from the spec's words. With so few names, days and values, steps often collide.
+type Site = a | b
+type Day = Int where 1 <= it <= 6
+type Value = Int where -2 <= it <= 2
+data Row { site: Site, day: Day, mv: Value }
+data Visit { site: Site, day: Day, offset: Value? }
+type Rows = List<Row> where it.size <= 4
+type Step = load(Rows) | visit(Visit)
+type Steps = List<Step> where it.size <= 12
+
+type Model { rows: List<Row> = [], visits: List<Visit> = [] }
+
+// Returns whether the step is accepted.
+fn Model.take_step(edit self, step: Step) -> Bool {
+  match step {
+    :load(rows) => {
+      both = @rows + rows
+      if both.any(x => both.any(y => x.site == y.site and x.day == y.day and x.mv != y.mv)) {
+        return false
+      }
+
+      for row in rows {
+        if not @rows.has(row) { @rows.push(row) }
+      }
+    }
+    :visit(visit) => {
+      if @visits.has(visit) { return true }
+      if @visits.any(other => other.site == visit.site and other.day == visit.day) { return false }
+      @visits.push(visit)
+    }
+  }
+
+  true
+}
+
+// The first failure after the row, unless the row is from before the last pass before that failure.
+fn Model.failure_for(self, row: Row) -> Visit? {
+  own = @visits.filter(visit => visit.site == row.site)
+  failures = own.filter(visit => visit.offset is not none and visit.day > row.day)
+  failure = try failures.min_by(visit => visit.day)
+  passes = own.filter(visit => visit.offset is none and visit.day < failure.day)
+  if passes.any(pass => row.day < pass.day) { none } else { failure }
+}
+
+fn noon(day: Int) -> Text { "2026-01-0{day}T12:00:00Z" }
+
+fn Model.table_of(self, rows: [Row]) -> Text {
+  var lines = Text(list_header)
+  for row in rows.sorted_by(each_row => (Int(each_row.site), each_row.day)) {
+    lines.add("{row.site.name},{noon(row.day)},{row.mv}.000,")
+    if @failure_for(row) is some(failure) and failure.offset is some(offset) {
+      lines.add("{offset}.000,{row.mv + offset}.000,{noon(failure.day)}\n")
+    } else {
+      lines.add(",{row.mv}.000,\n")
+    }
+  }
+
+  lines
+}
+
+fn run_step(step: Step) -> CommandResult {
+  match step {
+    :load(rows) => {
+      lines = rows.map(row => "{row.site.name},{noon(row.day)},{row.mv}\n")
+      write_file("rows.csv", readings_header + lines.join(""))
+      run_command("store import rows.csv")
+    }
+    :visit(visit) => {
+      verdict: Text = if visit.offset is some(offset) { "failed {offset}" } else { "passed" }
+      run_command("store check {visit.site.name} {noon(visit.day)} {verdict}")
+    }
+  }
+}
+
+test "the commands agree with a plain model" (steps: Steps, first: Day, last: Day) with scenarios {
+  with_tool(() => {
+    var model = Model {}
+    expect run_step(:load([])).exit_code == 0
+    for step in steps {
+      expect run_step(step).exit_code == if model.take_step(step) { 0 } else { 1 }
+    }
+
+    expect output_of("list") == model.table_of(model.rows)
+    (low, high) = (min(first, last), max(first, last))
+    expect output_of("list --from 2026-01-0{low} --to 2026-01-0{high}")
+      == model.table_of(model.rows.filter(row => low <= row.day <= high))
+
+    var summary = Text(corrections_header)
+    for visit in model.visits.sorted_by(each_visit => (Int(each_visit.site), each_visit.day)) {
+      offset = visit.offset else continue
+      rows = model.rows.filter(row => model.failure_for(row) == visit)
+      expect output_of("touched {visit.site.name} {noon(visit.day)}") == model.table_of(rows)
+      days = rows.map(row => noon(row.day)).sorted()
+      summary.add("{visit.site.name},{noon(visit.day)},{offset}.000,{rows.size},")
+      summary.add("{days.first() else ""},{days.last() else ""}\n")
+    }
+
+    expect output_of("corrections") == summary
+  })
+}
