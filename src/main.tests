@@ -1,5 +1,7 @@
 // These tests run the real main on a simulated machine.
-import server/scenarios { CommandResult, read_file_bytes, run_command, write_file }
+import server/scenarios {
+  CommandResult, check_all_or_nothing, check_concurrent, read_file_bytes, run_command, write_file,
+}
 
 const readings_header = "electrode,time,potential_mv\n"
 
@@ -134,7 +136,7 @@ test "a mistyped store or electrode isn't taken for an empty one" with scenarios
   with_tool(() => {
     _ = output_of("import spring.csv")
     expect run_command("{each("stoer", ".")} list")
-      == refusal("there's no store in that folder. An import or a check creates one")
+      == refusal("nothing has been stored in that folder")
     expect run_command("store list --electrode a") == refusal("the store has no electrode named a")
   })
 }
@@ -346,9 +348,13 @@ fn run_step(step: Step) -> CommandResult {
 test "the commands agree with a plain model" (steps: Steps, first: Day, last: Day) with scenarios {
   with_tool(() => {
     var model = Model {}
-    expect run_step(:load([])).exit_code == 0
     for step in steps {
       expect run_step(step).exit_code == if model.take_step(step) { 0 } else { 1 }
+    }
+
+    if model.rows.is_empty() and model.visits.is_empty() {
+      expect run_command("store list") == refusal("nothing has been stored in that folder")
+      return
     }
 
     expect output_of("list") == model.table_of(model.rows)
@@ -367,5 +373,77 @@ test "the commands agree with a plain model" (steps: Steps, first: Day, last: Da
     }
 
     expect output_of("corrections") == summary
+  })
+}
+
+// These run on a store that `fill_store` has prepared.
+table Use | arguments: Str {
+  summer  | "store import summer.csv"
+  clash   | "store import clash.csv"
+  failure | "store check A 2026-05-15T10:00:00Z failed -12.5"
+  pass    | "store check A 2026-05-15T10:00:00Z passed"
+  listing | "store list"
+}
+
+fn fill_store() {
+  _ = output_of("import spring.csv")
+  _ = output_of(march_pass)
+
+  // A pass only shows in a listing if it takes readings back from a later failure.
+  _ = output_of("check A 2026-06-15T10:00:00Z failed 4")
+  write_file("summer.csv", "{spring}\nA,2026-05-02T08:00:00Z,-855\nC,2026-07-01T08:00:00Z,-700")
+  write_file("clash.csv", "{readings_header}C,2026-07-01T08:00:00Z,-701")
+}
+
+const reads: List<Text> = ["store list", "store corrections"]
+
+test "whatever fails, an import or a check is saved whole or not at all" with scenarios {
+  command = each(Use.summer, :failure, :pass).arguments
+  with_tool(() => {
+    fill_store()
+    check_all_or_nothing(command, reads: reads)
+  })
+}
+
+test "an import that spans many disk blocks is saved whole or not at all" with scenarios {
+  with_tool(() => {
+    fill_store()
+    rows = List.filled_by(900, i => "E{i % 3},{1100 + i}-01-01T00:00:00Z,{i}\n")
+    write_file("long.csv", readings_header + rows.join(""))
+    check_all_or_nothing("store import long.csv", reads: reads)
+  })
+}
+
+test "a crash while the store is being created leaves no part of the import" with scenarios {
+  with_tool(() => check_all_or_nothing("store import spring.csv", reads: reads))
+}
+
+test "two commands at once act as if one ran after the other" (first: Use, second: Use)
+    with scenarios {
+  with_tool(() => {
+    fill_store()
+    check_concurrent(first.arguments, second.arguments, reads: reads)
+  })
+}
+
+test "two commands can create the store at once" with scenarios {
+  with_tool(() => check_concurrent("store import spring.csv", "store {may_failure}", reads: reads))
+}
+
+test "a damaged journal is reported, and is neither read nor added to" with scenarios {
+  with_tool(() => {
+    fill_store()
+    var damaged = journal_bytes()
+
+    // The first position is in the import's record, and the second is in the last one.
+    at = each(60, damaged.size - 25)
+    damaged[at] ^= 1
+    write_file("store/journal.0", damaged)
+    for command in ["list", "corrections", may_failure, "import summer.csv"] {
+      outcome = run_command("store {command}")
+      expect outcome.exit_code == 3 and outcome.stdout == "" and outcome.stderr.contains("damaged")
+    }
+
+    expect journal_bytes() == damaged
   })
 }

@@ -54,8 +54,13 @@ fn commit(store: Path, change: Change) -> journal.Committed fails Failure {
 }
 
 fn describe_journal_error(problem: error.Error) -> Text {
-  if problem.had_no_effect() { return problem.operator_message() }
-  "{problem.operator_message()}. The change may have been saved, and it's safe to run this again"
+  outcome = if problem.had_no_effect() {
+    "wasn't saved"
+  } else {
+    "may have been saved, and is safe to repeat"
+  }
+
+  "the change {outcome}: {problem.operator_message()}"
 }
 
 fn describe_conflict(conflict: Conflict) -> Text {

@@ -91,8 +91,7 @@ fn unknown_electrode(name: Str) -> Failure { :refused("the store has no electrod
 fn load(store: Path) -> History fails Failure {
   journal.load(store) catch e {
     fail match e {
-      journal.NoStore(_) =>
-        Failure.refused("there's no store in that folder. An import or a check creates one")
+      journal.NoStore(_) => Failure.refused("nothing has been stored in that folder")
       io.Error(problem) => Failure.broken(problem.unquoted())
       error.Error(problem) => Failure.broken(problem.operator_message())
     }

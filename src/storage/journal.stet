@@ -18,6 +18,7 @@ pub data Committed { history: History, added: Int }
 // After a crash, the log needs room for a copy of itself before it can vouch for its last record.
 pub type NeedsRoom {}
 
+// A crash during the first change can leave an empty journal, which has to look the same as none.
 pub type NoStore {}
 
 // Replays the journal, and changes no file. It waits while another command is saving a change.
@@ -37,6 +38,7 @@ pub fn load(folder: Path) -> History {
     fail NoStore {}
   }
 
+  if history.electrodes.is_empty() { fail NoStore {} }
   history
 }
 
