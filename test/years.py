@@ -1,0 +1,107 @@
+#!/usr/bin/env python3
+"""Runs ten years of readings from 100 electrodes through every command of the built program.
+
+The argument is the number of hours between readings, which is 6 if it's left out.
+"""
+import os
+import subprocess
+import sys
+import time
+from datetime import datetime, timedelta
+
+PROGRAM = os.environ["PROGRAM"]
+STEP = int(sys.argv[1]) if len(sys.argv) > 1 else 6
+NAMES = [f"RE-{n:03}" for n in range(100)]
+TIMES = [
+    f"{datetime(2016, 1, 1) + timedelta(hours=hour):%Y-%m-%dT%H:%M:%SZ}"
+    for hour in range(0, 3653 * 24, STEP)
+]
+PASS, FAILURE = "2018-06-01T09:30:00Z", "2024-06-01T09:30:00Z"
+HEADER = "electrode,time,raw_mv,offset_mv,corrected_mv,failed_check\n"
+
+
+def raw(index):
+    return -800 - index % 211
+
+
+def run(*arguments):
+    started = time.monotonic()
+    with open("out", "w") as out:
+        subprocess.run([PROGRAM, "store", *arguments], stdout=out, check=True)
+    print(f"{time.monotonic() - started:6.2f} s  {' '.join(arguments)}")
+
+
+def expect_output(lines):
+    with open("out") as out:
+        for line in lines:
+            actual = out.readline()
+            assert actual == line, (actual, line)
+        assert out.read() == ""
+
+
+def is_corrected(name, at):
+    return name == "RE-007" and PASS <= at < FAILURE
+
+
+def listing(names, wanted):
+    yield HEADER
+    for name in names:
+        for index, at in enumerate(TIMES):
+            if not wanted(at):
+                continue
+            if is_corrected(name, at):
+                yield f"{name},{at},{raw(index)}.000,15.000,{raw(index) + 15}.000,{FAILURE}\n"
+            else:
+                yield f"{name},{at},{raw(index)}.000,,{raw(index)}.000,\n"
+
+
+def journal_size():
+    return sum(os.path.getsize(f"store/journal.{n}") for n in (0, 1))
+
+
+with open("all.csv", "w") as file:
+    file.write("electrode,time,potential_mv\n")
+    for index, at in enumerate(TIMES):
+        file.writelines(f"{name},{at},{raw(index)}\n" for name in NAMES)
+total = len(NAMES) * len(TIMES)
+
+# Checks are recorded by two processes at once, before the readings that they apply to.
+checks = [
+    subprocess.Popen([PROGRAM, "store", "check", "RE-007", *rest], stdout=subprocess.DEVNULL)
+    for rest in [(PASS, "passed"), (FAILURE, "failed", "15")]
+]
+assert [check.wait() for check in checks] == [0, 0]
+
+# Kill an import as soon as its record starts to reach the journal.
+before = journal_size()
+doomed = subprocess.Popen([PROGRAM, "store", "import", "all.csv"], stdout=subprocess.DEVNULL)
+while doomed.poll() is None and journal_size() < before + 100_000:
+    time.sleep(0.0005)
+doomed.kill()
+doomed.wait()
+run("list")
+with open("out") as out:
+    kept = sum(1 for _ in out) - 1
+assert kept in (0, total), kept
+print(f"the killed import left {kept} of {total} readings")
+
+run("import", "all.csv")
+expect_output([f"imported {total - kept:,} readings, and skipped {kept:,} repeats\n"])
+run("import", "all.csv")
+expect_output([f"imported 0 readings, and skipped {total:,} repeats\n"])
+
+run("check", "RE-008", PASS, "passed")
+run("list")
+expect_output(listing(NAMES, lambda at: True))
+run("list", "--from", "2024-05-30", "--to", "2024-06-02")
+expect_output(listing(NAMES, lambda at: "2024-05-30" <= at < "2024-06-03"))
+run("touched", "RE-007", FAILURE)
+expect_output(listing(["RE-007"], lambda at: is_corrected("RE-007", at)))
+
+touched = [at for at in TIMES if is_corrected("RE-007", at)]
+run("corrections")
+expect_output([
+    "electrode,failed_check,offset_mv,readings,first_reading,last_reading\n",
+    f"RE-007,{FAILURE},15.000,{len(touched)},{touched[0]},{touched[-1]}\n",
+])
+print(f"the journal has {journal_size()} bytes")
