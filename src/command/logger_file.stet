@@ -8,7 +8,7 @@ pub data BadFile { line: Int, problem: Text }
 
 const columns: [Str; 3] = ["electrode", "time", "potential_mv"]
 
-// Returns the file's readings, grouped by electrode. Other columns are ignored.
+// Returns the file's readings, grouped by electrode and oldest first. Other columns are ignored.
 pub fn parse(text: Str) -> List<Series> fails BadFile {
   read_rows(text) catch csv.ParseError(e) {
     fail BadFile { line: e.line, problem: "{e.kind.message()}" }
@@ -31,7 +31,10 @@ fn read_rows(text: Str) -> List<Series> {
     series.readings.push(reading_in(rows))
   }
 
-  by_name.values()
+  // Every later command replays these, which is several times quicker if they're in order.
+  var all = by_name.values()
+  for edit series in all { series.readings.sort_by(reading => reading.at) }
+  all
 }
 
 const name_rule = "a name with no control characters, and no space at either end"

@@ -4,12 +4,12 @@ fn reading(at: Str, raw: Measured) -> Reading {
   Reading { at: time.parse(at) else panic("that's a time"), raw }
 }
 
-test "rows are grouped by electrode" {
+test "rows are grouped by electrode, and put in order" {
   rows = "A,2026-03-01T08:00:00Z,-850.125\nB,2026-03-01T08:00:00Z,+3\nA,2026-02-01T08:00:00Z,0"
   expect parse(header + rows) == [
     Series {
       electrode: "A",
-      readings: [reading("2026-03-01T08:00:00Z", -850.125), reading("2026-02-01T08:00:00Z", 0)],
+      readings: [reading("2026-02-01T08:00:00Z", 0), reading("2026-03-01T08:00:00Z", -850.125)],
     },
     Series { electrode: "B", readings: [reading("2026-03-01T08:00:00Z", 3)] },
   ]
