@@ -1,6 +1,7 @@
 // These tests run the real main on a simulated machine.
 import server/scenarios {
-  CommandResult, check_all_or_nothing, check_concurrent, read_file_bytes, run_command, write_file,
+  CommandResult, check_all_or_nothing, check_concurrent, read_file_bytes, remove_file, run_command,
+  write_file,
 }
 
 const readings_header = "electrode,time,potential_mv\n"
@@ -445,5 +446,25 @@ test "a damaged journal is reported, and is neither read nor added to" with scen
     }
 
     expect journal_bytes() == damaged
+  })
+}
+
+test "a store that has lost one of its files isn't taken for an empty one" with scenarios {
+  with_tool(() => {
+    fill_store()
+    lost = each(0, 1)
+    remove_file("store/journal.{lost}")
+    expect run_command("store list") == CommandResult {
+      exit_code: 3,
+      stderr: "electrodes: journal.0 or journal.1 is missing from the store\n",
+    }
+
+    // The records are all in journal.0 here, so a change can only go on if that one is left.
+    if lost == 0 {
+      expect run_command("store {may_failure}").exit_code == 3
+    } else {
+      _ = output_of(may_failure)
+      expect column_of("list", 4) == ["-850.000", "-864.000", "-865.500", "-900.000"]
+    }
   })
 }

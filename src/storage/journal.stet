@@ -35,11 +35,20 @@ pub fn load(folder: Path) -> History {
     log_name,
     record => replay(edit history, record),
   ) catch error.Error { cause: :missing, .. } {
+    if has_written_file(folder) {
+      fail error.other("journal.0 or journal.1 is missing from the store")
+    }
+
     fail NoStore {}
   }
 
   if history.electrodes.is_empty() { fail NoStore {} }
   history
+}
+
+// Reading the log fails in the same way whether one of its two files is missing, or both are.
+fn has_written_file(folder: Path) -> Bool {
+  [0, 1].any(number => io.stat("{folder}/{log_name}.{number}") is some(file) and file.size > 0)
 }
 
 // Saves a change, and creates the store if there's none. It waits while another command uses it.
