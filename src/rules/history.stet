@@ -46,6 +46,16 @@ pub fn History.verdict(self, name: Str, at: Moment) -> Verdict? {
 
 // Leaves out of an import the readings that are stored already, since a logger's downloads overlap.
 pub fn History.without_repeats(self, change: Change) -> Change {
+  // Nothing else is left out.
+  claim if change is :checked(_) { result == change }
+  claim if change is :imported(all) {
+    result is :imported(fresh) and fresh.size == all.size and every i in 0..all.size {
+      fresh[i].electrode == all[i].electrode and every reading in all[i].readings {
+        fresh[i].readings.has(reading) or @raw(all[i].electrode, reading.at) == reading.raw
+      }
+    }
+  }
+
   match change {
     :checked(check) => :checked(check)
     :imported(all) => :imported(all.map(series => Series {
@@ -67,6 +77,15 @@ pub fn History.apply(edit self, change: Change) -> Int fails Conflict {
 
   claim every name: Text, at: Moment {
     if (old self).verdict(name, at) is some(verdict) { @verdict(name, at) == verdict }
+  }
+
+  // A change is only journaled if it added something, so one that didn't must have had no effect.
+  claim if succeeds { result >= 0 }
+  claim if succeeds and result == 0 {
+    every name: Text, at: Moment {
+      @raw(name, at) == (old self).raw(name, at)
+        and @verdict(name, at) == (old self).verdict(name, at)
+    }
   }
 
   // A check is refused only if it contradicts a stored one. It leaves the other electrodes exactly

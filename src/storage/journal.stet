@@ -60,6 +60,14 @@ pub fn commit(folder: Path, change: Change) -> Committed {
     result.history.verdict(check.electrode, check.at) == check.verdict
   }
 
+  claim if succeeds and change is :imported(all) {
+    every series in all {
+      every reading in series.readings {
+        result.history.raw(series.electrode, reading.at) == reading.raw
+      }
+    }
+  }
+
   // There is only one record, and it holds the very change that was applied.
   claim wal.BlockingLog.append.calls.size <= 1
   claim before wal.BlockingLog.append(_, record) {
