@@ -21,3 +21,21 @@
 5. Replaying the journal gives the same corrected values as the original session.
 6. An import or a check is saved whole or not at all, and once it's confirmed, no crash loses it.
 7. A raw reading that has been stored is never changed or lost.
+
+## Other rules that a user would notice
+- Readings and checks go by their own times, and not by when they were entered. So a late import is
+  corrected too, and a check that's entered late takes over the readings before it.
+- Times aren't compared with the clock, so one in the future is accepted. They're kept to the
+  microsecond, for the years 0 to 9999, and are printed in UTC.
+- A potential or an offset has at most 15 digits before its point and 3 after. A finer one is
+  refused, never rounded. A failing check may have an offset of 0.
+- Names are compared exactly, so `re-1` isn't `RE-1`. A name can't be empty, start or end with a
+  space, or hold a control character. In a report, one that a spreadsheet would run starts with `'`.
+- An imported file is UTF-8. Its columns may come in any order, other columns are ignored, and so
+  are spaces around a cell.
+- A check of an electrode that has no readings yet is recorded, with a warning. A report on an
+  electrode or a store that has nothing in it is refused.
+- A command waits while another is saving a change to the same store.
+- Only the user who created a store can read its files, until their permissions are widened.
+- A damaged journal stops every command. But one that has lost its end, as a partial copy has, looks
+  like an interrupted change, and opens without the lost records.
