@@ -25,14 +25,35 @@ pub type Change = imported(List<Series>) | checked(Check)
 
 pub Change is Bytes { is_saved = true }
 
+pub spec fn Series.gives(self, name: Str, at: Moment, raw: Measured) -> Bool {
+  @electrode == name and any reading in @readings { reading.at == at and reading.raw == raw }
+}
+
+pub spec fn Change.gives_reading(self, name: Str, at: Moment, raw: Measured) -> Bool {
+  self is :imported(all) and any series in all { series.gives(name, at, raw) }
+}
+
+pub spec fn Change.gives_check(self, name: Str, at: Moment, verdict: Verdict) -> Bool {
+  self is :checked(check)
+    and check.electrode == name
+    and check.at == at
+    and check.verdict == verdict
+}
+
 // A change gave a second, different value for one electrode and time.
 pub type Conflict =
   | reading(electrode: Text, given: Reading, stored: Measured)
   | check(given: Check, stored: Verdict)
 
 pub type History { pub readonly electrodes: Map<Text, Electrode> }
+  // An electrode is only known by its readings and checks.
+  claim every _, electrode in @electrodes { electrode.readings.size + electrode.checks.size > 0 }
 
-pub fn History.new() -> History { History { electrodes: Map() } }
+pub fn History.new() -> History {
+  claim result.electrodes.is_empty()
+
+  History { electrodes: Map() }
+}
 
 pub fn History.raw(self, name: Str, at: Moment) -> Measured? {
   electrode = try @electrodes.get(name)
@@ -56,6 +77,12 @@ pub fn History.without_repeats(self, change: Change) -> Change {
     }
   }
 
+  // Nothing is added, and no stored reading is left in.
+  claim every name: Text, at: Moment, raw: Measured {
+    result.gives_reading(name, at, raw)
+      == (change.gives_reading(name, at, raw) and @raw(name, at) != raw)
+  }
+
   match change {
     :checked(check) => :checked(check)
     :imported(all) => :imported(all.map(series => Series {
@@ -77,6 +104,19 @@ pub fn History.apply(edit self, change: Change) -> Int fails Conflict {
 
   claim every name: Text, at: Moment {
     if (old self).verdict(name, at) is some(verdict) { @verdict(name, at) == verdict }
+  }
+
+  // Nothing is stored that the change didn't give.
+  claim every name: Text, at: Moment {
+    if @raw(name, at) is some(raw) {
+      (old self).raw(name, at) == raw or change.gives_reading(name, at, raw)
+    }
+  }
+
+  claim every name: Text, at: Moment {
+    if @verdict(name, at) is some(verdict) {
+      (old self).verdict(name, at) == verdict or change.gives_check(name, at, verdict)
+    }
   }
 
   // A change is only journaled if it added something, so one that didn't must have had no effect.
@@ -111,15 +151,37 @@ pub fn History.apply(edit self, change: Change) -> Int fails Conflict {
     :checked(check) => if @add_check(check) { 1 } else { 0 }
     :imported(all) => {
       var added = 0
-      for series in all {
-        for reading in series.readings {
-          if @add_reading(series.electrode, reading) { added += 1 }
-        }
-      }
-
+      for series in all { added += @add_series(series) }
       added
     }
   }
+}
+
+// Returns how many of the readings were new.
+fn History.add_series(edit self, series: Series) -> Int {
+  claim every name: Text, at: Moment { @verdict(name, at) == (old self).verdict(name, at) }
+  claim every name: Text, at: Moment {
+    @raw(name, at) == (old self).raw(name, at)
+      or ((old self).raw(name, at) is none
+        and @raw(name, at) is some(raw)
+        and series.gives(name, at, raw))
+  }
+
+  claim if succeeds {
+    every reading in series.readings { @raw(series.electrode, reading.at) == reading.raw }
+  }
+
+  claim if succeeds { result >= 0 }
+  claim if succeeds and result == 0 {
+    every name: Text, at: Moment { @raw(name, at) == (old self).raw(name, at) }
+  }
+
+  var added = 0
+  for reading in series.readings {
+    if @add_reading(series.electrode, reading) { added += 1 }
+  }
+
+  added
 }
 
 // Returns whether the reading was new.

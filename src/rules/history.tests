@@ -45,3 +45,13 @@ test "a name has no space at its ends, and nothing invisible" {
   expect is_name(each("A", "Tank 4, north", "Süd-1"))
   expect not is_name(each("", " A", "A ", "A\u{a0}", "A\nB", "A\u{1b}"))
 }
+
+test "only the readings that are stored already are left out of an import" {
+  var history = History.new()
+  _ = history.apply(one_reading("A", 1, -850))
+  expect history.without_repeats(one_reading("A", 1, -850))
+    == :imported([Series { electrode: "A", readings: [] }])
+
+  other = each(one_reading("B", 1, -850), one_reading("A", 2, -850), one_reading("A", 1, -851))
+  expect history.without_repeats(other) == other
+}
