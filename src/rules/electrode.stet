@@ -37,6 +37,7 @@ pub fn Electrode.add_reading(edit self, at: Moment, raw: Measured) -> Measured? 
     other == at or @readings.get(other) == (old self).readings.get(other)
   }
 
+  claim @readings.size == old @readings.size + if result is none { 1 } else { 0 }
   claim identical(@checks, old @checks)
 
   if @readings.get(at) is some(stored) { return stored }
@@ -52,6 +53,7 @@ pub fn Electrode.add_check(edit self, at: Moment, verdict: Verdict) -> Verdict? 
     other == at or @checks.get(other) == (old self).checks.get(other)
   }
 
+  claim @checks.size == old @checks.size + if result is none { 1 } else { 0 }
   claim identical(@readings, old @readings)
 
   if @checks.get(at) is some(stored) { return stored }

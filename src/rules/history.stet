@@ -65,6 +65,26 @@ pub fn History.verdict(self, name: Str, at: Moment) -> Verdict? {
   electrode.checks.get(at)
 }
 
+// How many readings and checks there are, of all the electrodes together.
+pub spec fn History.size(self) -> Int {
+  @electrodes.values().sum(electrode => electrode.readings.size + electrode.checks.size)
+}
+
+// A change may be stored unless it would give one electrode two values for the same time, whether
+// the other is stored already or is in the same import.
+pub spec fn History.accepts(self, change: Change) -> Bool {
+  match change {
+    :checked(check) =>
+      @verdict(check.electrode, check.at) is not some(stored) or stored == check.verdict
+    :imported(_) => every name: Text, at: Moment, raw: Measured, other: Measured {
+      if change.gives_reading(name, at, raw)
+          and (@raw(name, at) == other or change.gives_reading(name, at, other)) {
+        other == raw
+      }
+    }
+  }
+}
+
 // Leaves out of an import the readings that are stored already, since a logger's downloads overlap.
 pub fn History.without_repeats(self, change: Change) -> Change {
   // Nothing else is left out.
@@ -97,6 +117,9 @@ pub fn History.without_repeats(self, change: Change) -> Change {
 // Applies a change, and returns how many readings or checks were new. After a conflict, part of an
 // import may have been applied, so the history must be thrown away.
 pub fn History.apply(edit self, change: Change) -> Int fails Conflict {
+  // Only a contradiction is refused.
+  claim succeeds == (old self).accepts(change)
+
   // No change alters or loses a stored reading or check.
   claim every name: Text, at: Moment {
     if (old self).raw(name, at) is some(raw) { @raw(name, at) == raw }
@@ -118,6 +141,9 @@ pub fn History.apply(edit self, change: Change) -> Int fails Conflict {
       (old self).verdict(name, at) == verdict or change.gives_check(name, at, verdict)
     }
   }
+
+  // The count is exactly how much the history grew by.
+  claim if succeeds { result == @size() - (old self).size() }
 
   // A change is only journaled if it added something, so one that didn't must have had no effect.
   claim if succeeds { result >= 0 }
@@ -171,7 +197,13 @@ fn History.add_series(edit self, series: Series) -> Int {
     every reading in series.readings { @raw(series.electrode, reading.at) == reading.raw }
   }
 
-  claim if succeeds { result >= 0 }
+  claim if fails {
+    any reading in series.readings {
+      @raw(series.electrode, reading.at) is some(stored) and stored != reading.raw
+    }
+  }
+
+  claim if succeeds { result >= 0 and result == @size() - (old self).size() }
   claim if succeeds and result == 0 {
     every name: Text, at: Moment { @raw(name, at) == (old self).raw(name, at) }
   }
@@ -186,6 +218,10 @@ fn History.add_series(edit self, series: Series) -> Int {
 
 // Returns whether the reading was new.
 fn History.add_reading(edit self, name: Str, reading: Reading) -> Bool {
+  claim if succeeds {
+    @size() == (old self).size() + if result { 1 } else { 0 }
+  }
+
   edit electrode = @electrodes.get_or_insert_by(name, () => Electrode.new())
   stored = electrode.add_reading(reading.at, reading.raw) else return true
   if stored != reading.raw { fail Conflict.reading(name, reading, stored) }

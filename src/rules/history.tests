@@ -55,3 +55,13 @@ test "only the readings that are stored already are left out of an import" {
   other = each(one_reading("B", 1, -850), one_reading("A", 2, -850), one_reading("A", 1, -851))
   expect history.without_repeats(other) == other
 }
+
+test "an import may repeat itself, but may not contradict itself" {
+  first = Series { electrode: "A", readings: [Reading { at: hour(1), raw: -850 }] }
+  clash = Series { electrode: "A", readings: [Reading { at: hour(1), raw: -850.001 }] }
+  var history = History.new()
+  expect history.apply(:imported([first, first, Series { ..clash, electrode: "B" }])) == 2
+
+  history = History.new()
+  expect history.apply(:imported([first, clash])) fails Conflict.reading("A", _, -850)
+}
