@@ -7,6 +7,7 @@ pub module
 import bytes
 import error
 import io
+import rules/electrode { Measured, Verdict }
 import rules/history { Change, History }
 import server/wal
 
@@ -21,9 +22,38 @@ pub type NeedsRoom {}
 // A crash during the first change can leave an empty journal, which has to look the same as none.
 pub type NoStore {}
 
+// In a function's claims, these two ask about the records that it has read from the journal so far.
+spec fn has_reading(name: Str, at: Moment, raw: Measured) -> Bool {
+  any bytes.try_decode<Change>(_) returned some(change) { change.gives_reading(name, at, raw) }
+}
+
+spec fn has_check(name: Str, at: Moment, verdict: Verdict) -> Bool {
+  any bytes.try_decode<Change>(_) returned some(change) { change.gives_check(name, at, verdict) }
+}
+
+// The history has every reading and check of those records, and nothing else.
+spec fn is_replayed(history: History) -> Bool {
+  (every name: Text, at: Moment, raw: Measured {
+    (history.raw(name, at) == raw) == has_reading(name, at, raw)
+  })
+    and every name: Text, at: Moment, verdict: Verdict {
+      (history.verdict(name, at) == verdict) == has_check(name, at, verdict)
+    }
+}
+
 // Replays the journal, and changes no file. It waits while another command is saving a change.
 pub fn load(folder: Path) -> History {
   claim never uses files except [files.read, io.lock]
+  claim if succeeds { wal.read(folder, log_name) returned _ }
+  claim if succeeds { replay never returned false }
+  claim if succeeds { is_replayed(result) }
+
+  // A journal that could be read is only turned down if there's nothing in it.
+  claim if fails and wal.read returned _ {
+    every name: Text, at: Moment, raw: Measured, verdict: Verdict {
+      not has_reading(name, at, raw) and not has_check(name, at, verdict)
+    }
+  }
 
   _lock = io.lock("{folder}/", shared: true) catch io.Error { reason: :missing, .. } {
     fail NoStore {}
@@ -90,6 +120,26 @@ pub fn commit(folder: Path, change: Change) -> Committed {
 
 // Returns false if the record isn't a change that this history can take.
 fn replay(edit history: History, record: [u8]) -> Bool {
+  // No record is passed over, and none that the history can take is turned down.
+  claim bytes.try_decode<Change>.calls.size == 1
+  claim any bytes.try_decode<Change>(given) returned decoded {
+    given == record and result == (decoded is some(change) and (old history).accepts(change))
+  }
+
+  claim if result {
+    every name: Text, at: Moment, raw: Measured {
+      (history.raw(name, at) == raw)
+        == ((old history).raw(name, at) == raw or has_reading(name, at, raw))
+    }
+  }
+
+  claim if result {
+    every name: Text, at: Moment, verdict: Verdict {
+      (history.verdict(name, at) == verdict)
+        == ((old history).verdict(name, at) == verdict or has_check(name, at, verdict))
+    }
+  }
+
   change = bytes.try_decode<Change>(record) else return false
   _ = history.apply(change) catch _ { return false }
   true
