@@ -69,7 +69,9 @@ test "a refused import stores none of its rows" with scenarios {
     _ = output_of("import spring.csv")
     good = "{readings_header}C,2026-01-01T00:00:00Z,1\n"
     write_file("more.csv", good + row)
+    journal = journal_bytes()
     expect run_command("store import more.csv") == refusal(message)
+    expect journal_bytes() == journal
     write_file("more.csv", good)
     expect output_of("import more.csv") == "imported 1 reading, and skipped 0 repeats\n"
   })

@@ -70,6 +70,16 @@ pub spec fn History.size(self) -> Int {
   @electrodes.values().sum(electrode => electrode.readings.size + electrode.checks.size)
 }
 
+// Everything that the change gives is stored already.
+pub spec fn History.holds(self, change: Change) -> Bool {
+  match change {
+    :checked(check) => @verdict(check.electrode, check.at) == check.verdict
+    :imported(all) => every series in all {
+      every reading in series.readings { @raw(series.electrode, reading.at) == reading.raw }
+    }
+  }
+}
+
 // A change may be stored unless it would give one electrode two values for the same time, whether
 // the other is stored already or is in the same import.
 pub spec fn History.accepts(self, change: Change) -> Bool {
@@ -146,7 +156,7 @@ pub fn History.apply(edit self, change: Change) -> Int fails Conflict {
   claim if succeeds { result == @size() - (old self).size() }
 
   // A change is only journaled if it added something, so one that didn't must have had no effect.
-  claim if succeeds { result >= 0 }
+  claim if succeeds { result >= 0 and (result == 0) == (old self).holds(change) }
   claim if succeeds and result == 0 {
     every name: Text, at: Moment {
       @raw(name, at) == (old self).raw(name, at)
@@ -206,6 +216,10 @@ fn History.add_series(edit self, series: Series) -> Int {
   claim if succeeds { result >= 0 and result == @size() - (old self).size() }
   claim if succeeds and result == 0 {
     every name: Text, at: Moment { @raw(name, at) == (old self).raw(name, at) }
+  }
+
+  claim if succeeds and result > 0 {
+    any reading in series.readings { (old self).raw(series.electrode, reading.at) is none }
   }
 
   var added = 0

@@ -8,7 +8,7 @@ import bytes
 import error
 import io
 import rules/electrode { Measured, Verdict }
-import rules/history { Change, History }
+import rules/history { Change, Conflict, History }
 import server/wal
 
 const log_name = "journal"
@@ -104,18 +104,70 @@ pub fn commit(folder: Path, change: Change) -> Committed {
     last History.apply(_, applied) returned _ and bytes.spells(record, applied)
   }
 
+  // The change is judged against the whole journal, and only `save` adds to that.
+  claim before save(_, _, _) {
+    wal.open_blocking(folder, log_name) returned _ and replay never returned false
+  }
+
+  claim before save(_, stored, given) { given == change and is_replayed(stored) }
+  claim never uses files except [
+    io.make_folders,
+    io.lock,
+    wal.open_blocking,
+    wal.BlockingLog.repair,
+    save,
+  ]
+  claim if succeeds {
+    last save(_, updated, _) returned added
+      and added == result.added
+      and identical(updated, result.history)
+  }
+
+  // It has no reason of its own to turn a change down.
+  claim if fails {
+    io.make_folders failed _
+      or io.lock failed _
+      or wal.open_blocking failed _
+      or wal.BlockingLog.repair returned false
+      or save failed _
+  }
+
   io.make_folders(folder)
   _lock = io.lock("{folder}/")
   var history = History.new()
   var log = wal.open_blocking(folder, log_name, record => replay(edit history, record))
   if not log.repair() { fail NeedsRoom {} }
 
-  // Applying it first keeps a change that would be refused out of the journal. If the append fails,
-  // this history is dropped.
+  added = save(edit log, edit history, change)
+  Committed { history, added }
+}
+
+// Applies a change to the log's history and appends what's new in it. Returns how much that was.
+// After a failure, the history must be thrown away.
+fn save(edit log: wal.BlockingLog, edit history: History, change: Change) -> Int {
+  claim never uses files except [wal.BlockingLog.append]
+
+  // A change that's refused, or that's stored already, appends nothing.
+  claim before wal.BlockingLog.append(_, _) {
+    (old history).accepts(change) and not (old history).holds(change)
+  }
+
+  // Any other change is saved, unless the log fails.
+  claim (fails Conflict) == not (old history).accepts(change)
+  claim succeeds == ((old history).accepts(change) and wal.BlockingLog.append never failed)
+  claim if succeeds {
+    (wal.BlockingLog.append returned _) == not (old history).holds(change)
+  }
+
+  // The count is exact.
+  claim if succeeds { result == history.size() - (old history).size() }
+  claim if succeeds { (result == 0) == (old history).holds(change) }
+
+  // Applying it first keeps a change that would be refused out of the journal.
   fresh = history.without_repeats(change)
   added = history.apply(fresh)
   if added > 0 { log.append(bytes.encode(fresh)) }
-  Committed { history, added }
+  added
 }
 
 // Returns false if the record isn't a change that this history can take.
