@@ -4,10 +4,12 @@
 // in a history is ever replaced, so a checkpoint would save nothing, and none is made.
 pub module
 
+part sessions
+
 import bytes
 import error
 import io
-import rules/electrode { Measured, Verdict }
+import rules/electrode { Correction, Measured, Verdict }
 import rules/history { Change, Conflict, History }
 import server/wal
 
@@ -159,15 +161,45 @@ fn save(edit log: wal.BlockingLog, edit history: History, change: Change) -> Int
     (wal.BlockingLog.append returned _) == not (old history).holds(change)
   }
 
-  // The count is exact.
+  // The history gains exactly what the change gives, and the count says how much that was.
+  claim if succeeds {
+    every name: Text, at: Moment, raw: Measured, verdict: Verdict {
+      (history.raw(name, at) == raw)
+          == ((old history).raw(name, at) == raw or change.gives_reading(name, at, raw))
+        and (history.verdict(name, at) == verdict)
+          == ((old history).verdict(name, at) == verdict or change.gives_check(name, at, verdict))
+    }
+  }
+
   claim if succeeds { result == history.size() - (old history).size() }
   claim if succeeds { (result == 0) == (old history).holds(change) }
 
+  // What's appended is the record that `prepare` made, which is what sessions.stet replays.
+  claim prepare.calls.size == 1
+  claim before prepare(stored, given) { identical(stored, old history) and given == change }
+  claim before wal.BlockingLog.append(_, record) {
+    last prepare(_, _) returned prepared and prepared.record == record
+  }
+
+  claim if succeeds {
+    last prepare(updated, _) returned prepared
+      and identical(updated, history)
+      and (wal.BlockingLog.append returned _) == (prepared.record is not none)
+  }
+
   // Applying it first keeps a change that would be refused out of the journal.
+  prepared = prepare(edit history, change)
+  if prepared.record is some(record) { log.append(record) }
+  prepared.added
+}
+
+// How many readings or checks a change added, and the record of them, unless there were none.
+data Prepared { added: Int, record: List<u8>? }
+
+fn prepare(edit history: History, change: Change) -> Prepared fails Conflict {
   fresh = history.without_repeats(change)
   added = history.apply(fresh)
-  if added > 0 { log.append(bytes.encode(fresh)) }
-  added
+  Prepared { added, record: if added > 0 { bytes.encode(fresh) } else { none } }
 }
 
 // Returns false if the record isn't a change that this history can take.
@@ -195,14 +227,4 @@ fn replay(edit history: History, record: [u8]) -> Bool {
   change = bytes.try_decode<Change>(record) else return false
   _ = history.apply(change) catch _ { return false }
   true
-}
-
-// Replaying a change's record does exactly what applying the change did.
-pub fn replay_repeats_the_session(history: History, change: Change) -> ProofOnly<Bool> {
-  claim result
-
-  var session = copy history, replayed = copy history
-  _ = session.apply(change) catch _ { return proof_only(true) }
-  was_taken = replay(edit replayed, bytes.encode(change))
-  proof_only(was_taken and identical(replayed, session))
 }
