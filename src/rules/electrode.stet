@@ -156,10 +156,29 @@ pub fn Electrode.corrections(self) -> List<Correction> {
     @checks.get(correction.checked_at) == :failed(correction.offset)
   }
 
-  @checks.iter().filter_map((checked_at, verdict) => match verdict {
+  claim every checked_at: Moment, offset: Measured {
+    if @checks.get(checked_at) == :failed(offset) { result.has(Correction { checked_at, offset }) }
+  }
+
+  claim every i in 1..result.size { result[i - 1].checked_at < result[i].checked_at }
+
+  listed = @checks.iter().filter_map((checked_at, verdict) => match verdict {
     :passed => none
     :failed(offset) => some(Correction { checked_at, offset })
   })
+
+  spec entries = @checks.entries()
+  prove every entry in entries {
+    if entry.value is :failed(offset) { listed.has(Correction { checked_at: entry.key, offset }) }
+  }
+
+  prove every at: Moment {
+    if @checks.get(at) is some(verdict) {
+      sorted.index_of(entries, at) >= 0 and entries[sorted.index_of(entries, at)].value == verdict
+    }
+  }
+
+  listed
 }
 
 // Lists the readings that a correction applies to, oldest first.
@@ -167,7 +186,9 @@ pub fn Electrode.touched_by(self, correction: Correction) -> List<CorrectedReadi
   proved require @checks.get(correction.checked_at) == :failed(correction.offset)
 
   claim every reading in result {
-    @readings.get(reading.at) == reading.raw and reading.correction == correction
+    @readings.get(reading.at) == reading.raw
+      and reading.correction == correction
+      and @is_due(reading.at, correction)
   }
 
   claim every at: Moment {
@@ -175,6 +196,8 @@ pub fn Electrode.touched_by(self, correction: Correction) -> List<CorrectedReadi
       any reading in result { reading.at == at }
     }
   }
+
+  claim every i in 1..result.size { result[i - 1].at < result[i].at }
 
   var earlier = @checks.iter().less_than(correction.checked_at).descending()
   @corrected(Period { start: earlier.next()?.key, end: correction.checked_at })

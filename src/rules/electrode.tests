@@ -72,3 +72,11 @@ test "the largest reading takes the largest offset" {
   expect CorrectedReading { at: hour(0), raw: largest, correction }.value()
     == 1_999_999_999_999_999.998
 }
+
+test "every failing check is a correction, even with no offset and no readings" {
+  electrode = with_checks([(30, :failed(0)), (20, :passed), (-10, :failed(0.001))])
+  expect electrode.corrections() == [
+    Correction { checked_at: hour(-10), offset: 0.001 },
+    Correction { checked_at: hour(30), offset: 0 },
+  ]
+}
