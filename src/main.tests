@@ -131,6 +131,7 @@ test "a range has the whole of its first and last days" with scenarios {
     expect column_of("list --to 2024-02-28", 2) == ["0.000", "1.000"]
     expect column_of("list --from 2024-03-01 --to 9999-12-31", 2) == ["4.000", "5.000"]
     expect output_of("list --from 2025-01-01 --to 2025-12-31") == list_header
+    expect column_of("list --from 0000-01-01 --to 0000-01-01", 2) == ["0.000"]
     expect run_command("store list --from 2024-03-01 --to 2024-02-29").exit_code == 2
   })
 }

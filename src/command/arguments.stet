@@ -52,6 +52,16 @@ fn are_in_order(first: time.Date?, last: time.Date?) -> Bool {
 }
 
 fn Listing.period(self) -> Period {
+  // It has exactly the times whose UTC date is in the range. Times that can be stored are those of
+  // the years 0 to 9999.
+  claim every at: Moment {
+    if time.min_millis <= at.ms() <= time.max_millis {
+      result.covers(at)
+        == ((@first is not some(first) or first <= time.date(at))
+          and (@last is not some(last) or time.date(at) <= last))
+    }
+  }
+
   Period {
     start: @first.map(day => day.start_of_day()),
     end: @last.map(day => day.start_of_day() + 24h),
@@ -77,6 +87,10 @@ pub fn run() -> u8 {
 }
 
 fn dispatch(store: Path, command: Command) {
+  claim if command is :list(listing) {
+    reports.list(store, listing.electrode, listing.period()) called
+  }
+
   match command {
     :import_file(file) => changes.import_file(store, file)
     :check(electrode, checked, outcome) =>
