@@ -1,3 +1,8 @@
+import io
 import command/arguments
+import storage/journal
+
+// Nothing writes to a file but `commit`, so its claims cover every change to a store.
+claim never uses files except [files.read, io.lock, journal.commit]
 
 fn main() -> u8 { arguments.run() }

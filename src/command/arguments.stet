@@ -5,6 +5,7 @@ import cli
 import time
 import rules/electrode { Measured, Period, Verdict }
 import rules/history { Check, Name }
+import storage/journal
 import ./changes
 import ./reports
 import ./times
@@ -87,6 +88,8 @@ pub fn run() -> u8 {
 }
 
 fn dispatch(store: Path, command: Command) {
+  // A report never changes the store.
+  claim if command is :list(_) | :corrections(_) | :touched(_, _) { journal.commit never called }
   claim if command is :list(listing) {
     reports.list(store, listing.electrode, listing.period()) called
   }

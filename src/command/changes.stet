@@ -10,6 +10,14 @@ import ./logger_file
 import ./times
 
 pub fn import_file(store: Path, file: cli.File) {
+  // An import is only confirmed once all that was read from the file has been committed.
+  claim before Console.print(_) {
+    last logger_file.parse(_) returned all and journal.commit(store, :imported(all)) returned _
+  }
+
+  claim journal.commit.calls.size <= 1
+  claim if succeeds { Console.print called }
+
   text = io.read_text(file.path()) catch e { fail Failure.broken(e.unquoted()) }
   all = logger_file.parse(text) catch bad {
     fail Failure.refused("{file.text()}, line {bad.line}: {bad.problem}. Nothing was imported")
@@ -23,6 +31,11 @@ pub fn import_file(store: Path, file: cli.File) {
 }
 
 pub fn record_check(store: Path, check: Check) {
+  // A check is only confirmed once it has been committed.
+  claim before Console.print(_) { journal.commit(store, :checked(check)) returned _ }
+  claim journal.commit.calls.size <= 1
+  claim if succeeds { Console.print called }
+
   committed = commit(store, :checked(check))
   electrode = committed.history.electrodes[check.electrode]
   if electrode.readings.is_empty() {

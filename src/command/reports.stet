@@ -79,6 +79,17 @@ fn name_cell(name: Str) -> Text {
 }
 
 fn chosen_names(history: History, only: Text?) -> List<Text> {
+  claim fails == (only is some(name) and not history.electrodes.has(name))
+  claim if succeeds {
+    every name: Text {
+      result.has(name) == (history.electrodes.has(name) and (only is none or only == name))
+    }
+  }
+
+  claim if succeeds {
+    every i in 1..result.size { result[i - 1] < result[i] }
+  }
+
   name = only else return history.electrodes.keys().sorted()
   if not history.electrodes.has(name) { fail unknown_electrode(name) }
 
