@@ -1,4 +1,5 @@
 // These tests run the real main on a simulated machine.
+import arrays
 import server/scenarios {
   CommandResult, check_all_or_nothing, check_concurrent, read_file_bytes, remove_file, run_command,
   write_file,
@@ -275,109 +276,231 @@ test "only a failing check has touched readings" with scenarios {
   })
 }
 
-// A model, written from the spec's words. With so few names, days and values, steps often collide.
+// A model, written from the spec's words. It counts times in microseconds from the start of January
+// 2026, and potentials in microvolts, and shares no parsing or printing with the program.
 type Site = a | b
-type Day = Int where 1 <= it <= 6
-type Value = Int where -2 <= it <= 2
-data Row { site: Site, day: Day, mv: Value }
-data Visit { site: Site, day: Day, offset: Value? }
-type Rows = List<Row> where it.size <= 4
-type Step = load(Rows) | visit(Visit)
-type Steps = List<Step> where it.size <= 12
-
+data Row { site: Site, at: Int, microvolts: Int }
+data Visit { site: Site, at: Int, offset: Int? }
 type Model { rows: List<Row> = [], visits: List<Visit> = [] }
 
-// Returns whether the step is accepted.
-fn Model.take_step(edit self, step: Step) -> Bool {
-  match step {
-    :load(rows) => {
-      both = @rows + rows
-      if both.any(x => both.any(y => x.site == y.site and x.day == y.day and x.mv != y.mv)) {
-        return false
-      }
+// Returns how many of the rows were new, or none if they're refused.
+fn Model.add_rows(edit self, rows: List<Row>) -> Int? {
+  both = @rows + rows
+  if both.any(x => both.any(y => x.site == y.site and x.at == y.at and x != y)) { return none }
+  before = @rows.size
+  for row in rows { _ = @rows.push_unique(row) }
+  @rows.size - before
+}
 
-      for row in rows {
-        if not @rows.has(row) { @rows.push(row) }
-      }
-    }
-    :visit(visit) => {
-      if @visits.has(visit) { return true }
-      if @visits.any(other => other.site == visit.site and other.day == visit.day) { return false }
-      @visits.push(visit)
-    }
-  }
-
-  true
+// Returns 1 if the visit was new, 0 if it wasn't, and none if it's refused.
+fn Model.add_visit(edit self, visit: Visit) -> Int? {
+  if @visits.has(visit) { return 0 }
+  if @visits.any(other => other.site == visit.site and other.at == visit.at) { return none }
+  @visits.push(visit)
+  1
 }
 
 // The first failure after the row, unless the row is from before the last pass before that failure.
 fn Model.failure_for(self, row: Row) -> Visit? {
   own = @visits.filter(visit => visit.site == row.site)
-  failures = own.filter(visit => visit.offset is not none and visit.day > row.day)
-  failure = try failures.min_by(visit => visit.day)
-  passes = own.filter(visit => visit.offset is none and visit.day < failure.day)
-  if passes.any(pass => row.day < pass.day) { none } else { failure }
+  failures = own.filter(visit => visit.offset is not none and visit.at > row.at)
+  failure = try failures.min_by(visit => visit.at)
+  passes = own.filter(visit => visit.offset is none and visit.at < failure.at)
+  if passes.any(pass => row.at < pass.at) { none } else { failure }
 }
 
-fn noon(day: Int) -> Text { "2026-01-0{day}T12:00:00Z" }
+fn Model.touched_by(self, visit: Visit) -> List<Row> {
+  @rows.filter(row => @failure_for(row) == visit).sorted_by(row => row.at)
+}
+
+const micros_per_day = 86_400_000_000
+
+table Zone | suffix: Str | minutes: Int {
+  utc      | "Z"         | 0
+  west     | "-06:00"    | -360
+  east     | "+13:45"    | 825
+}
+
+fn date_text(day: Int) -> Text { "2026-01-{(day + 1).zero_pad(2)}" }
+
+fn time_text(at: Int, zone: Zone = :utc) -> Text {
+  local = at + zone.minutes * 60_000_000
+  (seconds, micros) = (local % micros_per_day / 1_000_000, local % 1_000_000)
+  clock = [seconds / 3600, seconds / 60 % 60, seconds % 60].map(part => part.zero_pad(2)).join(":")
+  fraction = ".{micros.zero_pad(6)}".trim_suffix("000").trim_suffix(".000")
+  "{date_text(local / micros_per_day)}T{clock}{fraction}{zone.suffix}"
+}
+
+fn mv_text(microvolts: Int) -> Text {
+  sign = if microvolts < 0 { "-" } else { "" }
+  "{sign}{microvolts.abs() / 1000}.{(microvolts.abs() % 1000).zero_pad(3)}"
+}
+
+fn counted(count: Int, noun: Str) -> Text { "{count} {noun}{if count == 1 { "" } else { "s" }}" }
 
 fn Model.table_of(self, rows: [Row]) -> Text {
   var lines = Text(list_header)
-  for row in rows.sorted_by(each_row => (Int(each_row.site), each_row.day)) {
-    lines.add("{row.site.name},{noon(row.day)},{row.mv}.000,")
+  for row in rows.sorted_by(each_row => (Int(each_row.site), each_row.at)) {
+    lines.add("{row.site.name},{time_text(row.at)},{mv_text(row.microvolts)},")
     if @failure_for(row) is some(failure) and failure.offset is some(offset) {
-      lines.add("{offset}.000,{row.mv + offset}.000,{noon(failure.day)}\n")
+      lines.add("{mv_text(offset)},{mv_text(row.microvolts + offset)},{time_text(failure.at)}\n")
     } else {
-      lines.add(",{row.mv}.000,\n")
+      lines.add(",{mv_text(row.microvolts)},\n")
     }
   }
 
   lines
 }
 
-fn run_step(step: Step) -> CommandResult {
-  match step {
-    :load(rows) => {
-      lines = rows.map(row => "{row.site.name},{noon(row.day)},{row.mv}\n")
-      write_file("rows.csv", readings_header + lines.join(""))
-      run_command("store import rows.csv")
-    }
-    :visit(visit) => {
-      verdict: Text = if visit.offset is some(offset) { "failed {offset}" } else { "passed" }
-      run_command("store check {visit.site.name} {noon(visit.day)} {verdict}")
-    }
+fn Model.summary_of(self, visits: [Visit]) -> Text {
+  var lines = Text(corrections_header)
+  for visit in visits.sorted_by(each_visit => (Int(each_visit.site), each_visit.at)) {
+    offset = visit.offset else continue
+    times = @touched_by(visit).map(row => time_text(row.at))
+    lines.add("{visit.site.name},{time_text(visit.at)},{mv_text(offset)},{times.size},")
+    lines.add("{times.first() else ""},{times.last() else ""}\n")
+  }
+
+  lines
+}
+
+// Steps pick their times and values from a palette. With so few of each, they often collide.
+data Palette { times: [Int; 6], values: [Int; 5] }
+type TimeIndex = Int where 0 <= it < 6
+type ValueIndex = Int where 0 <= it < 5
+data RowPick { site: Site, time: TimeIndex, zone: Zone, value: ValueIndex }
+data VisitPick { site: Site, time: TimeIndex, zone: Zone, offset: ValueIndex? }
+type RowPicks = List<RowPick> where it.size <= 4
+type Step = load(RowPicks) | visit(VisitPick)
+type Steps = List<Step> where it.size <= 12
+
+// Runs a command that should add this much to the store, or else be refused, and returns what it
+// printed. The journal has to change if, and only if, something is added.
+fn run_change(command: Str, added: Int?) -> Text {
+  before = read_file_bytes("store/journal.0").map(_ => journal_bytes())
+  outcome = run_command("store {command}")
+  expect outcome.exit_code == if added is none { 1 } else { 0 }
+  if before is some(journal) { expect (journal_bytes() != journal) == ((added else 0) > 0) }
+  outcome.stdout
+}
+
+fn Model.run_import(edit self, picks: RowPicks, palette: Palette) {
+  var rows = List<Row>(), file = Text(readings_header)
+  for pick in picks {
+    (at, microvolts) = (palette.times[pick.time], palette.values[pick.value])
+    rows.push(Row { site: pick.site, at, microvolts })
+    typed = mv_text(microvolts).trim_suffix(".000")
+    file.add("{pick.site.name},{time_text(at, pick.zone)},{typed}\n")
+  }
+
+  write_file("rows.csv", file)
+  added = @add_rows(rows)
+  expect run_change("import rows.csv", added) == match added {
+    none => ""
+    some(new) =>
+      "imported {counted(new, "reading")}, and skipped {counted(rows.size - new, "repeat")}\n"
   }
 }
 
-test "the commands agree with a plain model" (steps: Steps, first: Day, last: Day) with scenarios {
+fn Model.run_check(edit self, pick: VisitPick, palette: Palette) {
+  at = palette.times[pick.time]
+  visit = Visit { site: pick.site, at, offset: pick.offset.map(index => palette.values[index]) }
+  added = @add_visit(visit)
+  var typed = "passed", told = "passed"
+  if visit.offset is some(offset) {
+    typed = "failed {mv_text(offset).trim_suffix(".000")}"
+    corrected = counted(@touched_by(visit).size, "reading")
+    told = "failed with an offset of {mv_text(offset)} mV, which corrects {corrected}"
+  }
+
+  printed = run_change("check {visit.site.name} {time_text(at, pick.zone)} {typed}", added)
+  expect printed == match added {
+    none => ""
+    some(0) => "already recorded: at {time_text(at)}, {visit.site.name} {told}\n"
+    some(_) => "recorded: at {time_text(at)}, {visit.site.name} {told}\n"
+  }
+}
+
+type Day = Int where 1 <= it <= 6
+data Query { site: Site, first: Day, last: Day }
+
+fn Model.compare_reports(self, query: Query) {
+  if @rows.is_empty() and @visits.is_empty() {
+    expect run_command("store list") == refusal("nothing has been stored in that folder")
+    return
+  }
+
+  expect output_of("list") == @table_of(@rows)
+  (low, high) = (min(query.first, query.last), max(query.first, query.last))
+  (from, to) = ("--from {date_text(low)}", "--to {date_text(high)}")
+  in_range = @rows.filter(row => low <= row.at / micros_per_day <= high)
+  expect output_of("list {from} {to}") == @table_of(in_range)
+  expect output_of("list {from}") == @table_of(@rows.filter(row => low <= row.at / micros_per_day))
+  expect output_of("list {to}") == @table_of(@rows.filter(row => row.at / micros_per_day <= high))
+
+  expect output_of("corrections") == @summary_of(@visits)
+  for visit in @visits.filter(each_visit => each_visit.offset is not none) {
+    expect output_of("touched {visit.site.name} {time_text(visit.at, :west)}")
+      == @table_of(@touched_by(visit))
+  }
+
+  only = "--electrode {query.site.name}"
+  own_visits = @visits.filter(visit => visit.site == query.site)
+  if own_visits.is_empty() and not @rows.any(row => row.site == query.site) {
+    expect run_command("store list {only}")
+      == refusal("the store has no electrode named {query.site.name}")
+    return
+  }
+
+  expect output_of("list {only} {from} {to}")
+    == @table_of(in_range.filter(row => row.site == query.site))
+  expect output_of("corrections {only}") == @summary_of(own_visits)
+}
+
+fn compare_with_model(palette: Palette, steps: Steps, query: Query) {
   with_tool(() => {
     var model = Model {}
     for step in steps {
-      expect run_step(step).exit_code == if model.take_step(step) { 0 } else { 1 }
+      match step {
+        :load(picks) => model.run_import(picks, palette)
+        :visit(pick) => model.run_check(pick, palette)
+      }
     }
 
-    if model.rows.is_empty() and model.visits.is_empty() {
-      expect run_command("store list") == refusal("nothing has been stored in that folder")
-      return
-    }
-
-    expect output_of("list") == model.table_of(model.rows)
-    (low, high) = (min(first, last), max(first, last))
-    expect output_of("list --from 2026-01-0{low} --to 2026-01-0{high}")
-      == model.table_of(model.rows.filter(row => low <= row.day <= high))
-
-    var summary = Text(corrections_header)
-    for visit in model.visits.sorted_by(each_visit => (Int(each_visit.site), each_visit.day)) {
-      offset = visit.offset else continue
-      rows = model.rows.filter(row => model.failure_for(row) == visit)
-      expect output_of("touched {visit.site.name} {noon(visit.day)}") == model.table_of(rows)
-      days = rows.map(row => noon(row.day)).sorted()
-      summary.add("{visit.site.name},{noon(visit.day)},{offset}.000,{rows.size},")
-      summary.add("{days.first() else ""},{days.last() else ""}\n")
-    }
-
-    expect output_of("corrections") == summary
+    model.compare_reports(query)
   })
+}
+
+test "the commands agree with a plain model" (steps: Steps, query: Query) with scenarios {
+  noons = arrays.map([1, 2, 3, 4, 5, 6], day => day * micros_per_day + micros_per_day / 2)
+  compare_with_model(Palette { times: noons, values: [0, 1000, -1000, 2000, -2000] }, steps, query)
+}
+
+// A time at midnight UTC, a microsecond from it, or anywhere in the day.
+type Nudge = Int where -1 <= it <= 1
+type MicroOfDay = Int where 0 <= it < micros_per_day
+type Instant = near_midnight(Day, Nudge) | during(Day, MicroOfDay)
+type Microvolts = Int where -1_000_000_000_000_000_000 < it < 1_000_000_000_000_000_000
+
+fn Instant.micros(self) -> Int {
+  match self {
+    :near_midnight(day, nudge) => day * micros_per_day + nudge
+    :during(day, micros) => day * micros_per_day + micros
+  }
+}
+
+test "they agree for any times and values" (
+  instants: [Instant; 6],
+  values: [Microvolts; 5],
+  steps: Steps,
+  query: Query,
+) with scenarios {
+  times = arrays.map(instants, instant => instant.micros())
+  compare_with_model(
+    Palette { times, values: arrays.map(values, value => Int(value)) },
+    steps,
+    query,
+  )
 }
 
 // These run on a store that `fill_store` has prepared.
