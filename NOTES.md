@@ -31,6 +31,8 @@
   refused, never rounded. A failing check may have an offset of 0.
 - Names are compared exactly, so `re-1` isn't `RE-1`. A name can't be empty, start or end with a
   space, or hold a control character. In a report, one that a spreadsheet would run starts with `'`.
+- A name may start with a dash. `check` and `touched` take it as it is, apart from `-h` and
+  `--help`, and an option takes it as `--electrode=-A`.
 - An imported file is UTF-8. Its columns may come in any order, other columns are ignored, and so
   are spaces around a cell.
 - A check of an electrode that has no readings yet is recorded, with a warning. A report on an

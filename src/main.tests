@@ -205,10 +205,23 @@ test "a check of an electrode with no readings is kept, with a warning" with sce
   })
 }
 
+test "any electrode that can be imported can be checked" with scenarios {
+  name = each("-A", "--north", "-5", "passed", "help", "Tank 4")
+  with_tool(() => {
+    write_file("odd.csv", "{readings_header}{name},2026-03-01T08:00:00Z,-850")
+    _ = output_of("import odd.csv")
+    _ = output_of("check '{name}' 2026-05-15T10:00:00Z failed -12.5")
+    expect column_of("touched '{name}' 2026-05-15T10:00:00Z", 4) == ["-862.500"]
+    expect column_of("list '--electrode={name}'", 4) == ["-862.500"]
+  })
+}
+
 test "a check needs a name, a whole time, a verdict and an exact offset" with scenarios {
   with_tool(() => {
     for operands in [
       "'' 2026-05-15T10:00:00Z passed",
+      "'A ' 2026-05-15T10:00:00Z passed",
+      "--dry-run A 2026-05-15T10:00:00Z passed",
       "A 2026-05-15 passed",
       "A 2026-05-15T10:00:00 passed",
       "A +012026-05-15T10:00:00Z passed",

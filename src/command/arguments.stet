@@ -12,18 +12,26 @@ import ./times
 
 // Keeps reference electrodes' readings in the folder STORE, and corrects them when a check fails.
 data Arguments { store: cli.File, command: Command }
+  where has_valid_name(command),
+    "ELECTRODE can't be empty, start or end with a space, or hold a control character"
 
 type Command =
   // add the readings in a CSV file (electrode,time,potential_mv)
   | import_file(file: cli.File)
   // record a check, ending in `passed` or `failed OFFSET`
-  | check(electrode: Name, time: times.Argument, Outcome)
+  | check(electrode: cli.AnyText, time: times.Argument, Outcome)
   // print corrected readings
   | list(Listing)
   // print each failing check, and the span of readings that it corrects
   | corrections(Selection)
   // print the readings that the failing check at TIME corrects
-  | touched(electrode: Text, time: times.Argument)
+  | touched(electrode: cli.AnyText, time: times.Argument)
+
+// A name may start with a dash, so it's read as an AnyText, which can't have a `where` of its own.
+// Having the user put `--` before it wouldn't do, since that hides `passed` and `failed` too.
+fn has_valid_name(command: Command) -> Bool {
+  command is not :check(typed, _, _) or Name.of(typed.text()) is not none
+}
 
 type Outcome =
   // the electrode agreed with the master electrode
@@ -96,10 +104,12 @@ fn dispatch(store: Path, command: Command) {
 
   match command {
     :import_file(file) => changes.import_file(store, file)
-    :check(electrode, checked, outcome) =>
+    :check(typed, checked, outcome) => {
+      electrode = Name.of(typed.text()) else panic("the name was checked with the arguments")
       changes.record_check(store, Check { electrode, at: checked.at, verdict: outcome.verdict() })
+    }
     :list(listing) => reports.list(store, listing.electrode, listing.period())
     :corrections(selection) => reports.corrections(store, selection.electrode)
-    :touched(electrode, checked) => reports.touched(store, electrode, checked.at)
+    :touched(electrode, checked) => reports.touched(store, electrode.text(), checked.at)
   }
 }
