@@ -62,11 +62,11 @@ pub fn load(folder: Path) -> History {
   }
 
   var history = History.new()
-  wal.read(
-    folder,
-    log_name,
-    record => replay(edit history, record),
-  ) catch error.Error { cause: :missing, .. } {
+  wal.read(folder, log_name, record => {
+    claim last replay(_, record) returned was_taken and result == was_taken
+
+    replay(edit history, record)
+  }) catch error.Error { cause: :missing, .. } {
     if has_written_file(folder) {
       fail error.other("journal.0 or journal.1 is missing from the store")
     }
@@ -125,6 +125,9 @@ pub fn commit(folder: Path, change: Change) -> Committed {
       and identical(updated, result.history)
   }
 
+  // After a crash, even a repeat isn't confirmed until the log can vouch for what it replayed.
+  claim before save(_, _, _) { last wal.BlockingLog.repair returned true }
+
   // It has no reason of its own to turn a change down.
   claim if fails {
     io.make_folders failed _
@@ -137,7 +140,12 @@ pub fn commit(folder: Path, change: Change) -> Committed {
   io.make_folders(folder)
   _lock = io.lock("{folder}/")
   var history = History.new()
-  var log = wal.open_blocking(folder, log_name, record => replay(edit history, record))
+  var log = wal.open_blocking(folder, log_name, record => {
+    claim last replay(_, record) returned was_taken and result == was_taken
+
+    replay(edit history, record)
+  })
+
   if not log.repair() { fail NeedsRoom {} }
 
   added = save(edit log, edit history, change)
