@@ -2,7 +2,7 @@
 import arrays
 import server/scenarios {
   CommandResult, check_all_or_nothing, check_concurrent, read_file_bytes, remove_file, run_command,
-  write_file,
+  set_disk_fault, start_command, write_file,
 }
 
 const readings_header = "electrode,time,potential_mv\n"
@@ -83,6 +83,7 @@ test "a missing file and a wrong command line have their own exit codes" with sc
     expect run_command("store import none.csv")
       == CommandResult { exit_code: 3, stderr: "electrodes: none.csv: no such file or folder\n" }
     expect run_command("store export").exit_code == 2
+    expect run_command("store list --electrode A --electrode B").exit_code == 2
   })
 }
 
@@ -111,6 +112,17 @@ test "readings are listed by electrode and then by time, in UTC" with scenarios 
 
       """
     expect column_of("list --electrode B", 2) == ["7.000", "-900.000"]
+  })
+}
+
+test "every report quotes a name that needs it" with scenarios {
+  with_tool(() => {
+    write_file("odd.csv", "{readings_header}\"=1,2\",2026-03-01T08:00:00Z,0")
+    _ = output_of("import odd.csv")
+    _ = output_of("check =1,2 2026-05-15T10:00:00Z failed 1")
+    for command in ["list", "corrections", "touched =1,2 2026-05-15T10:00:00Z"] {
+      expect output_of(command).lines()[1].starts_with(`"'=1,2",2026-`)
+    }
   })
 }
 
@@ -588,6 +600,50 @@ test "a damaged journal is reported, and is neither read nor added to" with scen
   })
 }
 
+test "no flipped bit in the journal changes a corrected value unnoticed" with scenarios {
+  with_tool(() => {
+    fill_store()
+    (journal, listing) = (journal_bytes(), output_of("list"))
+    var harmless = List<Int>()
+    for at in 0..journal.size {
+      var damaged = copy journal
+      damaged[at] ^= 1 << (at % 8)
+      write_file("store/journal.0", damaged)
+      outcome = run_command("store list")
+      if outcome == CommandResult { stdout: listing } {
+        harmless.push(at)
+      } else {
+        expect outcome
+          == CommandResult { exit_code: 3, stderr: "electrodes: the journal is damaged\n" }
+      }
+    }
+
+    // The last line only notes that the records before it were synced.
+    last_line = journal[..journal.size - 1].find_last('\n') else panic("there are several lines")
+    expect harmless == List.filled_by(journal.size - last_line, n => last_line + n)
+  })
+}
+
+test "a journal that's cut anywhere opens with whole changes, in their order" with scenarios {
+  with_tool(() => {
+    var listings: List<Text> = [""]
+    for command in ["import spring.csv", may_failure, march_pass] {
+      _ = output_of(command)
+      listings.push(output_of("list"))
+    }
+
+    journal = journal_bytes()
+    var seen = List<Text>()
+    for size in 0..=journal.size {
+      write_file("store/journal.0", journal[..size])
+      seen.push(run_command("store list").stdout)
+    }
+
+    seen.dedup()
+    expect seen == listings
+  })
+}
+
 test "a store that has lost one of its files isn't taken for an empty one" with scenarios {
   with_tool(() => {
     fill_store()
@@ -605,5 +661,68 @@ test "a store that has lost one of its files isn't taken for an empty one" with 
       _ = output_of(may_failure)
       expect column_of("list", 4) == ["-850.000", "-864.000", "-865.500", "-900.000"]
     }
+  })
+}
+
+// Starts a change on a slow disk, and returns once its record is written but not yet synced.
+fn start_unsynced(command: Str) -> scenarios.HostProcess {
+  before = journal_bytes()
+  set_disk_fault(:slow(10s))
+  writer = start_command("store {command}")
+  scenarios.wait_for(5m, () => journal_bytes() != before)
+  writer
+}
+
+test "a report waits for a change that's being saved, and then shows it" with scenarios {
+  with_tool(() => {
+    _ = output_of("import spring.csv")
+    writer = start_unsynced(may_failure)
+    reader = start_command("store corrections")
+    expect reader.wait_for_exit(5s) is none and writer.exit_code() is none
+    expect writer.wait_for_exit(5m) == 0 and reader.wait_for_exit(5m) == 0
+    expect reader.stdout()
+      == corrections_header
+        + "A,2026-05-15T10:00:00Z,-12.500,3,2026-03-01T08:00:00Z,2026-05-01T08:00:00Z\n"
+  })
+}
+
+test "a change that a full disk refuses says that it wasn't saved" with scenarios {
+  with_tool(() => {
+    _ = output_of("import spring.csv")
+    listing = output_of("list")
+    rows = List.filled_by(900, i => "A,{1100 + i}-01-01T00:00:00Z,{i}\n")
+    write_file("long.csv", readings_header + rows.join(""))
+    set_disk_fault(:full)
+    outcome = run_command("store import long.csv")
+    expect outcome.exit_code == 3 and outcome.stdout == ""
+    expect outcome.stderr.contains("electrodes: the change wasn't saved: ")
+    expect output_of("list") == listing
+  })
+}
+
+test "a check that was killed before its sync isn't confirmed until it's safe" with scenarios {
+  with_tool(() => {
+    _ = output_of("import spring.csv")
+    writer = start_unsynced(may_failure)
+    writer.signal(:kill)
+    _ = writer.wait_for_exit(1m)
+
+    set_disk_fault(:full)
+    outcome = run_command("store {may_failure}")
+    expect outcome.exit_code == 3 and outcome.stdout == ""
+    expect outcome.stderr.contains("the disk needs room for a copy of the journal")
+
+    set_disk_fault(:ok)
+    expect output_of(may_failure).starts_with("already recorded: ")
+    scenarios.power_loss()
+    expect column_of("list", 4) == ["-862.500", "-864.000", "-865.500", "-900.000"]
+  })
+}
+
+test "a store that can't be opened is an error, and not a refusal" with scenarios {
+  with_tool(() => {
+    outcome = run_command("spring.csv {each("list", may_failure)}")
+    expect outcome.exit_code == 3 and outcome.stdout == ""
+    expect outcome.stderr.starts_with("electrodes: spring.csv")
   })
 }

@@ -104,4 +104,11 @@ expect_output([
     "electrode,failed_check,offset_mv,readings,first_reading,last_reading\n",
     f"RE-007,{FAILURE},15.000,{len(touched)},{touched[0]},{touched[-1]}\n",
 ])
+
+# A report that can't be written has to say so, since a partial one looks like fewer readings.
+if os.path.exists("/dev/full"):
+    with open("/dev/full", "w") as full:
+        lost = subprocess.run([PROGRAM, "store", "list"], stdout=full, stderr=subprocess.PIPE)
+    assert lost.returncode == 3 and b"the output is incomplete" in lost.stderr, lost
+
 print(f"the journal has {journal_size()} bytes")
