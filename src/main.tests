@@ -686,6 +686,30 @@ test "a report waits for a change that's being saved, and then shows it" with sc
   })
 }
 
+test "a report keeps changes out for as long as it's reading the journal" with scenarios {
+  with_tool(() => {
+    _ = output_of("import spring.csv")
+
+    // The stall would stop the report before its lock, so it's only set once that's being waited
+    // for.
+    reader = scenarios.main_host().run_function(() => {
+      _lock = io.lock("store/")
+      waiting = start_command("store list")
+      expect waiting.wait_for_exit(1s) is none
+      set_disk_fault(:stalled("store/journal.0"))
+      waiting
+    })
+
+    expect reader.wait_for_exit(1s) is none
+    scenarios.main_host().run_function(() => {
+      expect io.lock("store/", wait: 1s) fails io.Error { reason: :busy, .. }
+    })
+
+    set_disk_fault(:ok)
+    expect reader.wait_for_exit(1m) == 0
+  })
+}
+
 test "a change that a full disk refuses says that it wasn't saved" with scenarios {
   with_tool(() => {
     _ = output_of("import spring.csv")
