@@ -21,6 +21,9 @@
 5. Replaying the journal gives the same corrected values as the original session.
 6. An import or a check is saved whole or not at all, and once it's confirmed, no crash loses it.
 7. A raw reading that has been stored is never changed or lost.
+8. The store holds only what an import or a check gave it. One that's refused or repeated adds
+   nothing to the journal.
+9. A report has each reading or correction that was asked for once, and no others.
 
 ## Other rules that a user would notice
 - Readings and checks go by their own times, and not by when they were entered. So a late import is

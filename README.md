@@ -49,25 +49,49 @@ Every command replays the journal into memory. With ten years of hourly readings
 takes 2 to 3 seconds, and a command needs 500 to 650 MB.
 
 ## What's proved
+Corrections:
 - A reading's corrected value is its raw value plus exactly the offset of the first failing check
   after it, unless a passing check comes first. Otherwise it's the raw value.
 - No correction reaches back past a passing check, and a check leaves other electrodes as they were.
-- Applying the same check twice changes nothing the second time.
-- No import or check changes or loses a stored reading or check. An import that succeeds has stored
-  every reading that was read from its file.
-- An electrode's listing has exactly its readings in the period, oldest first. The readings that a
-  correction is said to touch are exactly those that it corrects.
-- A change that adds anything is confirmed only after it's been appended to the journal, as one
-  record. Replaying that record does exactly what applying the change did.
+
+Imports and checks:
+- The store takes one unless it would give an electrode two values for the same time, or the files
+  can't be used. It adds exactly the readings or the check that it was given, and changes or loses
+  none. Its count of what was new is exact.
+- Applying the same check twice changes nothing the second time. A change that's refused, or that's
+  stored already, appends nothing to the journal.
+- Any other change is appended as one record, before it's confirmed. Only an import or a check
+  writes to a store.
+
+Replay:
+- The history that's loaded from a store, for a report or before a change, has exactly the readings
+  and checks in the journal's records. No record is skipped.
+- After any series of changes, including refused and repeated ones, replaying all their records
+  succeeds, and gives the same readings, checks and corrections.
+
+Reports:
+- `--from` and `--to` select exactly the times of those UTC days, and an electrode's listing has
+  exactly its readings in that period.
+- An electrode's corrections are exactly its failing checks, and the readings that one is said to
+  touch are exactly those that it corrects. All of these lists have each item once, oldest first.
+- The electrodes that are chosen for a report are all of them, once each, or just the one named.
+
+The proofs start once an import's rows, a check or a report's options have been read, and stop at
+the lists and counts that are handed back for printing. They also stop at the log, `server/wal`:
+they don't show that it gives back the records that were appended. Most say nothing about a command
+that panics or runs out of memory.
 
 ## What's only tested
 - That a kill, a power loss or a failing disk leaves the old history or the new one, and that the
   journal's records come back in order. These are simulated, and one script kills a real import.
-- That commands which run at once take turns, and that a damaged journal is reported.
-- Reading CSV files and arguments, turning dates into a period, finding the electrodes and failing
-  checks to report on, and printing. The commands are compared with a plain model of the spec.
+- That commands which run at once take turns.
+- That damage is reported, by flipping a bit in each byte of a small journal, and that one which is
+  cut at any byte opens with whole changes only.
+- Reading CSV files and arguments, putting each report together from the lists above, printing, and
+  the exit codes. The commands are compared with a plain model of the spec, on generated times,
+  zones, values and options.
 
-The range of each number and the form of each name are checked as they come in.
+The range of each number and the form of each name are checked at run time, as they come in.
 
 ## The code
 src/rules has the correction rules and can't reach a file, src/storage has the journal, and
