@@ -1,5 +1,4 @@
 // These tests run the real main on a simulated machine.
-import arrays
 import server/scenarios {
   CommandResult, check_all_or_nothing, check_concurrent, read_file_bytes, remove_file, run_command,
   set_disk_fault, start_command, write_file,
@@ -390,7 +389,7 @@ fn Model.summary_of(self, visits: [Visit]) -> Text {
 }
 
 // Steps pick their times and values from a palette. With so few of each, they often collide.
-data Palette { times: [Int; 6], values: [Int; 5] }
+data Palette { times: List<Int>, values: List<Int> }
 type TimeIndex = Int where 0 <= it < 6
 type ValueIndex = Int where 0 <= it < 5
 data RowPick { site: Site, time: TimeIndex, zone: Zone, value: ValueIndex }
@@ -497,7 +496,7 @@ fn compare_with_model(palette: Palette, steps: Steps, query: Query) {
 }
 
 test "the commands agree with a plain model" (steps: Steps, query: Query) with scenarios {
-  noons = arrays.map([1, 2, 3, 4, 5, 6], day => day * micros_per_day + micros_per_day / 2)
+  noons = [1, 2, 3, 4, 5, 6].map(day => day * micros_per_day + micros_per_day / 2)
   compare_with_model(Palette { times: noons, values: [0, 1000, -1000, 2000, -2000] }, steps, query)
 }
 
@@ -520,12 +519,8 @@ test "they agree for any times and values" (
   steps: Steps,
   query: Query,
 ) with scenarios {
-  times = arrays.map(instants, instant => instant.micros())
-  compare_with_model(
-    Palette { times, values: arrays.map(values, value => Int(value)) },
-    steps,
-    query,
-  )
+  times = instants.map(instant => instant.micros())
+  compare_with_model(Palette { times, values: values.map(value => Int(value)) }, steps, query)
 }
 
 // These run on a store that `fill_store` has prepared.
