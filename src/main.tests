@@ -3,6 +3,7 @@ import server/scenarios {
   CommandResult, check_all_or_nothing, check_concurrent, read_file_bytes, remove_file, run_command,
   set_disk_fault, start_command, write_file,
 }
+import server/wal
 
 const readings_header = "electrode,time,potential_mv\n"
 
@@ -29,6 +30,22 @@ fn journal_bytes() -> List<u8> {
   var journal = read_file_bytes("store/journal.0") else panic("the store has a journal")
   while journal.last() == 0 { _ = journal.pop() }
   journal
+}
+
+// The bytes can change while the records don't, since the log may copy itself to its other file.
+fn journal_records() -> List<List<u8>> {
+  var records = List<List<u8>>()
+  if read_file_bytes("store/journal.0") is none { return records }
+  scenarios.main_host().run_function(() => {
+    wal.read("store", "journal", record => {
+      records.push(copy record)
+      true
+    }) catch e {
+      panic("the journal can't be read: {e}")
+    }
+  })
+
+  records
 }
 
 fn refusal(message: Str) -> CommandResult {
@@ -203,6 +220,19 @@ test "a check that's repeated or contradicted leaves the journal alone" with sce
     }
 
     expect journal_bytes() == journal
+  })
+}
+
+// If a record ends just short of a 512-byte boundary, the log leaves out its note that the record
+// was synced. The next change then copies the journal, as it would after a crash.
+test "a refused check keeps the records, even if the log copies itself first" with scenarios {
+  with_tool(() => {
+    name = "A".repeat(440)
+    _ = output_of("check {name} 2026-05-15T10:00:00Z failed 5")
+    (journal, records, report) = (journal_bytes(), journal_records(), output_of("corrections"))
+    expect run_command("store check {name} 2026-05-15T10:00:00Z passed").exit_code == 1
+    expect journal_bytes() != journal and journal_records() == records
+    expect output_of("corrections") == report
   })
 }
 
@@ -399,12 +429,14 @@ type Step = load(RowPicks) | visit(VisitPick)
 type Steps = List<Step> where it.size <= 12
 
 // Runs a command that should add this much to the store, or else be refused, and returns what it
-// printed. The journal has to change if, and only if, something is added.
+// printed. The journal has to gain one record if something is added, and otherwise none.
 fn run_change(command: Str, added: Int?) -> Text {
-  before = read_file_bytes("store/journal.0").map(_ => journal_bytes())
+  before = journal_records()
   outcome = run_command("store {command}")
   expect outcome.exit_code == if added is none { 1 } else { 0 }
-  if before is some(journal) { expect (journal_bytes() != journal) == ((added else 0) > 0) }
+  after = journal_records()
+  expect after.size == before.size + if (added else 0) > 0 { 1 } else { 0 }
+  expect after[..before.size] == before
   outcome.stdout
 }
 
