@@ -86,7 +86,8 @@ that panics or runs out of memory.
   journal's records come back in order. These are simulated, and one script kills a real import.
 - That commands which run at once take turns.
 - That damage is reported, by flipping a bit in each byte of a small journal, and that one which is
-  cut at any byte opens with whole changes only.
+  cut at any byte opens with whole changes only. Damage to the newest record isn't always reported
+  (NOTES.md, question 5).
 - Reading CSV files and arguments, putting each report together from the lists above, printing, and
   the exit codes. The commands are compared with a plain model of the spec, on generated times,
   zones, values and options.
