@@ -671,6 +671,26 @@ test "a journal that's cut anywhere opens with whole changes, in their order" wi
   })
 }
 
+test "a confirmed check that's lost from the journal's end is reported" with scenarios {
+  with_tool(() => {
+    _ = output_of("import spring.csv")
+    start = journal_bytes().size
+    _ = output_of(may_failure)
+
+    // A partial copy ends early, and a bad sector reads as zeros.
+    var damaged = journal_bytes()
+    size = each(start, damaged.size)
+    damaged.truncate(start)
+    damaged.grow_to(size, 0)
+    write_file("store/journal.0", damaged)
+    for command in ["list", "corrections", march_pass, "list"] {
+      outcome = run_command("store {command}")
+      expect outcome.exit_code == 3 and outcome.stdout == ""
+      expect outcome.stderr.contains("the journal has lost 1 of its 2 changes")
+    }
+  })
+}
+
 test "a store that has lost one of its files isn't taken for an empty one" with scenarios {
   with_tool(() => {
     fill_store()
