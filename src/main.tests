@@ -691,6 +691,66 @@ test "a confirmed check that's lost from the journal's end is reported" with sce
   })
 }
 
+type Span = Int where 1 <= it <= 600
+type Bit = Int where 0 <= it < 8
+
+// Places are counted back from the end of a file, where damage looks most like a crash.
+type Damage = cut(Span) | zeroed(back: Span, size: Span) | flipped(back: Span, bit: Bit) | removed
+
+fn damage_file(path: Str, damage: Damage) {
+  var contents = read_file_bytes(path) else return
+  while contents.last() == 0 { _ = contents.pop() }
+  end = contents.size
+  match damage {
+    :cut(back) => contents.truncate(max(end - back, 0))
+    :zeroed(back, size) => for at in max(end - back, 0)..min(end - back + size, end) {
+      contents[at] = 0
+    }
+    :flipped(back, bit) => contents[max(end - back, 0)] ^= 1 << bit
+    :removed => return remove_file(path)
+  }
+
+  write_file(path, contents)
+}
+
+// Each name's length moves the ends of the records, and some make the log change to its other file.
+fn fill_store_for_damage(name_sizes: [Span]) {
+  fill_store()
+  for day, size in name_sizes {
+    _ = output_of("check {"N".repeat(size)} {date_text(day)}T00:00:00Z failed 1")
+  }
+}
+
+fn expect_right_or_stopped(command: Str, right: Str) {
+  outcome = run_command("store {command}")
+  expect (outcome.exit_code, outcome.stdout) == (0, right)
+    or (outcome.exit_code, outcome.stdout) == (3, "")
+}
+
+test "after any damage to the journal, a command has every confirmed change or stops" (
+  name_sizes: [Span; 2],
+  damages: [Damage?; 2],
+) with scenarios {
+  with_tool(() => {
+    fill_store_for_damage(name_sizes)
+    (listing, summary) = (output_of("list"), output_of("corrections"))
+    for number, damage in damages {
+      if damage is some(done) { damage_file("store/journal.{number}", done) }
+    }
+
+    expect_right_or_stopped("list", listing)
+    expect_right_or_stopped("corrections", summary)
+
+    // This pass is before every reading, so the reports have to stay the same.
+    expect_right_or_stopped(
+      "check A 2020-01-01T00:00:00Z passed",
+      "recorded: at 2020-01-01T00:00:00Z, A passed\n",
+    )
+    expect_right_or_stopped("list", listing)
+    expect_right_or_stopped("corrections", summary)
+  })
+}
+
 test "a store that has lost one of its files isn't taken for an empty one" with scenarios {
   with_tool(() => {
     fill_store()
