@@ -11,11 +11,6 @@
    just after the check, and the next check decides it.
 4. **A mistyped reading or check.** The spec has no way to withdraw or amend one, so neither has the
    program. It refuses a different value for the same electrode and time. Does the crew need one?
-5. **Damage to the newest record.** The log tells damage from an interrupted write by a note after
-   the record. That note is missing after a crash, and after about one change in 30, until the next
-   import or check. If that record is damaged meanwhile, reports leave it out with no warning. The
-   spec only asks about crashes. A second record after each change should close the gap, but gives
-   up one record and one sync for each change. Is that wanted?
 
 ## Rules that must always hold
 1. A corrected reading is the raw reading plus exactly the offset of the first failing check after
@@ -46,7 +41,10 @@
 - A check of an electrode that has no readings yet is recorded, with a warning. A report on an
   electrode or a store that has nothing in it is refused.
 - A command waits while another is saving a change to the same store.
-- Only the user who created a store can read its files, until their permissions are widened.
-- A damaged journal stops every command. But one that has lost its end, as a partial copy has, looks
-  like an interrupted change, and opens without the lost records. So can one whose newest record is
-  damaged (question 5).
+- Only the user who created a store can read its journal, until its permissions are widened. To
+  share a store, widen those of the folder and all its files.
+- A damaged journal stops every command. So does one that has fewer readings and checks than
+  journal.count says were confirmed. An import or a check first moves up to 256 KB of a damaged end
+  to journal.torn, and drops the rest. Removing journal.count accepts the loss.
+- journal.count is written after each change is saved. If that fails, the change is confirmed with a
+  warning. Until the next import or check writes it, losing that change wouldn't be noticed.

@@ -39,7 +39,8 @@ The last command prints:
 | `touched ELECTRODE TIME` | Prints the readings that one failing check corrects |
 
 A time needs its zone, as above. The first import or check creates the store. If a command was
-interrupted, run it again. To back up, copy the whole folder while no command is running.
+interrupted, run it again. To back up, copy the whole folder while no command is running. If the
+journal is damaged or has lost its end, every command stops and says so.
 
 The exit code is 1 if a request or its input is refused, 2 for a wrong command line, and 3 if a file
 can't be read or written. It's 101 if a change was saved but its confirmation couldn't be printed.
@@ -66,6 +67,8 @@ Imports and checks:
 Replay:
 - The history that's loaded from a store, for a report or before a change, has exactly the readings
   and checks in the journal's records. No record is skipped.
+- A journal with fewer readings and checks than journal.count gives is neither reported on nor added
+  to. That file is only given the number of those that are saved.
 - After any series of changes, including refused and repeated ones, replaying all their records
   succeeds, and gives the same readings, checks and corrections.
 
@@ -85,9 +88,8 @@ that panics or runs out of memory.
 - That a kill, a power loss or a failing disk leaves the old history or the new one, and that the
   journal's records come back in order. These are simulated, and one script kills a real import.
 - That commands which run at once take turns.
-- That damage is reported, by flipping a bit in each byte of a small journal, and that one which is
-  cut at any byte opens with whole changes only. Damage to the newest record isn't always reported
-  (NOTES.md, question 5).
+- That damage is reported, by flipping a bit in each byte of a small journal, and by cutting, zeroing
+  and removing its files. A lost end goes unnoticed if journal.count is lost with it, or is as old.
 - Reading CSV files and arguments, putting each report together from the lists above, printing, and
   the exit codes. The commands are compared with a plain model of the spec, on generated times,
   zones, values and options.

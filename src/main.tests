@@ -1,7 +1,8 @@
 // These tests run the real main on a simulated machine.
+import file_details
 import server/scenarios {
-  CommandResult, check_all_or_nothing, check_concurrent, read_file_bytes, remove_file, run_command,
-  set_disk_fault, start_command, write_file,
+  CommandResult, check_all_or_nothing, check_concurrent, read_file, read_file_bytes, remove_file,
+  run_command, set_disk_fault, start_command, write_file,
 }
 import server/wal
 
@@ -659,6 +660,8 @@ test "a journal that's cut anywhere opens with whole changes, in their order" wi
       listings.push(output_of("list"))
     }
 
+    // Without its count, the store can't tell a cut from an interrupted change.
+    remove_file("store/journal.count")
     journal = journal_bytes()
     var seen = List<Text>()
     for size in 0..=journal.size {
@@ -686,8 +689,61 @@ test "a confirmed check that's lost from the journal's end is reported" with sce
     for command in ["list", "corrections", march_pass, "list"] {
       outcome = run_command("store {command}")
       expect outcome.exit_code == 3 and outcome.stdout == ""
-      expect outcome.stderr.contains("the journal has lost 1 of its 2 changes")
+      expect outcome.stderr.contains("the journal has lost 1 of its 5 readings and checks")
     }
+  })
+}
+
+test "once the count is removed, the store goes on with the changes that are left" with scenarios {
+  with_tool(() => {
+    _ = output_of("import spring.csv")
+    (journal, listing) = (journal_bytes(), output_of("list"))
+    _ = output_of(may_failure)
+    write_file("store/journal.0", journal)
+    expect run_command("store {march_pass}").exit_code == 3
+
+    remove_file("store/journal.count")
+    expect output_of("list") == listing
+    expect output_of(may_failure).starts_with("recorded: ")
+    expect read_file("store/journal.count") == "5\n"
+  })
+}
+
+test "a count that a crash left behind is caught up by the next change, even a repeat"
+    with scenarios {
+  with_tool(() => {
+    _ = output_of("import spring.csv")
+    _ = output_of(may_failure)
+    listing = output_of("list")
+    write_file("store/journal.count", "4\n")
+    expect output_of("list") == listing
+    expect output_of(may_failure).starts_with("already recorded: ")
+    expect read_file("store/journal.count") == "5\n"
+  })
+}
+
+test "a damaged count isn't taken for no count" with scenarios {
+  with_tool(() => {
+    _ = output_of("import spring.csv")
+    write_file("store/journal.count", each("", "\0\0", "-1\n", "x\n"))
+    for command in ["list", may_failure] {
+      outcome = run_command("store {command}")
+      expect outcome.exit_code == 3 and outcome.stderr.contains("journal.count is damaged")
+    }
+  })
+}
+
+test "a change whose count can't be written is still confirmed, with a warning" with scenarios {
+  with_tool(() => {
+    _ = output_of("import spring.csv")
+    scenarios.main_host().run_function(() => {
+      file_details.chmod("store/journal.count", 0o444) catch e { panic("{e}") }
+    })
+
+    outcome = run_command("store {may_failure}")
+    expect outcome.exit_code == 0 and outcome.stdout.starts_with("recorded: ")
+    expect outcome.stderr.contains("the change is saved, but its loss wouldn't be noticed yet")
+    expect column_of("list", 4) == ["-862.500", "-864.000", "-865.500", "-900.000"]
   })
 }
 

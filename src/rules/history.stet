@@ -70,6 +70,15 @@ pub spec fn History.size(self) -> Int {
   @electrodes.values().sum(electrode => electrode.readings.size + electrode.checks.size)
 }
 
+// Works out `size` without copying the electrodes.
+pub fn History.count(self) -> Int {
+  claim result == @size()
+
+  var count = 0
+  for _, electrode in @electrodes { count += electrode.readings.size + electrode.checks.size }
+  count
+}
+
 // Everything that the change gives is stored already.
 pub spec fn History.holds(self, change: Change) -> Bool {
   match change {

@@ -12,6 +12,7 @@ import io
 import rules/electrode { Correction, Measured, Verdict }
 import rules/history { Change, Conflict, History }
 import server/wal
+import ./tally
 
 const log_name = "journal"
 
@@ -43,37 +44,46 @@ spec fn is_replayed(history: History) -> Bool {
     }
 }
 
+// The history is at least as large as the store's count of what it has confirmed.
+spec fn has_lost_nothing(history: History) -> Bool {
+  last tally.read(_) returned confirmed and confirmed <= history.size()
+}
+
 // Replays the journal, and changes no file. It waits while another command is saving a change.
 pub fn load(folder: Path) -> History {
   claim never uses files except [files.read, io.lock]
   claim if succeeds { wal.read(folder, log_name) returned _ }
   claim if succeeds { replay never returned false }
   claim if succeeds { is_replayed(result) }
+  claim if succeeds { has_lost_nothing(result) }
 
-  // A journal that could be read is only turned down if there's nothing in it.
-  claim if fails and wal.read returned _ {
-    every name: Text, at: Moment, raw: Measured, verdict: Verdict {
+  // A journal that could be read is only turned down if it has lost something, or is empty.
+  claim succeeds
+    or wal.read never returned _
+    or tally.refuse_loss failed _
+    or every name: Text, at: Moment, raw: Measured, verdict: Verdict {
       not has_reading(name, at, raw) and not has_check(name, at, verdict)
     }
-  }
 
   _lock = io.lock("{folder}/", shared: true) catch io.Error { reason: :missing, .. } {
     fail NoStore {}
   }
 
+  confirmed = tally.read(folder)
   var history = History.new()
   wal.read(folder, log_name, record => {
     claim last replay(_, record) returned was_taken and result == was_taken
 
     replay(edit history, record)
   }) catch error.Error { cause: :missing, .. } {
-    if has_written_file(folder) {
+    if confirmed > 0 or has_written_file(folder) {
       fail error.other("journal.0 or journal.1 is missing from the store")
     }
 
     fail NoStore {}
   }
 
+  tally.refuse_loss(confirmed, history.count())
   if history.electrodes.is_empty() { fail NoStore {} }
   history
 }
@@ -112,9 +122,12 @@ pub fn commit(folder: Path, change: Change) -> Committed {
   }
 
   claim before save(_, stored, given) { given == change and is_replayed(stored) }
+  claim before save(_, stored, _) { has_lost_nothing(stored) }
   claim never uses files except [
     io.make_folders,
     io.lock,
+    tally.read,
+    tally.write,
     wal.open_blocking,
     wal.BlockingLog.repair,
     save,
@@ -128,17 +141,25 @@ pub fn commit(folder: Path, change: Change) -> Committed {
   // After a crash, even a repeat isn't confirmed until the log can vouch for what it replayed.
   claim before save(_, _, _) { last wal.BlockingLog.repair returned true }
 
+  // Only what's synced is counted, so a crash can't be mistaken for a loss.
+  claim before tally.write(_, written) {
+    last save(_, updated, _) returned _ and written == updated.size()
+  }
+
   // It has no reason of its own to turn a change down.
   claim if fails {
     io.make_folders failed _
       or io.lock failed _
+      or tally.read failed _
       or wal.open_blocking failed _
+      or tally.refuse_loss failed _
       or wal.BlockingLog.repair returned false
       or save failed _
   }
 
   io.make_folders(folder)
   _lock = io.lock("{folder}/")
+  confirmed = tally.read(folder)
   var history = History.new()
   var log = wal.open_blocking(folder, log_name, record => {
     claim last replay(_, record) returned was_taken and result == was_taken
@@ -146,9 +167,14 @@ pub fn commit(folder: Path, change: Change) -> Committed {
     replay(edit history, record)
   })
 
+  tally.refuse_loss(confirmed, history.count())
   if not log.repair() { fail NeedsRoom {} }
 
   added = save(edit log, edit history, change)
+
+  // A repeat writes the count too, if the first try was interrupted just before this.
+  count = history.count()
+  if count > confirmed { tally.write(folder, count) }
   Committed { history, added }
 }
 
