@@ -258,6 +258,19 @@ test "any electrode that can be imported can be checked" with scenarios {
   })
 }
 
+test "an invisible character can't keep a reading from its electrode's correction" with scenarios {
+  with_tool(() => {
+    _ = output_of("import spring.csv")
+    write_file("more.csv", "{readings_header}A\u{200b},2026-05-02T08:00:00Z,-855")
+    expect run_command("store import more.csv") == refusal(
+      "the name A\u{200b} is spelled A<U+200B>, and could pass for another. Retype it with no invisible characters, special spaces or separate accents. Nothing was changed"
+    )
+
+    _ = output_of(may_failure)
+    expect column_of("list", 3) == ["-12.500", "-12.500", "-12.500", ""]
+  })
+}
+
 test "a check needs a name, a whole time, a verdict and an exact offset" with scenarios {
   with_tool(() => {
     for operands in [
