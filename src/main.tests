@@ -271,6 +271,59 @@ test "an invisible character can't keep a reading from its electrode's correctio
   })
 }
 
+// Ways to spell "Süd 4" that look the same on a screen.
+type Gap = Int where 0 <= it <= 5
+type Spelling = plain | separate_accent | other_space(SpaceIndex) | hidden(HiddenIndex, Gap)
+type SpaceIndex = Int where 0 <= it < other_spaces.size
+type HiddenIndex = Int where 0 <= it < hidden_marks.size
+
+const other_spaces: [Str; 4] = ["\u{a0}", "\u{2002}", "\u{2009}", "\u{202f}"]
+
+const hidden_marks: [Str; 9] = [
+  "\u{ad}",
+  "\u{34f}",
+  "\u{200b}",
+  "\u{200c}",
+  "\u{200d}",
+  "\u{2060}",
+  "\u{fe0f}",
+  "\u{feff}",
+  "\u{e0041}",
+]
+
+fn spell(spelling: Spelling) -> Text {
+  var parts: List<Str> = ["S", "\u{fc}", "d", " ", "4"]
+  match spelling {
+    :plain => {}
+    :separate_accent => parts[1] = "u\u{308}"
+    :other_space(index) => parts[3] = other_spaces[index]
+    :hidden(index, gap) => parts.insert(gap, hidden_marks[index])
+  }
+
+  parts.join("")
+}
+
+test "however a name is spelled, a confirmed check corrects every confirmed reading" (
+  imported: [Spelling; 2],
+  checked: Spelling,
+) with scenarios {
+  with_tool(() => {
+    var readings = 0
+    for day, spelling in imported {
+      write_file("row.csv", "{readings_header}{spell(spelling)},{date_text(day)}T08:00:00Z,-850")
+      exit_code = run_command("store import row.csv").exit_code
+      expect exit_code == 0 or (exit_code == 1 and spelling != :plain)
+      if exit_code == 0 { readings += 1 }
+    }
+
+    check = run_command("store check '{spell(checked)}' 2026-05-15T10:00:00Z failed 5")
+    expect check.exit_code == 0 or (check.exit_code == 1 and checked != :plain)
+    if check.exit_code == 0 {
+      expect column_of("list", 4) == List.filled(readings, "-845.000")
+    }
+  })
+}
+
 test "a check needs a name, a whole time, a verdict and an exact offset" with scenarios {
   with_tool(() => {
     for operands in [
