@@ -34,6 +34,8 @@
   refused, never rounded. A failing check may have an offset of 0.
 - Names are compared exactly, so `re-1` isn't `RE-1`. A name can't be empty, start or end with a
   space, or hold a control character. In a report, one that a spreadsheet would run starts with `'`.
+- A new electrode's name can't hold an invisible character or a special space, and has to be in
+  Unicode's composed form (NFC). One that a store already has stays usable, as its own electrode.
 - A name may start with a dash. `check` and `touched` take it as it is, apart from `-h` and
   `--help`, and an option takes it as `--electrode=-A`.
 - An imported file is UTF-8. Its columns may come in any order, other columns are ignored, and so

@@ -56,9 +56,10 @@ Corrections:
 - No correction reaches back past a passing check, and a check leaves other electrodes as they were.
 
 Imports and checks:
-- The store takes one unless it would give an electrode two values for the same time, or the files
-  can't be used. It adds exactly the readings or the check that it was given, and changes or loses
-  none. Its count of what was new is exact.
+- The store takes one unless it would give an electrode two values for the same time, a new
+  electrode's name fails the test for look-alike spellings, or the files can't be used. It adds
+  exactly the readings or the check that it was given, and changes or loses none. Its count of what
+  was new is exact.
 - Applying the same check twice changes nothing the second time. A change that's refused, or that's
   stored already, appends nothing to the journal.
 - Any other change is appended as one record, before it's confirmed. Only an import or a check
@@ -90,6 +91,7 @@ that panics or runs out of memory.
 - That commands which run at once take turns.
 - That damage is reported, by flipping a bit in each byte of a small journal, and by cutting, zeroing
   and removing its files. A lost end goes unnoticed if journal.count is lost with it, or is as old.
+- Which spellings of a name count as look-alikes.
 - Reading CSV files and arguments, putting each report together from the lists above, printing, and
   the exit codes. The commands are compared with a plain model of the spec, on generated times,
   zones, values and options.

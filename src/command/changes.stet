@@ -58,6 +58,8 @@ fn commit(store: Path, change: Change) -> journal.Committed fails Failure {
   journal.commit(store, change) catch e {
     fail match e {
       Conflict(conflict) => Failure.refused("{describe_conflict(conflict)}. Nothing was changed")
+      journal.ConfusableName(confusable) =>
+        Failure.refused("{describe_confusable(confusable.name)}. Nothing was changed")
       io.Error(problem) => Failure.broken(problem.unquoted())
       error.Error(problem) => Failure.broken(describe_journal_error(problem))
       journal.NeedsRoom(_) =>
@@ -74,6 +76,15 @@ fn describe_journal_error(problem: error.Error) -> Text {
   }
 
   "the change {outcome}: {problem.operator_message()}"
+}
+
+fn describe_confusable(name: Str) -> Text {
+  spelling = name.char_list().map(char => {
+    if Int(char) < 128 { "{char}" } else { "<U+{Int(char).hex(4).upper_ascii()}>" }
+  })
+
+  "the name {name} is spelled {spelling.join("")}, and could pass for another. "
+    + "Retype it with no invisible characters, special spaces or separate accents"
 }
 
 fn describe_conflict(conflict: Conflict) -> Text {

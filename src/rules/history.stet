@@ -3,9 +3,10 @@
 pub module
 
 import bytes { Bytes }
+import unicode
 import ./electrode { Electrode, Measured, Verdict }
 
-// Spaces at the ends or invisible characters would split one electrode's history in two.
+// Any name that a journal may hold. A new electrode's also has to be plain.
 pub type Name = Text
   where is_name(it), "can't be empty, start or end with a space, or hold a control character"
 
@@ -16,6 +17,14 @@ fn is_name(text: Str) -> Bool {
     and chars.last() is some(last)
     and not last.is_space()
     and not chars.any(char => char.is_unsafe_to_print())
+}
+
+// Names are compared exactly, so a second spelling that looks the same would split one electrode's
+// history in two, and its checks would only correct one part.
+pub fn is_plain(name: Str) -> Bool {
+  unicode.nfc(name) == name and name.char_list().all(char => {
+    not unicode.is_default_ignorable(char) and (char == ' ' or not char.is_space())
+  })
 }
 
 pub data Reading { at: Moment, raw: Measured }
@@ -38,6 +47,13 @@ pub spec fn Change.gives_check(self, name: Str, at: Moment, verdict: Verdict) ->
     and check.electrode == name
     and check.at == at
     and check.verdict == verdict
+}
+
+pub spec fn Change.names(self, name: Str) -> Bool {
+  match self {
+    :checked(check) => check.electrode == name
+    :imported(all) => any series in all { series.electrode == name }
+  }
 }
 
 // A change gave a second, different value for one electrode and time.
@@ -102,6 +118,33 @@ pub spec fn History.accepts(self, change: Change) -> Bool {
       }
     }
   }
+}
+
+// Returns a name that the change would bring in, and that isn't plain. One that's stored already
+// stays usable, since its readings still have to be corrected.
+pub fn History.find_confusable_name(self, change: Change) -> Text? {
+  claim if result is some(name) {
+    change.names(name) and not @electrodes.has(name) and not is_plain(name)
+  }
+
+  claim if result is none {
+    every name: Text {
+      if change.names(name) { @electrodes.has(name) or is_plain(name) }
+    }
+  }
+
+  match change {
+    :checked(check) => if @is_confusable(check.electrode) { return check.electrode }
+    :imported(all) => for series in all {
+      if @is_confusable(series.electrode) { return series.electrode }
+    }
+  }
+
+  none
+}
+
+fn History.is_confusable(self, name: Str) -> Bool {
+  not @electrodes.has(name) and not is_plain(name)
 }
 
 // Leaves out of an import the readings that are stored already, since a logger's downloads overlap.

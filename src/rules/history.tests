@@ -41,9 +41,20 @@ test "a different value for the same electrode and time is refused" {
   )
 }
 
-test "a name has no space at its ends, and nothing invisible" {
+test "a name has no space at its ends, and no control character" {
   expect is_name(each("A", "Tank 4, north", "Süd-1"))
   expect not is_name(each("", " A", "A ", "A\u{a0}", "A\nB", "A\u{1b}"))
+}
+
+test "a name that could pass for another is only taken if it's stored already" {
+  expect is_plain(each("A", "Tank 4, north", "S\u{fc}d-1", "東-1", "Бак 2", "टंकी"))
+
+  name: Name = each("A\u{200b}", "Tank\u{a0}4", "Su\u{308}d")
+  change = each(one_reading(name, 2, -850), one_check(name, 3, :passed))
+  var history = History.new()
+  expect history.find_confusable_name(change) == name
+  _ = history.apply(one_reading(name, 1, -850))
+  expect history.find_confusable_name(change) is none
 }
 
 test "only the readings that are stored already are left out of an import" {

@@ -22,6 +22,9 @@ pub data Committed { history: History, added: Int }
 // After a crash, the log needs room for a copy of itself before it can vouch for its last record.
 pub type NeedsRoom {}
 
+// A new electrode's name could be mistaken for another.
+pub data ConfusableName { name: Text }
+
 // A crash during the first change can leave an empty journal, which has to look the same as none.
 pub type NoStore {}
 
@@ -123,6 +126,7 @@ pub fn commit(folder: Path, change: Change) -> Committed {
 
   claim before save(_, stored, given) { given == change and is_replayed(stored) }
   claim before save(_, stored, _) { has_lost_nothing(stored) }
+  claim before save(_, stored, given) { stored.find_confusable_name(given) is none }
   claim never uses files except [
     io.make_folders,
     io.lock,
@@ -154,6 +158,7 @@ pub fn commit(folder: Path, change: Change) -> Committed {
       or wal.open_blocking failed _
       or tally.refuse_loss failed _
       or wal.BlockingLog.repair returned false
+      or History.find_confusable_name(_, change) returned some(_)
       or save failed _
   }
 
@@ -169,6 +174,7 @@ pub fn commit(folder: Path, change: Change) -> Committed {
 
   tally.refuse_loss(confirmed, history.count())
   if not log.repair() { fail NeedsRoom {} }
+  if history.find_confusable_name(change) is some(name) { fail ConfusableName { name } }
 
   added = save(edit log, edit history, change)
 
