@@ -258,6 +258,15 @@ test "any electrode that can be imported can be checked" with scenarios {
   })
 }
 
+test "an electrode that's named -- can be checked" with scenarios {
+  with_tool(() => {
+    write_file("odd.csv", "{readings_header}--,2026-03-01T08:00:00Z,-850")
+    _ = output_of("import odd.csv")
+    _ = output_of("check -- -- 2026-05-15T10:00:00Z failed -12.5")
+    expect column_of("list", 4) == ["-862.500"]
+  })
+}
+
 test "an invisible character can't keep a reading from its electrode's correction" with scenarios {
   with_tool(() => {
     _ = output_of("import spring.csv")
