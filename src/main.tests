@@ -267,6 +267,32 @@ test "an electrode that's named -- can be checked" with scenarios {
   })
 }
 
+// The pieces that a command line's own words are made of.
+table Piece | text: Str {
+  dash      | "-"
+  dashes    | "--"
+  letter    | "h"
+  help      | "help"
+  verdict   | "failed"
+  option    | "electrode"
+  equals    | "="
+  digit     | "5"
+}
+
+type Pieces = List<Piece> where 1 <= it.size <= 3
+
+test "after --, any name can be checked, whatever it looks like" (pieces: Pieces) with scenarios {
+  name = pieces.map(piece => piece.text).join("")
+  with_tool(() => {
+    write_file("odd.csv", "{readings_header}{name},2026-03-01T08:00:00Z,-850")
+    _ = output_of("import odd.csv")
+    _ = output_of("check -- {name} 2026-05-15T10:00:00Z failed -12.5")
+    expect column_of("touched -- {name} 2026-05-15T10:00:00Z", 4) == ["-862.500"]
+    _ = output_of("check -- {name} 2026-04-15T10:00:00Z passed")
+    expect column_of("list '--electrode={name}'", 4) == ["-850.000"]
+  })
+}
+
 test "an invisible character can't keep a reading from its electrode's correction" with scenarios {
   with_tool(() => {
     _ = output_of("import spring.csv")
