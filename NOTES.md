@@ -36,8 +36,8 @@
   space, or hold a control character. In a report, one that a spreadsheet would run starts with `'`.
 - A new electrode's name can't hold an invisible character or a special space, and has to be in
   Unicode's composed form (NFC). One that a store already has stays usable, as its own electrode.
-- A name may start with a dash. `check` and `touched` take it as it is, apart from `-h` and
-  `--help`, and an option takes it as `--electrode=-A`.
+- A name may start with a dash. `check` and `touched` take it as it is, though `-h`, `--help` and
+  `--` need a `--` before them. An option takes it as `--electrode=-A`.
 - An imported file is UTF-8. Its columns may come in any order, other columns are ignored, and so
   are spaces around a cell.
 - A check of an electrode that has no readings yet is recorded, with a warning. A report on an

@@ -371,6 +371,9 @@ test "a check needs a name, a whole time, a verdict and an exact offset" with sc
       "A 2026-05-15T10:00:00Z",
       "A 2026-05-15T10:00:00Z passed 3",
       "A 2026-05-15T10:00:00Z failed",
+      "A 2026-05-15T10:00:00Z fail 3",
+      "A 2026-05-15T10:00:00Z failed - 3",
+      "A 2026-05-15T10:00:00Z failed 3 4",
       "A 2026-05-15T10:00:00Z failed 0.0001",
       "A 2026-05-15T10:00:00Z failed 1e15",
     ] {

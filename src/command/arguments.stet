@@ -13,13 +13,14 @@ import ./times
 // Keeps reference electrodes' readings in the folder STORE, and corrects them when a check fails.
 data Arguments { store: cli.File, command: Command }
   where has_valid_name(command),
-    "ELECTRODE can't be empty, start or end with a space, or hold a control character"
+    "ELECTRODE can't be empty, start or end with a space, or hold a control character",
+    has_verdict(command), "a check has to end in `passed` or `failed OFFSET`"
 
 type Command =
   // add the readings in a CSV file (electrode,time,potential_mv)
   | import_file(file: cli.File)
-  // record a check, ending in `passed` or `failed OFFSET`
-  | check(electrode: cli.AnyText, time: times.Argument, Outcome)
+  // record `passed`, or `failed OFFSET` to add OFFSET mV to the readings since the previous check
+  | check(electrode: cli.AnyText, time: times.Argument, outcome: Outcome, offset: Measured?)
   // print corrected readings
   | list(Listing)
   // print each failing check, and the span of readings that it corrects
@@ -28,21 +29,22 @@ type Command =
   | touched(electrode: cli.AnyText, time: times.Argument)
 
 // A name may start with a dash, so it's read as an AnyText, which can't have a `where` of its own.
-// Having the user put `--` before it wouldn't do, since that hides `passed` and `failed` too.
 fn has_valid_name(command: Command) -> Bool {
-  command is not :check(typed, _, _) or Name.of(typed.text()) is not none
+  command is not :check(typed, _, _, _) or Name.of(typed.text()) is not none
 }
 
-type Outcome =
-  // the electrode agreed with the master electrode
-  | passed
-  // it didn't: add OFFSET mV to its readings since the previous check
-  | failed(offset: Measured)
+fn has_verdict(command: Command) -> Bool {
+  command is not :check(_, _, outcome, offset) or outcome.verdict(offset) is not none
+}
 
-fn Outcome.verdict(self) -> Verdict {
-  match self {
-    :passed => :passed
-    :failed(offset) => :failed(offset)
+// These are operands and not subcommands, which a `--` before the name would hide.
+type Outcome = passed | failed
+
+fn Outcome.verdict(self, offset: Measured?) -> Verdict? {
+  match (self, offset) {
+    (:passed, none) => Verdict.passed
+    (:failed, some(measured)) => Verdict.failed(measured)
+    else => none
   }
 }
 
@@ -104,9 +106,10 @@ fn dispatch(store: Path, command: Command) {
 
   match command {
     :import_file(file) => changes.import_file(store, file)
-    :check(typed, checked, outcome) => {
+    :check(typed, checked, outcome, offset) => {
       electrode = Name.of(typed.text()) else panic("the name was checked with the arguments")
-      changes.record_check(store, Check { electrode, at: checked.at, verdict: outcome.verdict() })
+      verdict = outcome.verdict(offset) else panic("the verdict was checked with the arguments")
+      changes.record_check(store, Check { electrode, at: checked.at, verdict })
     }
     :list(listing) => reports.list(store, listing.electrode, listing.period())
     :corrections(selection) => reports.corrections(store, selection.electrode)
