@@ -95,6 +95,18 @@ test "a refused import stores none of its rows" with scenarios {
   })
 }
 
+test "a file that isn't UTF-8 is refused by its line, as other bad input is" with scenarios {
+  with_tool(() => {
+    // Windows-1252 has a degree sign in one byte.
+    write_file("warm.csv", concat([
+      "electrode,time,potential_mv,note\nA,2026-03-01T08:00:00Z,1,20",
+      [0xb0],
+    ]))
+    expect run_command("store import warm.csv")
+      == refusal("warm.csv, line 2: the text isn't UTF-8. Nothing was imported")
+  })
+}
+
 test "a missing file and a wrong command line have their own exit codes" with scenarios {
   with_tool(() => {
     expect run_command("store import none.csv")
