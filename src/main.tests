@@ -107,6 +107,16 @@ test "a file that isn't UTF-8 is refused by its line, as other bad input is" wit
   })
 }
 
+test "whatever bytes a row ends in, its file is imported or is refused by a line" (ending: List<u8>)
+    with scenarios {
+  with_tool(() => {
+    write_file("any.csv", concat([spring, ending]))
+    outcome = run_command("store import any.csv")
+    expect outcome.exit_code == 0
+      or (outcome.exit_code == 1 and outcome.stderr.starts_with("electrodes: any.csv, line "))
+  })
+}
+
 test "a missing file and a wrong command line have their own exit codes" with scenarios {
   with_tool(() => {
     expect run_command("store import none.csv")
