@@ -18,8 +18,8 @@ pub fn import_file(store: Path, file: cli.File) {
   claim journal.commit.calls.size <= 1
   claim if succeeds { Console.print called }
 
-  text = io.read_text(file.path()) catch e { fail Failure.broken(e.unquoted()) }
-  all = logger_file.parse(text) catch bad {
+  contents = io.read(file.path()) catch e { fail Failure.broken(e.unquoted()) }
+  all = logger_file.parse(contents) catch bad {
     fail Failure.refused("{file.text()}, line {bad.line}: {bad.problem}. Nothing was imported")
   }
 

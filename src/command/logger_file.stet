@@ -9,7 +9,8 @@ pub data BadFile { line: Int, problem: Text }
 const columns: [Str; 3] = ["electrode", "time", "potential_mv"]
 
 // Returns the file's readings, grouped by electrode and oldest first. Other columns are ignored.
-pub fn parse(text: Str) -> List<Series> fails BadFile {
+pub fn parse(contents: [u8]) -> List<Series> fails BadFile {
+  text = contents.utf8() else fail not_utf8(contents)
   read_rows(text) catch csv.ParseError(e) {
     fail BadFile { line: e.line, problem: "{e.kind.message()}" }
   }
@@ -55,6 +56,11 @@ fn cell(rows: csv.Reader, column: Str) -> Str {
 
   text = rows.get(column) else panic("the header was checked, and a row has a cell for each name")
   text.trim()
+}
+
+fn not_utf8(contents: [u8]) -> BadFile {
+  at = contents.find_invalid_utf8() else panic("the contents aren't UTF-8")
+  BadFile { line: 1 + contents[..at].count(byte => byte == '\n'), problem: "the text isn't UTF-8" }
 }
 
 fn bad_cell(rows: csv.Reader, column: Str, rule: Str) -> BadFile {

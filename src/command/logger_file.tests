@@ -58,5 +58,5 @@ test "a damaged file is read or refused, without a panic" (position: u16, new_by
   var input = copy "{header}\"A, b\",2026-03-01T02:00:00.5-06:00,-8.5e2\r\n".bytes
   index = Int(position) % input.size
   if new_byte is some(byte) { input[index] = byte } else { input.truncate(index) }
-  _ = parse(input.utf8_lossy()) catch bad { expect 1 <= bad.line <= 3 }
+  _ = parse(each(input, input.utf8_lossy().into_bytes())) catch bad { expect 1 <= bad.line <= 3 }
 }
