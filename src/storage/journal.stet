@@ -150,6 +150,14 @@ pub fn commit(folder: Path, change: Change) -> Committed {
     last save(_, updated, _) returned _ and written == updated.size()
   }
 
+  // A change isn't confirmed while the count is behind, without a try at writing it.
+  claim fails
+    or tally.write(folder, _) called
+    or (last tally.read(folder) returned counted and counted == result.history.size())
+
+  // Once a change is saved, nothing turns it down.
+  claim succeeds or save never returned _
+
   // It has no reason of its own to turn a change down.
   claim if fails {
     io.make_folders failed _
