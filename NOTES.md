@@ -11,6 +11,12 @@
    just after the check, and the next check decides it.
 4. **A mistyped reading or check.** The spec has no way to withdraw or amend one, so neither has the
    program. It refuses a different value for the same electrode and time. Does the crew need one?
+5. **A CSV file that was cut short.** If it ends inside its last number, `-850` is stored as `-8`, and
+   the whole file is then refused for contradicting that. It can't be amended (question 4). Refusing a
+   last row with no line ending would stop this, but valid CSV may end that way. Should it be refused?
+6. **A misspelled name in an import.** `re-1`, or `RE–1` with an en dash, starts a new electrode with
+   no warning, and `RE-1`'s checks don't correct its readings. Should an import list the electrodes
+   that are new, or refuse them unless they've been registered?
 
 ## Rules that must always hold
 1. A corrected reading is the raw reading plus exactly the offset of the first failing check after
@@ -39,7 +45,8 @@
 - A name may start with a dash. `check` and `touched` take it as it is, though `-h`, `--help` and
   `--` need a `--` before them. An option takes it as `--electrode=-A`.
 - An imported file is UTF-8. Its columns may come in any order, other columns are ignored, and so
-  are spaces around a cell.
+  are spaces around a cell. But all of it has to be valid CSV, with no two columns of the same name.
+  A quoted cell may span lines, so a stray pair of quotes in a note can take in the rows between.
 - A check of an electrode that has no readings yet is recorded, with a warning. A report on an
   electrode or a store that has nothing in it is refused.
 - A command waits while another is saving a change to the same store.

@@ -43,7 +43,8 @@ interrupted, run it again. To back up, copy the whole folder while no command is
 journal is damaged or has lost its end, every command stops and says so.
 
 The exit code is 1 if a request or its input is refused, 2 for a wrong command line, and 3 if a file
-can't be read or written. It's 101 if a change was saved but its confirmation couldn't be printed.
+can't be read or written. It's 101 if a change was saved but its confirmation couldn't be printed, or
+141 if that was for a closed pipe.
 
 Every command replays the journal into memory. With ten years of hourly readings from 100 electrodes
 (8.8 million, in a journal of 105 MB), a check takes under a second, importing or listing them all
@@ -68,8 +69,8 @@ Imports and checks:
 Replay:
 - The history that's loaded from a store, for a report or before a change, has exactly the readings
   and checks in the journal's records. No record is skipped.
-- A journal with fewer readings and checks than journal.count gives is neither reported on nor added
-  to. That file is only given the number of those that are saved.
+- The store counts its saved readings and checks, in journal.count. A journal that has fewer than
+  that count is neither reported on nor added to.
 - After any series of changes, including refused and repeated ones, replaying all their records
   succeeds, and gives the same readings, checks and corrections.
 
@@ -81,9 +82,9 @@ Reports:
 - The electrodes that are chosen for a report are all of them, once each, or just the one named.
 
 The proofs start once an import's rows, a check or a report's options have been read, and stop at
-the lists and counts that are handed back for printing. They also stop at the log, `server/wal`:
-they don't show that it gives back the records that were appended. Most say nothing about a command
-that panics or runs out of memory.
+the lists and counts that are handed back for printing. They also stop at the files: they don't show
+that the log, `server/wal`, gives back the records that were appended, or that journal.count gives
+back its number. Most say nothing about a command that panics or runs out of memory.
 
 ## What's only tested
 - That a kill, a power loss or a failing disk leaves the old history or the new one, and that the
