@@ -1,26 +1,11 @@
 # Notes
 
 ## Open questions about the spec
-1. **A reading, then a passing check, then a failing one.** The spec adds "the offset of the first
-   failing check after" a reading, but also says that a correction never reaches back past a passing
-   check. Here the second sentence wins, so that reading stays raw.
-2. **Two failing checks in a row.** The second could be read as covering everything since the last
-   pass. The spec also says "exactly the offset of the first failing check after it", so each covers
-   only the readings since the check before it, and offsets never add up.
-3. **A reading at the very instant of a check.** The check isn't "after" it, so it counts as taken
-   just after the check, and the next check decides it.
-4. **A mistyped reading or check.** The spec has no way to withdraw or amend one, so neither has the
-   program. It refuses a different value for the same electrode and time. Does the crew need one?
-5. **A CSV file that was cut short.** If it ends inside its last number, `-850` is stored as `-8`, and
-   the whole file is then refused for contradicting that. It can't be amended (question 4). Refusing a
-   last row with no line ending would stop this, but valid CSV may end that way. Should it be refused?
-6. **A misspelled name in an import.** `re-1`, or `RE–1` with an en dash, starts a new electrode with
-   no warning, and `RE-1`'s checks don't correct its readings. Should an import list the electrodes
-   that are new, or refuse them unless they've been registered?
+None.
 
 ## Rules that must always hold
 1. A corrected reading is the raw reading plus exactly the offset of the first failing check after
-   it, or the raw reading if there is none.
+   it, or the raw reading if there is none or a passing check comes first.
 2. A correction never touches a reading from before the electrode's last passing check.
 3. A correction never touches another electrode's readings.
 4. Recording the same check twice changes nothing the second time.
@@ -32,6 +17,11 @@
 9. A report has each reading or correction that was asked for once, and no others.
 
 ## Other rules that a user would notice
+- Of two failing checks in a row, each covers only the readings since the check before it, so
+  offsets never add up.
+- A reading at the very instant of a check counts as taken just after it, so the next check decides.
+- A reading or a check can't be withdrawn or amended, and a different value for the same electrode
+  and time is refused. The crew needs a way to put mistakes right, which is left to a later ticket.
 - Readings and checks go by their own times, and not by when they were entered. So a late import is
   corrected too, and a check that's entered late takes over the readings before it.
 - Times aren't compared with the clock, so one in the future is accepted. They're kept to the
@@ -40,6 +30,8 @@
   refused, never rounded. A failing check may have an offset of 0.
 - Names are compared exactly, so `re-1` isn't `RE-1`. A name can't be empty, start or end with a
   space, or hold a control character. In a report, one that a spreadsheet would run starts with `'`.
+- Names need no registering. A successful import says on standard error which of its electrodes had
+  neither a reading nor a check in the store, once each and in the order that `list` uses.
 - A new electrode's name can't hold an invisible character or a special space, and has to be in
   Unicode's composed form (NFC). One that a store already has stays usable, as its own electrode.
 - A name may start with a dash. `check` and `touched` take it as it is, though `-h`, `--help` and
