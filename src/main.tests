@@ -49,6 +49,18 @@ fn journal_records() -> List<List<u8>> {
   records
 }
 
+// Every file in the store's folder, by its path.
+fn store_files() -> Map<Text, List<u8>> {
+  scenarios.main_host().edit_disk(disk => {
+    var files = Map<Text, List<u8>>()
+    for path, contents in disk.files {
+      if path.starts_with("store/") { files[path] = contents }
+    }
+
+    files
+  })
+}
+
 fn refusal(message: Str) -> CommandResult {
   CommandResult { exit_code: 1, stderr: "electrodes: {message}\n" }
 }
@@ -114,6 +126,27 @@ test "whatever bytes a row ends in, its file is imported or is refused by a line
     outcome = run_command("store import any.csv")
     expect outcome.exit_code == 0
       or (outcome.exit_code == 1 and outcome.stderr.starts_with("electrodes: any.csv, line "))
+  })
+}
+
+test "ditto marks can't swallow the rows between them" with scenarios {
+  with_tool(() => {
+    write_file(
+      "ditto.csv",
+      """
+        electrode,time,potential_mv,note
+        RE-1,2026-03-01T08:00:00Z,-850,wet soil
+        RE-1,2026-03-02T08:00:00Z,-851,"
+        RE-1,2026-03-03T08:00:00Z,-852,
+        RE-1,2026-03-04T08:00:00Z,-853,"
+        RE-1,2026-03-05T08:00:00Z,-854,
+
+        """,
+    )
+    expect run_command("store import ditto.csv") == refusal(
+      "ditto.csv, line 3: a cell can't hold a line break, so a quote has to be closed on the same line. Nothing was imported"
+    )
+    expect store_files().is_empty()
   })
 }
 
