@@ -150,6 +150,59 @@ test "ditto marks can't swallow the rows between them" with scenarios {
   })
 }
 
+// What a person may type in a note. One that isn't whole can't be a cell by itself on one line.
+table Note | text: Str       | is_whole: Bool {
+  empty    | ""              | true
+  words    | "wet soil"      | true
+  comma    | `"wet, cold"`   | true
+  inches   | `"12"" pipe"`   | true
+  ditto    | `"`             | false
+  opened   | `"dug up,`      | false
+  closed   | `and reburied"` | false
+  with_lf  | "\"dug\nup\""   | false
+  with_cr  | "\"dug\rup\""   | false
+}
+
+table Ending | text: Str {
+  lf         | "\n"
+  crlf       | "\r\n"
+}
+
+data NotedLine { note: Note, ending: Ending, is_after_blank: Bool }
+
+// The first is the header.
+type NotedLines = List<NotedLine> where 1 <= it.size <= 5
+type NoteColumn = Int where 0 <= it <= 3
+
+test "every line becomes a reading, or the first bad note's line is refused" (
+  lines: NotedLines,
+  column: NoteColumn,
+) with scenarios {
+  var file = "", first_bad: Int? = none
+  for index, line in lines {
+    if line.is_after_blank { file.add(line.ending.text) }
+    if first_bad is none and not line.note.is_whole { first_bad = file.count("\n") + 1 }
+    var cells: List<Text> = ["A", "{date_text(index)}T08:00:00Z", "{index}"]
+    if index == 0 { cells = ["electrode", "time", "potential_mv"] }
+    cells.insert(column, line.note.text)
+    file.add(cells.join(",") + line.ending.text)
+  }
+
+  with_tool(() => {
+    _ = output_of(march_pass)
+    before = store_files()
+    write_file("noted.csv", file)
+    outcome = run_command("store import noted.csv")
+    if first_bad is some(number) {
+      expect outcome.exit_code == 1 and outcome.stdout == "" and store_files() == before
+      expect outcome.stderr.starts_with("electrodes: noted.csv, line {number}: ")
+    } else {
+      expect outcome.exit_code == 0
+      expect column_of("list", 2) == List.filled_by(lines.size - 1, row => "{row + 1}.000")
+    }
+  })
+}
+
 test "a missing file and a wrong command line have their own exit codes" with scenarios {
   with_tool(() => {
     expect run_command("store import none.csv")
