@@ -15,6 +15,8 @@ None.
 8. The store holds only what an import or a check gave it. One that's refused or repeated adds
    nothing to the journal.
 9. A report has each reading or correction that was asked for once, and no others.
+10. When an import is confirmed, every line after the header that isn't blank is in the store as a
+    reading.
 
 ## Other rules that a user would notice
 - Of two failing checks in a row, each covers only the readings since the check before it, so
@@ -38,7 +40,6 @@ None.
   `--` need a `--` before them. An option takes it as `--electrode=-A`.
 - An imported file is UTF-8. Its columns may come in any order, other columns are ignored, and so
   are spaces around a cell. But all of it has to be valid CSV, with no two columns of the same name.
-  A quoted cell may span lines, so a stray pair of quotes in a note can take in the rows between.
 - A check of an electrode that has no readings yet is recorded, with a warning. A report on an
   electrode or a store that has nothing in it is refused.
 - A command waits while another is saving a change to the same store.

@@ -42,6 +42,10 @@ A time needs its zone, as above. The first import or check creates the store. If
 interrupted, run it again. To back up, copy the whole folder while no command is running. If the
 journal is damaged or has lost its end, every command stops and says so.
 
+An imported file has one row on each line. It's refused if any cell holds a line break (LF or CR),
+even in the header or in a column that's ignored, since a note of several lines can't be told from
+two ditto marks with readings between them. A quoted cell may hold commas and doubled quotes.
+
 The exit code is 1 if a request or its input is refused, 2 for a wrong command line, and 3 if a file
 can't be read or written. It's 101 if a change was saved but its confirmation couldn't be printed, or
 141 if that was for a closed pipe.

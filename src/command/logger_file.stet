@@ -6,31 +6,35 @@ import rules/history { Name, Reading, Series }
 
 pub data BadFile { line: Int, problem: Text }
 
-const columns: [Str; 3] = ["electrode", "time", "potential_mv"]
+// How many cells a row has, and which of them are read.
+data Header { size: Int, electrode: Int, time: Int, potential: Int }
 
 // Returns the file's readings, grouped by electrode and oldest first. Other columns are ignored.
 pub fn parse(contents: [u8]) -> List<Series> fails BadFile {
   text = contents.utf8() else fail not_utf8(contents)
-  read_rows(text) catch csv.ParseError(e) {
-    fail BadFile { line: e.line, problem: "{e.kind.message()}" }
-  }
+  read_rows(text)
 }
 
+// CSV lets a quoted cell span lines, but then two ditto marks would hide the readings between them.
+// So each line is read by itself, and has to be a whole row.
 fn read_rows(text: Str) -> List<Series> {
-  var rows = csv.named_reader(text, ',')
-  rows.rename_columns(name => name.trim())
-  for column in columns {
-    if not rows.names.any(name => name == column) {
-      fail BadFile { line: rows.line, problem: "the header has no column named {column}" }
+  var rows = csv.line_reader(','), header: Header? = none, by_name = Map<Text, Series>()
+  rows.max_row_bytes = text.size + 1
+  for line in text.split('\n') {
+    if not read_row(edit rows, line.trim_suffix("\r")) { continue }
+    columns = header else {
+      header = read_header(rows.row, rows.line)
+      continue
     }
+
+    if rows.row.size != columns.size { fail bad_csv(rows.line, :wrong_cell_count) }
+    name =
+      Name.of(rows.row[columns.electrode].trim()) else fail bad_cell(rows, "electrode", name_rule)
+    edit series = by_name.get_or_insert_by(name, () => Series { electrode: name, readings: [] })
+    series.readings.push(reading_in(rows, columns))
   }
 
-  var by_name = Map<Text, Series>()
-  while rows.next() {
-    name = Name.of(cell(rows, "electrode")) else fail bad_cell(rows, "electrode", name_rule)
-    edit series = by_name.get_or_insert_by(name, () => Series { electrode: name, readings: [] })
-    series.readings.push(reading_in(rows))
-  }
+  if header is none { fail missing_column("electrode", 1) }
 
   // Every later command replays these, which is several times quicker if they're in order.
   var all = by_name.values()
@@ -38,31 +42,64 @@ fn read_rows(text: Str) -> List<Series> {
   all
 }
 
+// Returns false if the line is blank.
+fn read_row(edit rows: csv.LineReader, line: Str) -> Bool {
+  outcome = rows.add_line(line)
+  if outcome is :invalid(kind) { fail bad_csv(rows.error_line(), kind) }
+  if rows.is_mid_row() or line.has('\r') {
+    fail BadFile {
+      line: rows.line,
+      problem: "a cell can't hold a line break, so a quote has to be closed on the same line",
+    }
+  }
+
+  outcome is :row
+}
+
+fn read_header(cells: [Text], line: Int) -> Header {
+  names = cells.map(cell => cell.trim())
+  if names.any(name => name != "" and names.count(other => other == name) > 1) {
+    fail bad_csv(line, :duplicate_column)
+  }
+
+  Header {
+    size: names.size,
+    electrode: find_column(names, "electrode", line),
+    time: find_column(names, "time", line),
+    potential: find_column(names, "potential_mv", line),
+  }
+}
+
+fn find_column(names: [Str], column: Str, line: Int) -> Int {
+  names.find(column) else fail missing_column(column, line)
+}
+
 const name_rule = "a name with no control characters, and no space at either end"
 const time_rule = "a time with its zone, such as 2026-03-01T08:00:00Z"
 const potential_rule = "a number with at most 15 digits before its point and 3 after"
 
-fn reading_in(rows: csv.Reader) -> Reading {
-  at = time.parse(cell(rows, "time")) else fail bad_cell(rows, "time", time_rule)
-  raw = parse_potential(cell(rows, "potential_mv"))
+fn reading_in(rows: csv.LineReader, columns: Header) -> Reading {
+  at = time.parse(rows.row[columns.time].trim()) else fail bad_cell(rows, "time", time_rule)
+  raw = parse_potential(rows.row[columns.potential].trim())
     else fail bad_cell(rows, "potential_mv", potential_rule)
   Reading { at, raw }
 }
 
 fn parse_potential(text: Str) -> Measured? { Measured.of(try Millivolts.read(text)) }
 
-fn cell(rows: csv.Reader, column: Str) -> Str {
-  from rows
-
-  text = rows.get(column) else panic("the header was checked, and a row has a cell for each name")
-  text.trim()
-}
-
 fn not_utf8(contents: [u8]) -> BadFile {
   at = contents.find_invalid_utf8() else panic("the contents aren't UTF-8")
   BadFile { line: 1 + contents[..at].count(byte => byte == '\n'), problem: "the text isn't UTF-8" }
 }
 
-fn bad_cell(rows: csv.Reader, column: Str, rule: Str) -> BadFile {
+fn bad_csv(line: Int, kind: csv.ErrorKind) -> BadFile {
+  BadFile { line, problem: "{kind.message()}" }
+}
+
+fn missing_column(column: Str, line: Int) -> BadFile {
+  BadFile { line, problem: "the header has no column named {column}" }
+}
+
+fn bad_cell(rows: csv.LineReader, column: Str, rule: Str) -> BadFile {
   BadFile { line: rows.line, problem: "{column} has to be {rule}" }
 }

@@ -54,6 +54,17 @@ test "a decimal comma isn't taken for the end of the number" {
   expect parse("{header}A,2026-03-01T08:00:00Z,-850,5\n") fails BadFile { line: 2, .. }
 }
 
+test "a note of several lines is refused by the line where it begins" {
+  text = "note,electrode,time,potential_mv\r\n"
+    + "\"dug up,\r\nand reburied\",RE-1,2026-03-10T08:00:00Z,-855\r\n"
+  expect parse(text) fails BadFile { line: 2, .. }
+}
+
+test "a note may be longer than the CSV reader's usual limit" {
+  note = "x".repeat(2 << 20)
+  expect parse("electrode,time,potential_mv,note\nA,2026-03-01T08:00:00Z,1,{note}\n").size == 1
+}
+
 test "a damaged file is read or refused, without a panic" (position: u16, new_byte: u8?) {
   var input = copy "{header}\"A, b\",2026-03-01T02:00:00.5-06:00,-8.5e2\r\n".bytes
   index = Int(position) % input.size
