@@ -203,6 +203,27 @@ test "every line becomes a reading, or the first bad note's line is refused" (
   })
 }
 
+const cut_short = "the last line has no line ending, so the file may have been cut short. If it's whole, adding a line ending lets it in. Nothing was imported"
+
+test "a file that was cut inside its last number or name stores nothing" with scenarios {
+  (file, line) = each(
+    ("{readings_header}RE-1,2026-03-01T08:00:00Z,-850\nRE-1,2026-03-02T08:00:00Z,-8", 3),
+    (
+      "time,potential_mv,electrode\n2026-03-07T08:00:00Z,-900,RE-12\n"
+        + "2026-03-08T08:00:00Z,-901,RE-12\n2026-03-09T08:00:00Z,-902,RE-1",
+      4,
+    ),
+  )
+  with_tool(() => {
+    write_file("cut.csv", file)
+    expect run_command("store import cut.csv") == refusal("cut.csv, line {line}: {cut_short}")
+    expect store_files().is_empty()
+
+    write_file("cut.csv", "{file}\n")
+    expect output_of("import cut.csv") == "imported {line - 1} readings, and skipped 0 repeats\n"
+  })
+}
+
 test "a missing file and a wrong command line have their own exit codes" with scenarios {
   with_tool(() => {
     expect run_command("store import none.csv")
