@@ -224,6 +224,35 @@ test "a file that was cut inside its last number or name stores nothing" with sc
   })
 }
 
+test "a file that's cut anywhere but at the end of a line stores nothing" with scenarios {
+  (last, ending) = (each(0..4), each(Ending.all))
+  var file = List<u8>()
+  for cells in [
+    ["electrode", "time", "potential_mv", "note"],
+    ["S\u{fc}d 12", "2026-03-01T08:00:00Z", "-851.5", `"wet, cold"`],
+    ["S\u{fc}d 12", "2026-03-02T08:00:00Z", "-852", "20 \u{b0}C"],
+  ] {
+    file.extend([1, 2, 3, 4].map(step => cells[(last + step) % 4]).join(",") + ending.text)
+  }
+
+  with_tool(() => {
+    for size in 1..=file.size {
+      before = store_files()
+      write_file("cut.csv", file[..size])
+      outcome = run_command("store import cut.csv")
+      whole_lines = file[..size].count(byte => byte == '\n')
+      if file[size - 1] == '\n' {
+        expect outcome.exit_code == 0
+      } else {
+        expect outcome == refusal("cut.csv, line {whole_lines + 1}: {cut_short}")
+        expect store_files() == before
+      }
+    }
+
+    expect column_of("list", 2) == ["-851.500", "-852.000"]
+  })
+}
+
 test "a missing file and a wrong command line have their own exit codes" with scenarios {
   with_tool(() => {
     expect run_command("store import none.csv")

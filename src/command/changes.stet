@@ -15,6 +15,11 @@ pub fn import_file(store: Path, file: cli.File) {
     last logger_file.parse(_) returned all and journal.commit(store, :imported(all)) returned _
   }
 
+  // A file that's cut anywhere but at the end of a line never reaches the store.
+  claim before journal.commit(_, _) {
+    last io.read(_) returned contents and contents.last() == '\n'
+  }
+
   claim journal.commit.calls.size <= 1
   claim if succeeds { Console.print called }
 

@@ -11,6 +11,9 @@ data Header { size: Int, electrode: Int, time: Int, potential: Int }
 
 // Returns the file's readings, grouped by electrode and oldest first. Other columns are ignored.
 pub fn parse(contents: [u8]) -> List<Series> fails BadFile {
+  // Only its line ending shows that the last line is whole.
+  claim if succeeds { contents.last() == '\n' }
+
   text = contents.utf8() else fail not_utf8(contents)
   read_rows(text)
 }
