@@ -17,6 +17,7 @@ None.
 9. A report has each reading or correction that was asked for once, and no others.
 10. When an import is confirmed, every line after the header that isn't blank is in the store as a
     reading.
+11. A file that's cut anywhere but at the end of a line stores nothing.
 
 ## Other rules that a user would notice
 - Of two failing checks in a row, each covers only the readings since the check before it, so

@@ -46,6 +46,9 @@ An imported file has one row on each line. It's refused if any cell holds a line
 even in the header or in a column that's ignored, since a note of several lines can't be told from
 two ditto marks with readings between them. A quoted cell may hold commas and doubled quotes.
 
+Its last line has to end with LF or CRLF, or the file is refused, since it may have been cut short.
+If it's whole, add the line ending. A file that was cut exactly at the end of a line can't be noticed.
+
 The exit code is 1 if a request or its input is refused, 2 for a wrong command line, and 3 if a file
 can't be read or written. It's 101 if a change was saved but its confirmation couldn't be printed, or
 141 if that was for a closed pipe.

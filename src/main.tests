@@ -13,6 +13,7 @@ const spring = readings_header + """
   A,2026-04-01T08:00:00Z,-851.5
   A,2026-05-01T08:00:00Z,-853
   B,2026-04-01T08:00:00Z,-900
+
   """
 
 fn with_tool(scene: fn()) {
@@ -74,7 +75,7 @@ test "an import is kept, and its readings are skipped when they come again" with
 
     write_file(
       "more.csv",
-      "{spring}\nB,2026-05-01T08:00:00Z,-901\nB,2026-05-01T09:00:00+01:00,-901",
+      "{spring}B,2026-05-01T08:00:00Z,-901\nB,2026-05-01T09:00:00+01:00,-901\n",
     )
     expect output_of("import more.csv") == "imported 1 reading, and skipped 5 repeats\n"
   })
@@ -98,7 +99,7 @@ test "a refused import stores none of its rows" with scenarios {
   with_tool(() => {
     _ = output_of("import spring.csv")
     good = "{readings_header}C,2026-01-01T00:00:00Z,1\n"
-    write_file("more.csv", good + row)
+    write_file("more.csv", "{good}{row}\n")
     journal = journal_bytes()
     expect run_command("store import more.csv") == refusal(message)
     expect journal_bytes() == journal
@@ -122,7 +123,7 @@ test "a file that isn't UTF-8 is refused by its line, as other bad input is" wit
 test "whatever bytes a row ends in, its file is imported or is refused by a line" (ending: List<u8>)
     with scenarios {
   with_tool(() => {
-    write_file("any.csv", concat([spring, ending]))
+    write_file("any.csv", concat([spring.trim_end(), ending, each("", "\n")]))
     outcome = run_command("store import any.csv")
     expect outcome.exit_code == 0
       or (outcome.exit_code == 1 and outcome.stderr.starts_with("electrodes: any.csv, line "))
@@ -273,7 +274,7 @@ test "readings are listed by electrode and then by time, in UTC" with scenarios 
   with_tool(() => {
     write_file(
       "old.csv",
-      "{readings_header}B,2019-12-31T20:00:00-06:00,7\n\"=1,2\",2030-01-01T00:00:00Z,0",
+      "{readings_header}B,2019-12-31T20:00:00-06:00,7\n\"=1,2\",2030-01-01T00:00:00Z,0\n",
     )
     _ = output_of("import spring.csv")
     _ = output_of("import old.csv")
@@ -292,7 +293,7 @@ test "readings are listed by electrode and then by time, in UTC" with scenarios 
 
 test "every report quotes a name that needs it" with scenarios {
   with_tool(() => {
-    write_file("odd.csv", "{readings_header}\"=1,2\",2026-03-01T08:00:00Z,0")
+    write_file("odd.csv", "{readings_header}\"=1,2\",2026-03-01T08:00:00Z,0\n")
     _ = output_of("import odd.csv")
     _ = output_of("check =1,2 2026-05-15T10:00:00Z failed 1")
     for command in ["list", "corrections", "touched =1,2 2026-05-15T10:00:00Z"] {
@@ -312,6 +313,7 @@ test "a range has the whole of its first and last days" with scenarios {
         A,2024-02-29T23:59:59.999999Z,3
         A,2024-03-01T00:00:00Z,4
         A,9999-12-31T23:59:59Z,5
+
         """,
     )
     _ = output_of("import edges.csv")
@@ -408,7 +410,7 @@ test "a check of an electrode with no readings is kept, with a warning" with sce
 test "any electrode that can be imported can be checked" with scenarios {
   name = each("-A", "--north", "-5", "passed", "help", "Tank 4")
   with_tool(() => {
-    write_file("odd.csv", "{readings_header}{name},2026-03-01T08:00:00Z,-850")
+    write_file("odd.csv", "{readings_header}{name},2026-03-01T08:00:00Z,-850\n")
     _ = output_of("import odd.csv")
     _ = output_of("check '{name}' 2026-05-15T10:00:00Z failed -12.5")
     expect column_of("touched '{name}' 2026-05-15T10:00:00Z", 4) == ["-862.500"]
@@ -418,7 +420,7 @@ test "any electrode that can be imported can be checked" with scenarios {
 
 test "an electrode that's named -- can be checked" with scenarios {
   with_tool(() => {
-    write_file("odd.csv", "{readings_header}--,2026-03-01T08:00:00Z,-850")
+    write_file("odd.csv", "{readings_header}--,2026-03-01T08:00:00Z,-850\n")
     _ = output_of("import odd.csv")
     _ = output_of("check -- -- 2026-05-15T10:00:00Z failed -12.5")
     expect column_of("list", 4) == ["-862.500"]
@@ -442,7 +444,7 @@ type Pieces = List<Piece> where 1 <= it.size <= 3
 test "after --, any name can be checked, whatever it looks like" (pieces: Pieces) with scenarios {
   name = pieces.map(piece => piece.text).join("")
   with_tool(() => {
-    write_file("odd.csv", "{readings_header}{name},2026-03-01T08:00:00Z,-850")
+    write_file("odd.csv", "{readings_header}{name},2026-03-01T08:00:00Z,-850\n")
     _ = output_of("import odd.csv")
     _ = output_of("check -- {name} 2026-05-15T10:00:00Z failed -12.5")
     expect column_of("touched -- {name} 2026-05-15T10:00:00Z", 4) == ["-862.500"]
@@ -454,7 +456,7 @@ test "after --, any name can be checked, whatever it looks like" (pieces: Pieces
 test "an invisible character can't keep a reading from its electrode's correction" with scenarios {
   with_tool(() => {
     _ = output_of("import spring.csv")
-    write_file("more.csv", "{readings_header}A\u{200b},2026-05-02T08:00:00Z,-855")
+    write_file("more.csv", "{readings_header}A\u{200b},2026-05-02T08:00:00Z,-855\n")
     expect run_command("store import more.csv") == refusal(
       "the name A\u{200b} is spelled A<U+200B>, and could pass for another. Retype it with no invisible characters, special spaces or separate accents. Nothing was changed"
     )
@@ -503,7 +505,7 @@ test "however a name is spelled, a confirmed check corrects every confirmed read
   with_tool(() => {
     var readings = 0
     for day, spelling in imported {
-      write_file("row.csv", "{readings_header}{spell(spelling)},{date_text(day)}T08:00:00Z,-850")
+      write_file("row.csv", "{readings_header}{spell(spelling)},{date_text(day)}T08:00:00Z,-850\n")
       exit_code = run_command("store import row.csv").exit_code
       expect exit_code == 0 or (exit_code == 1 and spelling != :plain)
       if exit_code == 0 { readings += 1 }
@@ -833,8 +835,8 @@ fn fill_store() {
 
   // A pass only shows in a listing if it takes readings back from a later failure.
   _ = output_of("check A 2026-06-15T10:00:00Z failed 4")
-  write_file("summer.csv", "{spring}\nA,2026-05-02T08:00:00Z,-855\nC,2026-07-01T08:00:00Z,-700")
-  write_file("clash.csv", "{readings_header}C,2026-07-01T08:00:00Z,-701")
+  write_file("summer.csv", "{spring}A,2026-05-02T08:00:00Z,-855\nC,2026-07-01T08:00:00Z,-700\n")
+  write_file("clash.csv", "{readings_header}C,2026-07-01T08:00:00Z,-701\n")
 }
 
 const reads: List<Text> = ["store list", "store corrections"]

@@ -14,7 +14,10 @@ pub fn parse(contents: [u8]) -> List<Series> fails BadFile {
   // Only its line ending shows that the last line is whole.
   claim if succeeds { contents.last() == '\n' }
 
-  text = contents.utf8() else fail not_utf8(contents)
+  // A character that was cut in two is left for the test of the last line.
+  text = contents.trim_partial_char().utf8() else fail not_utf8(contents)
+  if contents.is_empty() { fail missing_column("electrode", 1) }
+  if contents.last() != '\n' { fail cut_short(contents) }
   read_rows(text)
 }
 
@@ -92,8 +95,18 @@ fn parse_potential(text: Str) -> Measured? { Measured.of(try Millivolts.read(tex
 
 fn not_utf8(contents: [u8]) -> BadFile {
   at = contents.find_invalid_utf8() else panic("the contents aren't UTF-8")
-  BadFile { line: 1 + contents[..at].count(byte => byte == '\n'), problem: "the text isn't UTF-8" }
+  BadFile { line: last_line(contents[..at]), problem: "the text isn't UTF-8" }
 }
+
+fn cut_short(contents: [u8]) -> BadFile {
+  BadFile {
+    line: last_line(contents),
+    problem: "the last line has no line ending, so the file may have been cut short. "
+      + "If it's whole, adding a line ending lets it in",
+  }
+}
+
+fn last_line(contents: [u8]) -> Int { 1 + contents.count(byte => byte == '\n') }
 
 fn bad_csv(line: Int, kind: csv.ErrorKind) -> BadFile {
   BadFile { line, problem: "{kind.message()}" }

@@ -5,7 +5,7 @@ fn reading(at: Str, raw: Measured) -> Reading {
 }
 
 test "rows are grouped by electrode, and put in order" {
-  rows = "A,2026-03-01T08:00:00Z,-850.125\nB,2026-03-01T08:00:00Z,+3\nA,2026-02-01T08:00:00Z,0"
+  rows = "A,2026-03-01T08:00:00Z,-850.125\nB,2026-03-01T08:00:00Z,+3\nA,2026-02-01T08:00:00Z,0\n"
   expect parse(header + rows) == [
     Series {
       electrode: "A",
@@ -69,5 +69,6 @@ test "a damaged file is read or refused, without a panic" (position: u16, new_by
   var input = copy "{header}\"A, b\",2026-03-01T02:00:00.5-06:00,-8.5e2\r\n".bytes
   index = Int(position) % input.size
   if new_byte is some(byte) { input[index] = byte } else { input.truncate(index) }
+  if each(false, true) { input.push('\n') }
   _ = parse(each(input, input.utf8_lossy().into_bytes())) catch bad { expect 1 <= bad.line <= 3 }
 }
