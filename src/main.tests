@@ -1041,6 +1041,8 @@ fn fill_store_for_damage(name_sizes: [Span]) {
   }
 }
 
+const backup_advice = "Keep the store's files as they are, and restore a backup"
+
 fn expect_right_or_stopped(command: Str, right: Str) {
   outcome = run_command("store {command}")
   expect (outcome.exit_code, outcome.stdout) == (0, right)
@@ -1068,6 +1070,23 @@ test "after any damage to the journal, a command has every confirmed change or s
     )
     expect_right_or_stopped("list", listing)
     expect_right_or_stopped("corrections", summary)
+  })
+}
+
+test "a check that stops for a damaged end leaves what's left of the store alone" with scenarios {
+  with_tool(() => {
+    _ = output_of(march_pass)
+    rows = List.filled_by(900, i => "A,{1100 + i}-01-01T00:00:00Z,{i}\n")
+    write_file("long.csv", readings_header + rows.join(""))
+    _ = output_of("import long.csv")
+    damage_file("store/journal.0", :zeroed(298, 298))
+    before = store_files()
+    outcome = run_command("store {may_failure}")
+    expect store_files() == before
+    expect outcome == CommandResult {
+      exit_code: 3,
+      stderr: "electrodes: the change wasn't saved: the journal has lost 900 of its 901 readings and checks. {backup_advice}, or remove journal.count from the store to go on without them\n",
+    }
   })
 }
 
