@@ -1073,6 +1073,36 @@ test "after any damage to the journal, a command has every confirmed change or s
   })
 }
 
+type CountFile = kept | removed | damaged
+
+test "whatever the damage, a command that stops changes no file, and says what to do" (
+  name_sizes: [Span; 2],
+  damages: [Damage?; 2],
+  count: CountFile,
+) with scenarios {
+  with_tool(() => {
+    fill_store_for_damage(name_sizes)
+    for number, damage in damages {
+      if damage is some(done) { damage_file("store/journal.{number}", done) }
+    }
+
+    match count {
+      :kept => {}
+      :removed => remove_file("store/journal.count")
+      :damaged => write_file("store/journal.count", "\0\0")
+    }
+
+    for command in ["list", "import summer.csv", may_failure] {
+      before = store_files()
+      outcome = run_command("store {command}")
+      if outcome.exit_code == 3 {
+        expect store_files() == before
+        expect outcome.stderr.contains(backup_advice) and not outcome.stderr.contains("stet doc")
+      }
+    }
+  })
+}
+
 test "a check that stops for a damaged end leaves what's left of the store alone" with scenarios {
   with_tool(() => {
     _ = output_of(march_pass)

@@ -119,6 +119,11 @@ pub fn commit(folder: Path, change: Change) -> Committed {
     last History.apply(_, applied) returned _ and bytes.spells(record, applied)
   }
 
+  // Opening the log may trim or copy it, so that waits until nothing is known to be lost.
+  claim before wal.open_blocking(_, _, _) {
+    last tally.read(folder) returned confirmed and tally.refuse_loss(confirmed, _) returned _
+  }
+
   // The change is judged against the whole journal, and only `save` adds to that.
   claim before save(_, _, _) {
     wal.open_blocking(folder, log_name) returned _ and replay never returned false
