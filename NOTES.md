@@ -18,6 +18,7 @@ None.
 10. When an import is confirmed, every line after the header that isn't blank is in the store as a
     reading.
 11. A file that's cut anywhere but at the end of a line stores nothing.
+12. A command that stops for damage or loss changes no file of the store, and adds none.
 
 ## Other rules that a user would notice
 - Of two failing checks in a row, each covers only the readings since the check before it, so
@@ -47,7 +48,10 @@ None.
 - Only the user who created a store can read its journal, until its permissions are widened. To
   share a store, widen those of the folder and all its files.
 - A damaged journal stops every command. So does one that has fewer readings and checks than
-  journal.count says were confirmed. An import or a check first moves up to 256 KB of a damaged end
-  to journal.torn, and drops the rest. Removing journal.count accepts the loss.
+  journal.count says were confirmed. Removing journal.count accepts the loss. The next import or
+  check then moves up to 256 KB of a damaged end to journal.torn, and drops the rest.
+- If journal.0 or journal.1 is missing, reports stop. An import or a check goes on if the other file
+  has everything. To find out, it puts an empty file in the missing one's place and then removes it,
+  so a crash just then can leave that empty file.
 - journal.count is written after each change is saved. If that fails, the change is confirmed with a
   warning. Until the next import or check writes it, losing that change wouldn't be noticed.

@@ -40,7 +40,8 @@ The last command prints:
 
 A time needs its zone, as above. The first import or check creates the store. If a command was
 interrupted, run it again. To back up, copy the whole folder while no command is running. If the
-journal is damaged or has lost its end, every command stops and says so.
+journal is damaged or has lost its end, every command stops and says so, and leaves the store's files
+as they were. Keep them, and restore a backup.
 
 An imported file has one row on each line. It's refused if any cell holds a line break (LF or CR),
 even in the header or in a column that's ignored, since a note of several lines can't be told from
@@ -77,7 +78,7 @@ Replay:
 - The history that's loaded from a store, for a report or before a change, has exactly the readings
   and checks in the journal's records. No record is skipped.
 - The store counts its saved readings and checks, in journal.count. A journal that has fewer than
-  that count is neither reported on nor added to.
+  that count is neither reported on nor added to, and isn't opened for writing.
 - After any series of changes, including refused and repeated ones, replaying all their records
   succeeds, and gives the same readings, checks and corrections.
 
@@ -99,6 +100,7 @@ back its number. Most say nothing about a command that panics or runs out of mem
 - That commands which run at once take turns.
 - That damage is reported, by flipping a bit in each byte of a small journal, and by cutting, zeroing
   and removing its files. A lost end goes unnoticed if journal.count is lost with it, or is as old.
+- That a command which stops for damage leaves every file as it was, and what its message says.
 - Which spellings of a name count as look-alikes.
 - Reading CSV files and arguments, putting each report together from the lists above, printing, and
   the exit codes. The commands are compared with a plain model of the spec, on generated times,

@@ -905,8 +905,10 @@ test "no flipped bit in the journal changes a corrected value unnoticed" with sc
       if outcome == CommandResult { stdout: listing } {
         harmless.push(at)
       } else {
-        expect outcome
-          == CommandResult { exit_code: 3, stderr: "electrodes: the journal is damaged\n" }
+        expect outcome == CommandResult {
+          exit_code: 3,
+          stderr: "electrodes: the journal is damaged. {backup_advice}\n",
+        }
       }
     }
 
@@ -1120,6 +1122,33 @@ test "a check that stops for a damaged end leaves what's left of the store alone
   })
 }
 
+test "removing the count accepts a damaged end, even if the spare file is lost too" with scenarios {
+  with_tool(() => {
+    _ = output_of("import spring.csv")
+    _ = output_of(may_failure)
+    damage_file("store/journal.0", :zeroed(30, 30))
+    if each(false, true) { remove_file("store/journal.1") }
+    before = store_files()
+    outcome = run_command("store {march_pass}")
+    expect outcome.exit_code == 3 and outcome.stderr.contains("the journal has lost 1 of its 5")
+    expect store_files() == before
+
+    remove_file("store/journal.count")
+    _ = output_of(march_pass)
+    expect column_of("list", 4) == ["-850.000", "-851.500", "-853.000", "-900.000"]
+  })
+}
+
+test "a store that has only its count left isn't started again" with scenarios {
+  with_tool(() => {
+    _ = output_of("import spring.csv")
+    for number in [0, 1] { remove_file("store/journal.{number}") }
+    outcome = run_command("store {march_pass}")
+    expect outcome.exit_code == 3 and outcome.stderr.contains("the journal has lost 4 of its 4")
+    expect store_files().keys() == ["store/journal.count"]
+  })
+}
+
 test "a store that has lost one of its files isn't taken for an empty one" with scenarios {
   with_tool(() => {
     fill_store()
@@ -1127,7 +1156,7 @@ test "a store that has lost one of its files isn't taken for an empty one" with 
     remove_file("store/journal.{lost}")
     expect run_command("store list") == CommandResult {
       exit_code: 3,
-      stderr: "electrodes: journal.0 or journal.1 is missing from the store\n",
+      stderr: "electrodes: journal.0 or journal.1 is missing from the store. {backup_advice}\n",
     }
 
     // The records are all in journal.0 here, so a change can only go on if that one is left.

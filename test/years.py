@@ -3,11 +3,13 @@
 
 The argument is the number of hours between readings, which is 6 if it's left out.
 """
+import hashlib
 import os
 import subprocess
 import sys
 import time
 from datetime import datetime, timedelta
+from pathlib import Path
 
 PROGRAM = os.environ["PROGRAM"]
 STEP = int(sys.argv[1]) if len(sys.argv) > 1 else 6
@@ -57,6 +59,10 @@ def listing(names, wanted):
 
 def journal_size():
     return sum(os.path.getsize(f"store/journal.{n}") for n in (0, 1))
+
+
+def store_digests():
+    return {file.name: hashlib.sha256(file.read_bytes()).digest() for file in Path("store").iterdir()}
 
 
 with open("all.csv", "w") as file:
@@ -112,3 +118,13 @@ if os.path.exists("/dev/full"):
     assert lost.returncode == 3 and b"the output is incomplete" in lost.stderr, lost
 
 print(f"the journal has {journal_size()} bytes")
+
+# A damaged end reaches into the import's record, which is far more than journal.torn could keep.
+journal = max(Path("store").glob("journal.[01]"), key=lambda file: file.stat().st_size)
+contents = journal.read_bytes()
+journal.write_bytes(contents.rstrip(b"\0")[:-298].ljust(len(contents), b"\0"))
+before = store_digests()
+for command in [("check", "RE-009", PASS, "passed"), ("import", "all.csv")]:
+    stopped = subprocess.run([PROGRAM, "store", *command], capture_output=True)
+    assert stopped.returncode == 3 and b"restore a backup" in stopped.stderr, stopped
+    assert store_digests() == before

@@ -73,27 +73,112 @@ pub fn load(folder: Path) -> History {
   }
 
   confirmed = tally.read(folder)
-  var history = History.new()
-  wal.read(folder, log_name, record => {
-    claim last replay(_, record) returned was_taken and result == was_taken
-
-    replay(edit history, record)
-  }) catch error.Error { cause: :missing, .. } {
+  history = read_whole(folder, confirmed).history catch error.Error { cause: :missing, .. } {
     if confirmed > 0 or has_written_file(folder) {
-      fail error.other("journal.0 or journal.1 is missing from the store")
+      fail error.other("journal.0 or journal.1 is missing from the store. {tally.backup_advice}")
     }
 
     fail NoStore {}
   }
 
-  tally.refuse_loss(confirmed, history.count())
   if history.electrodes.is_empty() { fail NoStore {} }
   history
 }
 
+// A history, and how many of the journal's records it was made from.
+data Replayed { history: History, records: Int }
+
+// Replays the journal, and fails if it's damaged or has fewer readings and checks than `confirmed`.
+fn read_whole(folder: Path, confirmed: Int) -> Replayed {
+  claim never uses files except [files.read]
+  claim if succeeds { wal.read(folder, log_name) returned _ }
+  claim if succeeds { replay never returned false }
+  claim if succeeds { is_replayed(result.history) }
+  claim if succeeds { tally.refuse_loss(confirmed, _) returned _ }
+  claim if succeeds { confirmed <= result.history.size() }
+  claim succeeds or wal.read never returned _ or tally.refuse_loss failed _
+  claim succeeds or wal.read failed _ or tally.refuse_loss failed _
+
+  var history = History.new(), records = 0
+  wal.read(folder, log_name, record => {
+    claim last replay(_, record) returned was_taken and result == was_taken
+
+    records += 1
+    replay(edit history, record)
+  }) catch error.Error { cause: :damaged, .. } {
+    fail damaged()
+  }
+
+  tally.refuse_loss(confirmed, history.count())
+  Replayed { history, records }
+}
+
+fn damaged() -> error.Error { error.other("the journal is damaged. {tally.backup_advice}") }
+
+fn log_file(folder: Path, number: Int) -> Path { "{folder}/{log_name}.{number}" }
+
 // Reading the log fails in the same way whether one of its two files is missing, or both are.
 fn has_written_file(folder: Path) -> Bool {
-  [0, 1].any(number => io.stat("{folder}/{log_name}.{number}") is some(file) and file.size > 0)
+  [0, 1].any(number => io.stat(log_file(folder, number)) is some(file) and file.size > 0)
+}
+
+// Replays what opening the log would find, and leaves the store's files as they were.
+fn preview(folder: Path, confirmed: Int) -> Replayed {
+  // It writes to no file, and removes exactly the one that it made.
+  claim never uses files except [files.read, io.create_new, io.remove]
+  claim before io.remove(path, _) { io.create_new(path, _) returned _ }
+  claim after io.create_new(path, _) returned _ { io.remove(path, _) called }
+
+  claim if succeeds { replay never returned false and is_replayed(result.history) }
+  claim if succeeds { tally.refuse_loss(confirmed, _) returned _ }
+  claim if succeeds { confirmed <= result.history.size() }
+
+  // A journal that could be read is only turned down if it has lost something.
+  claim if fails {
+    io.stat failed _
+      or io.exists failed _
+      or io.create_new failed _
+      or io.remove failed _
+      or wal.read failed _
+      or tally.refuse_loss failed _
+  }
+
+  if not has_written_file(folder) {
+    tally.refuse_loss(confirmed, 0)
+    return Replayed { history: History.new(), records: 0 }
+  }
+
+  missing = [0, 1].find_where(number => not io.exists(log_file(folder, number)))
+    else return read_whole(folder, confirmed)
+
+  // One of the two files is a spare, which the log can do without. But it can only be read with
+  // both, so an empty file stands in for the missing one meanwhile.
+  stand_in = log_file(folder, missing)
+  _ = io.create_new(stand_in, replacing: log_file(folder, 1 - missing))
+  replayed = read_whole(folder, confirmed) catch e {
+    io.remove(stand_in)
+    fail e
+  }
+
+  io.remove(stand_in)
+  replayed
+}
+
+// Opens the log for writing, which may trim its end or copy it. It has to have this many records.
+fn open_log(folder: Path, records: Int) -> wal.BlockingLog {
+  var found = 0
+  log = wal.open_blocking(folder, log_name, _ => {
+    found += 1
+    true
+  }) catch error.Error { cause: :damaged, .. } {
+    fail damaged()
+  }
+
+  if found != records {
+    fail error.other("the journal changed while it was being read")
+  }
+
+  log
 }
 
 // Saves a change, and creates the store if there's none. It waits while another command uses it.
@@ -129,6 +214,10 @@ pub fn commit(folder: Path, change: Change) -> Committed {
     wal.open_blocking(folder, log_name) returned _ and replay never returned false
   }
 
+  claim before save(_, _, _) {
+    wal.read(folder, log_name) returned _ or has_written_file(folder) returned false
+  }
+
   claim before save(_, stored, given) { given == change and is_replayed(stored) }
   claim before save(_, stored, _) { has_lost_nothing(stored) }
   claim before save(_, stored, given) { stored.find_confusable_name(given) is none }
@@ -137,6 +226,7 @@ pub fn commit(folder: Path, change: Change) -> Committed {
     io.lock,
     tally.read,
     tally.write,
+    preview,
     wal.open_blocking,
     wal.BlockingLog.repair,
     save,
@@ -168,8 +258,8 @@ pub fn commit(folder: Path, change: Change) -> Committed {
     io.make_folders failed _
       or io.lock failed _
       or tally.read failed _
-      or wal.open_blocking failed _
-      or tally.refuse_loss failed _
+      or preview failed _
+      or open_log failed _
       or wal.BlockingLog.repair returned false
       or History.find_confusable_name(_, change) returned some(_)
       or save failed _
@@ -178,14 +268,8 @@ pub fn commit(folder: Path, change: Change) -> Committed {
   io.make_folders(folder)
   _lock = io.lock("{folder}/")
   confirmed = tally.read(folder)
-  var history = History.new()
-  var log = wal.open_blocking(folder, log_name, record => {
-    claim last replay(_, record) returned was_taken and result == was_taken
-
-    replay(edit history, record)
-  })
-
-  tally.refuse_loss(confirmed, history.count())
+  replayed = preview(folder, confirmed)
+  var log = open_log(folder, replayed.records), history = take replayed.history
   if not log.repair() { fail NeedsRoom {} }
   if history.find_confusable_name(change) is some(name) { fail ConfusableName { name } }
 

@@ -1,3 +1,4 @@
+import system { FakeDisk }
 import rules/history { Check }
 
 fn record_of(verdict: Verdict) -> List<u8> {
@@ -11,4 +12,12 @@ test "a record that's no change, or contradicts an earlier one, is turned down" 
   expect not replay(edit history, record_of(:passed))
   expect not replay(edit history, each("", "not a change"))
   expect history.verdict("A", Moment.epoch()) == :failed(5)
+}
+
+test "a log isn't added to unless it opens with the records that were replayed"
+    with Fs, Disk, FileInfo, FileControl = FakeDisk.new() {
+  var log = open_log("store", 0)
+  log.append(record_of(:passed))
+  wal.ended(log)
+  expect open_log("store", each(0, 2)) fails error.Error { cause: :other, .. }
 }

@@ -6,11 +6,16 @@
 import error
 import io
 
+// What to tell the crew whenever a command stops for damage or loss.
+internal const backup_advice: LogLine = "Keep the store's files as they are, and restore a backup"
+
 // A store has no count until its first change is complete, or once a user has accepted a loss.
 internal fn read(folder: Path) -> Int {
   saved = io.read("{folder}/journal.count") catch io.Error { reason: :missing, .. } { return 0 }
   if saved.trim().to_int() is some(count) and count > 0 { return count }
-  fail error.other("journal.count is damaged. Remove it from the store to go on")
+  fail error.other(
+    "journal.count is damaged. {backup_advice}, or remove journal.count from the store to go on"
+  )
 }
 
 internal fn refuse_loss(confirmed: Int, found: Int) {
@@ -18,7 +23,7 @@ internal fn refuse_loss(confirmed: Int, found: Int) {
 
   if found < confirmed {
     fail error.other(
-      "the journal has lost {confirmed - found} of its {confirmed} readings and checks. Restore a backup, or remove journal.count from the store to go on without them"
+      "the journal has lost {confirmed - found} of its {confirmed} readings and checks. {backup_advice}, or remove journal.count from the store to go on without them"
     )
   }
 }
