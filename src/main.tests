@@ -254,6 +254,29 @@ test "a file that's cut anywhere but at the end of a line stores nothing" with s
   })
 }
 
+test "two ignored columns may have the same name, but two that are read may not" with scenarios {
+  with_tool(() => {
+    write_file(
+      "notes.csv",
+      """
+        electrode,time,potential_mv,note,note
+        RE-1,2026-03-02T08:00:00Z,-851,"wet, cold","12"" pipe"
+        re-1,2026-03-03T08:00:00Z,-852.5,,
+
+        """,
+    )
+    expect output_of("import notes.csv") == "imported 2 readings, and skipped 0 repeats\n"
+
+    write_file(
+      "twice.csv",
+      "electrode,time,potential_mv,potential_mv\nRE-1,2026-03-06T08:00:00Z,-850,-860\n",
+    )
+    expect run_command("store import twice.csv")
+      == refusal("twice.csv, line 1: two columns have the same name. Nothing was imported")
+    expect column_of("list", 2) == ["-851.000", "-852.500"]
+  })
+}
+
 test "a missing file and a wrong command line have their own exit codes" with scenarios {
   with_tool(() => {
     expect run_command("store import none.csv")
