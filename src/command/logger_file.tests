@@ -31,6 +31,32 @@ test "every column has to be there" {
   }
 }
 
+table Column   | heading: Str   | cell: Str              | is_read: Bool {
+  electrode    | "electrode"    | "A"                    | true
+  time         | "time"         | "2026-03-01T08:00:00Z" | true
+  spaced_time  | " time "       | "2026-03-01T08:00:00Z" | true
+  potential    | "potential_mv" | "-850"                 | true
+  note         | "note"         | "wet"                  | false
+  spaced_note  | " note"        | "7"                    | false
+  capital_time | "Time"         | "noon"                 | false
+  unnamed      | ""             | ""                     | false
+}
+
+test "extra columns change nothing, unless they repeat one that's read" (
+  extras: List<(Column, u8)>,
+) {
+  var columns: List<Column> = [:electrode, :time, :potential]
+  for (extra, place) in extras { columns.insert(Int(place) % (columns.size + 1), extra) }
+  headings = columns.map(column => column.heading).join(",")
+  text = "{headings}\n{columns.map(column => column.cell).join(",")}\n"
+  if extras.any(((extra, _)) => extra.is_read) {
+    expect parse(text) fails BadFile { line: 1, problem: "two columns have the same name" }
+  } else {
+    expect parse(text)
+      == [Series { electrode: "A", readings: [reading("2026-03-01T08:00:00Z", -850)] }]
+  }
+}
+
 test "a bad row is refused by its line, and nothing is rounded or guessed" {
   (row, column) = each(
     (",2026-03-01T08:00:00Z,1", "electrode"),
