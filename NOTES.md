@@ -41,7 +41,8 @@ None.
 - A name may start with a dash. `check` and `touched` take it as it is, though `-h`, `--help` and
   `--` need a `--` before them. An option takes it as `--electrode=-A`.
 - An imported file is UTF-8. Its columns may come in any order, other columns are ignored, and so
-  are spaces around a cell. But all of it has to be valid CSV, with no two columns of the same name.
+  are spaces around a cell. But all of it has to be valid CSV, and its header can't have
+  `electrode`, `time` or `potential_mv` twice.
 - A check of an electrode that has no readings yet is recorded, with a warning. A report on an
   electrode or a store that has nothing in it is refused.
 - A command waits while another is saving a change to the same store.

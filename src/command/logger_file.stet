@@ -64,10 +64,6 @@ fn read_row(edit rows: csv.LineReader, line: Str) -> Bool {
 
 fn read_header(cells: [Text], line: Int) -> Header {
   names = cells.map(cell => cell.trim())
-  if names.any(name => name != "" and names.count(other => other == name) > 1) {
-    fail bad_csv(line, :duplicate_column)
-  }
-
   Header {
     size: names.size,
     electrode: find_column(names, "electrode", line),
@@ -77,6 +73,7 @@ fn read_header(cells: [Text], line: Int) -> Header {
 }
 
 fn find_column(names: [Str], column: Str, line: Int) -> Int {
+  if names.count(name => name == column) > 1 { fail bad_csv(line, :duplicate_column) }
   names.find(column) else fail missing_column(column, line)
 }
 
