@@ -31,7 +31,7 @@ The last command prints:
 
 | After the store's folder | What it does |
 |-|-|
-| `import FILE` | Adds a CSV file's readings, all or none, and skips those that are stored already |
+| `import FILE` | Adds a CSV file's readings, all or none, and skips those that are stored already. Names each new electrode on standard error, so that a misspelling shows |
 | `check ELECTRODE TIME passed` | Records a passing check |
 | `check ELECTRODE TIME failed OFFSET` | Records a failing one. OFFSET is in mV, and is **added** to the readings |
 | `list [--electrode NAME] [--from DATE] [--to DATE]` | Prints corrected readings. Dates are UTC days, and both are included |
@@ -68,7 +68,7 @@ Imports and checks:
 - The store takes one unless it would give an electrode two values for the same time, a new
   electrode's name fails the test for look-alike spellings, or the files can't be used. It adds
   exactly the readings or the check that it was given, and changes or loses none. Its count of what
-  was new is exact.
+  was new is exact, and so is its list of the electrodes that were new.
 - Applying the same check twice changes nothing the second time. A change that's refused, or that's
   stored already, appends nothing to the journal.
 - Any other change is appended as one record, before it's confirmed. Only an import or a check

@@ -81,6 +81,54 @@ test "an import is kept, and its readings are skipped when they come again" with
   })
 }
 
+// The lines about new electrodes, without what the log says as it creates a store.
+fn news_in(outcome: CommandResult) -> List<Text> {
+  outcome.stderr.lines().filter(line => line.contains("new to the store")).map(line => Text(line))
+}
+
+test "a name in another case starts a new electrode, and the import says so" with scenarios {
+  with_tool(() => {
+    write_file(
+      "whole.csv",
+      "electrode,time,potential_mv\r\nRE-1,2026-03-01T08:00:00Z,-850\r\nRE-1,2026-03-02T08:00:00Z,-851\r\n",
+    )
+    first = run_command("store import whole.csv")
+    expect first.exit_code == 0 and first.stdout == "imported 2 readings, and skipped 0 repeats\n"
+    expect news_in(first) == ["electrodes: RE-1 is new to the store"]
+
+    write_file(
+      "more.csv",
+      "{readings_header}RE-1,2026-03-02T08:00:00Z,-851\nre-1,2026-03-03T08:00:00Z,-852.5\n",
+    )
+    expect run_command("store import more.csv") == CommandResult {
+      stdout: "imported 1 reading, and skipped 1 repeat\n",
+      stderr: "electrodes: re-1 is new to the store\n",
+    }
+
+    expect output_of("list") == list_header + """
+      RE-1,2026-03-01T08:00:00Z,-850.000,,-850.000,
+      RE-1,2026-03-02T08:00:00Z,-851.000,,-851.000,
+      re-1,2026-03-03T08:00:00Z,-852.500,,-852.500,
+
+      """
+  })
+}
+
+test "new electrodes are named once each, in the order of a listing" with scenarios {
+  with_tool(() => {
+    _ = output_of(march_pass)
+    names = ["b", "RE-2", "A", "Tank 4", "RE-10", "b"]
+    rows = names.map(name => "{name},2026-03-01T08:00:00Z,1\n")
+    write_file("many.csv", readings_header + rows.join(""))
+    expect run_command("store import many.csv").stderr
+      == ["RE-10", "RE-2", "Tank 4", "b"]
+        .map(name => "electrodes: {name} is new to the store\n")
+        .join("")
+    expect column_of("list", 0) == ["A", "RE-10", "RE-2", "Tank 4", "b"]
+    expect run_command("store import many.csv").stderr == ""
+  })
+}
+
 test "a refused import stores none of its rows" with scenarios {
   (row, message) = each(
     (
@@ -625,6 +673,10 @@ data Row { site: Site, at: Int, microvolts: Int }
 data Visit { site: Site, at: Int, offset: Int? }
 type Model { rows: List<Row> = [], visits: List<Visit> = [] }
 
+fn Model.knows(self, site: Site) -> Bool {
+  @rows.any(row => row.site == site) or @visits.any(visit => visit.site == site)
+}
+
 // Returns how many of the rows were new, or none if they're refused.
 fn Model.add_rows(edit self, rows: List<Row>) -> Int? {
   both = @rows + rows
@@ -718,10 +770,11 @@ type Steps = List<Step> where it.size <= 12
 
 // Runs a command that should add this much to the store, or else be refused, and returns what it
 // printed. The journal has to gain one record if something is added, and otherwise none.
-fn run_change(command: Str, added: Int?) -> Text {
+fn run_change(command: Str, added: Int?, new_sites: [Site] = []) -> Text {
   before = journal_records()
   outcome = run_command("store {command}")
   expect outcome.exit_code == if added is none { 1 } else { 0 }
+  expect news_in(outcome) == new_sites.map(site => "electrodes: {site.name} is new to the store")
   after = journal_records()
   expect after.size == before.size + if (added else 0) > 0 { 1 } else { 0 }
   expect after[..before.size] == before
@@ -738,8 +791,10 @@ fn Model.run_import(edit self, picks: RowPicks, palette: Palette) {
   }
 
   write_file("rows.csv", file)
+  unknown = Site.all.filter(site => not @knows(site))
   added = @add_rows(rows)
-  expect run_change("import rows.csv", added) == match added {
+  new_sites = unknown.filter(site => @knows(site))
+  expect run_change("import rows.csv", added, new_sites) == match added {
     none => ""
     some(new) =>
       "imported {counted(new, "reading")}, and skipped {counted(rows.size - new, "repeat")}\n"

@@ -29,7 +29,10 @@ pub fn import_file(store: Path, file: cli.File) {
   }
 
   rows = all.sum(series => series.readings.size)
-  added = commit(store, :imported(all)).added
+  committed = commit(store, :imported(all))
+  for name in committed.new_names { io.print_error("electrodes: {name} is new to the store") }
+
+  added = committed.added
   Console.print(
     "imported {added.with_noun("reading", "readings")}, and skipped {(rows - added).with_noun("repeat", "repeats")}"
   )

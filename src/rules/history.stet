@@ -147,6 +147,30 @@ fn History.is_confusable(self, name: Str) -> Bool {
   not @electrodes.has(name) and not is_plain(name)
 }
 
+// Lists the electrodes that the change names, and that have no reading or check yet, by name.
+pub fn History.new_names(self, change: Change) -> List<Text> {
+  claim every name: Text {
+    result.has(name) == (change.names(name) and not @electrodes.has(name))
+  }
+
+  claim every i in 1..result.size { result[i - 1] < result[i] }
+
+  var names = Set<Text>()
+  match change {
+    :checked(check) => if not @electrodes.has(check.electrode) { names.add(check.electrode) }
+    :imported(all) => for done, series in all {
+      invariant every name: Text {
+        names.has(name)
+          == (not @electrodes.has(name) and any seen in all[..done] { seen.electrode == name })
+      }
+
+      if not @electrodes.has(series.electrode) { names.add(series.electrode) }
+    }
+  }
+
+  names.keys().sorted()
+}
+
 // Leaves out of an import the readings that are stored already, since a logger's downloads overlap.
 pub fn History.without_repeats(self, change: Change) -> Change {
   // Nothing else is left out.

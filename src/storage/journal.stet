@@ -16,8 +16,9 @@ import ./tally
 
 const log_name = "journal"
 
-// The history after a change, and how many readings or checks the change added to it.
-pub data Committed { history: History, added: Int }
+// The history after a change, how many readings or checks the change added to it, and which
+// electrodes it brought in.
+pub data Committed { history: History, added: Int, new_names: List<Text> }
 
 // After a crash, the log needs room for a copy of itself before it can vouch for its last record.
 pub type NeedsRoom {}
@@ -237,6 +238,15 @@ pub fn commit(folder: Path, change: Change) -> Committed {
       and identical(updated, result.history)
   }
 
+  // Which electrodes are new is decided by the history from before the change.
+  claim before save(_, stored, given) {
+    last History.new_names(asked, about) returned _ and identical(asked, stored) and about == given
+  }
+
+  claim if succeeds {
+    last History.new_names(_, _) returned names and names == result.new_names
+  }
+
   // After a crash, even a repeat isn't confirmed until the log can vouch for what it replayed.
   claim before save(_, _, _) { last wal.BlockingLog.repair returned true }
 
@@ -273,12 +283,13 @@ pub fn commit(folder: Path, change: Change) -> Committed {
   if not log.repair() { fail NeedsRoom {} }
   if history.find_confusable_name(change) is some(name) { fail ConfusableName { name } }
 
+  new_names = history.new_names(change)
   added = save(edit log, edit history, change)
 
   // A repeat writes the count too, if the first try was interrupted just before this.
   count = history.count()
   if count > confirmed { tally.write(folder, count) }
-  Committed { history, added }
+  Committed { history, added, new_names }
 }
 
 // Applies a change to the log's history and appends what's new in it. Returns how much that was.
