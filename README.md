@@ -40,8 +40,8 @@ The last command prints:
 
 A time needs its zone, as above. The first import or check creates the store. If a command was
 interrupted, run it again. To back up, copy the whole folder while no command is running. If the
-journal is damaged or has lost its end, every command stops and says so, and leaves the store's files
-as they were. Keep them, and restore a backup.
+journal is damaged or has lost its end, every command stops and says so, and leaves the store's
+files as they were. Keep them, and restore a backup.
 
 An imported file has one row on each line. It's refused if any cell holds a line break (LF or CR),
 even in the header or in a column that's ignored, since a note of several lines can't be told from
@@ -65,6 +65,9 @@ Corrections:
 - No correction reaches back past a passing check, and a check leaves other electrodes as they were.
 
 Imports and checks:
+- A file that doesn't end with a line ending never reaches the store.
+- An import has one reading for each row that the CSV reader gives after the header. That every line
+  which isn't blank gives such a row, or refuses the file, is only tested.
 - The store takes one unless it would give an electrode two values for the same time, a new
   electrode's name fails the test for look-alike spellings, or the files can't be used. It adds
   exactly the readings or the check that it was given, and changes or loses none. Its count of what
@@ -89,7 +92,7 @@ Reports:
   touch are exactly those that it corrects. All of these lists have each item once, oldest first.
 - The electrodes that are chosen for a report are all of them, once each, or just the one named.
 
-The proofs start once an import's rows, a check or a report's options have been read, and stop at
+The proofs start once an import's cells, a check or a report's options have been read, and stop at
 the lists and counts that are handed back for printing. They also stop at the files: they don't show
 that the log, `server/wal`, gives back the records that were appended, or that journal.count gives
 back its number. Most say nothing about a command that panics or runs out of memory.
@@ -110,4 +113,4 @@ The range of each number and the form of each name are checked at run time, as t
 
 ## The code
 src/rules has the correction rules and can't reach a file, src/storage has the journal, and
-src/command has the arguments, the CSV reader and the reports. NOTES.md has the open questions.
+src/command has the arguments, the CSV reader and the reports. NOTES.md has the other rules.

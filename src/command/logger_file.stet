@@ -13,6 +13,7 @@ data Header { size: Int, electrode: Int, time: Int, potential: Int }
 pub fn parse(contents: [u8]) -> List<Series> fails BadFile {
   // Only its line ending shows that the last line is whole.
   claim if succeeds { contents.last() == '\n' }
+  claim if succeeds { last read_rows(_) returned all and all == result }
 
   // A character that was cut in two is left for the test of the last line.
   text = contents.trim_partial_char().utf8() else fail not_utf8(contents)
@@ -24,9 +25,18 @@ pub fn parse(contents: [u8]) -> List<Series> fails BadFile {
 // CSV lets a quoted cell span lines, but then two ditto marks would hide the readings between them.
 // So each line is read by itself, and has to be a whole row.
 fn read_rows(text: Str) -> List<Series> {
+  // Every line is read, and every row but the header gives one reading.
+  claim if succeeds { read_row.calls.size == text.split('\n').remaining().size }
+  claim if succeeds {
+    reading_count(result) == read_row.calls.count(call => call.result == true) - 1
+  }
+
   var rows = csv.line_reader(','), header: Header? = none, by_name = Map<Text, Series>()
   rows.max_row_bytes = text.size + 1
   for line in text.split('\n') {
+    invariant reading_count(by_name.values()) + (if header is none { 0 } else { 1 })
+      == read_row.calls.count(call => call.result == true)
+
     if not read_row(edit rows, line.trim_suffix("\r")) { continue }
     columns = header else {
       header = read_header(rows.row, rows.line)
@@ -44,9 +54,16 @@ fn read_rows(text: Str) -> List<Series> {
 
   // Every later command replays these, which is several times quicker if they're in order.
   var all = by_name.values()
-  for edit series in all { series.readings.sort_by(reading => reading.at) }
+  for edit series in all {
+    invariant reading_count(all) == reading_count(by_name.values())
+
+    series.readings.sort_by(reading => reading.at)
+  }
+
   all
 }
+
+spec fn reading_count(all: [Series]) -> Int { all.sum(series => series.readings.size) }
 
 // Returns false if the line is blank.
 fn read_row(edit rows: csv.LineReader, line: Str) -> Bool {
