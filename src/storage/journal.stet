@@ -97,6 +97,8 @@ fn read_whole(folder: Path, confirmed: Int) -> Replayed {
   claim if succeeds { is_replayed(result.history) }
   claim if succeeds { tally.refuse_loss(confirmed, _) returned _ }
   claim if succeeds { confirmed <= result.history.size() }
+
+  // A journal that could be read is only turned down if it has lost something.
   claim succeeds or wal.read never returned _ or tally.refuse_loss failed _
   claim succeeds or wal.read failed _ or tally.refuse_loss failed _
 
@@ -134,7 +136,7 @@ fn preview(folder: Path, confirmed: Int) -> Replayed {
   claim if succeeds { tally.refuse_loss(confirmed, _) returned _ }
   claim if succeeds { confirmed <= result.history.size() }
 
-  // A journal that could be read is only turned down if it has lost something.
+  // It has no reason of its own to turn a journal down.
   claim if fails {
     io.stat failed _
       or io.exists failed _
@@ -263,7 +265,7 @@ pub fn commit(folder: Path, change: Change) -> Committed {
   // Once a change is saved, nothing turns it down.
   claim succeeds or save never returned _
 
-  // It has no reason of its own to turn a change down.
+  // It only turns a change down if the store can't be used, or the change can't be taken.
   claim if fails {
     io.make_folders failed _
       or io.lock failed _
