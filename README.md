@@ -55,8 +55,8 @@ can't be read or written. It's 101 if a change was saved but its confirmation co
 141 if that was for a closed pipe.
 
 Every command replays the journal into memory. With ten years of hourly readings from 100 electrodes
-(8.8 million, in a journal of 105 MB), a check takes under a second, importing or listing them all
-takes 2 to 3 seconds, and a command needs 500 to 650 MB.
+(8.8 million, in a journal of 105 MB), a check takes about a second, importing or listing them all
+takes about 3 seconds, and a command needs 500 to 650 MB.
 
 ## What's proved
 Corrections:
