@@ -37,6 +37,7 @@ The last command prints:
 | `list [--electrode NAME] [--from DATE] [--to DATE]` | Prints corrected readings. Dates are UTC days, and both are included |
 | `corrections [--electrode NAME]` | Prints each failing check, with the count, first and last of its readings |
 | `touched ELECTRODE TIME` | Prints the readings that one failing check corrects |
+| `checks [--electrode NAME]` | Prints every check that stands, passing or failing |
 
 A time needs its zone, as above. The first import or check creates the store. If a command was
 interrupted, run it again. To back up, copy the whole folder while no command is running. If the

@@ -367,7 +367,7 @@ test "every report quotes a name that needs it" with scenarios {
     write_file("odd.csv", "{readings_header}\"=1,2\",2026-03-01T08:00:00Z,0\n")
     _ = output_of("import odd.csv")
     _ = output_of("check =1,2 2026-05-15T10:00:00Z failed 1")
-    for command in ["list", "corrections", "touched =1,2 2026-05-15T10:00:00Z"] {
+    for command in ["list", "corrections", "touched =1,2 2026-05-15T10:00:00Z", "checks"] {
       expect output_of(command).lines()[1].starts_with(`"'=1,2",2026-`)
     }
   })
@@ -666,6 +666,25 @@ test "only a failing check has touched readings" with scenarios {
   })
 }
 
+const checks_header = "electrode,time,outcome,offset_mv\n"
+
+test "passing and failing checks are listed by electrode and then by time" with scenarios {
+  with_tool(() => {
+    expect run_command("store checks") == refusal("nothing has been stored in that folder")
+    _ = output_of("import spring.csv")
+    expect output_of("checks") == checks_header
+    for command in ["check B 2026-01-01T01:00:00+01:00 failed 0", may_failure, march_pass] {
+      _ = output_of(command)
+    }
+
+    a_rows = "A,2026-03-15T10:00:00Z,passed,\nA,2026-05-15T10:00:00Z,failed,-12.500\n"
+    expect output_of("checks") == checks_header + a_rows + "B,2026-01-01T00:00:00Z,failed,0.000\n"
+    expect output_of("checks --electrode A") == checks_header + a_rows
+    expect run_command("store checks --electrode C")
+      == refusal("the store has no electrode named C")
+  })
+}
+
 // A model, written from the spec's words. It counts times in microseconds from the start of January
 // 2026, and potentials in microvolts, and shares no parsing or printing with the program.
 type Site = a | b
@@ -758,6 +777,16 @@ fn Model.summary_of(self, visits: [Visit]) -> Text {
   lines
 }
 
+fn checks_table_of(visits: [Visit]) -> Text {
+  var lines = Text(checks_header)
+  for visit in visits.sorted_by(each_visit => (Int(each_visit.site), each_visit.at)) {
+    outcome = if visit.offset is some(offset) { "failed,{mv_text(offset)}" } else { "passed," }
+    lines.add("{visit.site.name},{time_text(visit.at)},{outcome}\n")
+  }
+
+  lines
+}
+
 // Steps pick their times and values from a palette. With so few of each, they often collide.
 data Palette { times: List<Int>, values: List<Int> }
 type TimeIndex = Int where 0 <= it < 6
@@ -838,6 +867,7 @@ fn Model.compare_reports(self, query: Query) {
   expect output_of("list {to}") == @table_of(@rows.filter(row => row.at / micros_per_day <= high))
 
   expect output_of("corrections") == @summary_of(@visits)
+  expect output_of("checks") == checks_table_of(@visits)
   for visit in @visits.filter(each_visit => each_visit.offset is not none) {
     expect output_of("touched {visit.site.name} {time_text(visit.at, :west)}")
       == @table_of(@touched_by(visit))
@@ -854,6 +884,7 @@ fn Model.compare_reports(self, query: Query) {
   expect output_of("list {only} {from} {to}")
     == @table_of(in_range.filter(row => row.site == query.site))
   expect output_of("corrections {only}") == @summary_of(own_visits)
+  expect output_of("checks {only}") == checks_table_of(own_visits)
 }
 
 fn compare_with_model(palette: Palette, steps: Steps, query: Query) {

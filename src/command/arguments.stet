@@ -27,6 +27,8 @@ type Command =
   | corrections(Selection)
   // print the readings that the failing check at TIME corrects
   | touched(electrode: cli.AnyText, time: times.Argument)
+  // print every check that stands, whether it passed or failed
+  | checks(Selection)
 
 // A name may start with a dash, so it's read as an AnyText, which can't have a `where` of its own.
 fn has_valid_name(command: Command) -> Bool {
@@ -99,7 +101,10 @@ pub fn run() -> u8 {
 
 fn dispatch(store: Path, command: Command) {
   // A report never changes the store.
-  claim if command is :list(_) | :corrections(_) | :touched(_, _) { journal.commit never called }
+  claim if command is :list(_) | :corrections(_) | :touched(_, _) | :checks(_) {
+    journal.commit never called
+  }
+
   claim if command is :list(listing) {
     reports.list(store, listing.electrode, listing.period()) called
   }
@@ -114,5 +119,6 @@ fn dispatch(store: Path, command: Command) {
     :list(listing) => reports.list(store, listing.electrode, listing.period())
     :corrections(selection) => reports.corrections(store, selection.electrode)
     :touched(electrode, checked) => reports.touched(store, electrode.text(), checked.at)
+    :checks(selection) => reports.checks(store, selection.electrode)
   }
 }

@@ -2,7 +2,7 @@
 import csv
 import error
 import io
-import rules/electrode { CorrectedReading, Correction, Period }
+import rules/electrode { CorrectedReading, Correction, Period, Verdict }
 import rules/history { History }
 import storage/journal
 import ./failure { Failure }
@@ -10,6 +10,7 @@ import ./times
 
 const readings_header = "electrode,time,raw_mv,offset_mv,corrected_mv,failed_check\n"
 const corrections_header = "electrode,failed_check,offset_mv,readings,first_reading,last_reading\n"
+const checks_header = "electrode,time,outcome,offset_mv\n"
 
 // Prints the corrected readings in a period, of one electrode or of all.
 pub fn list(store: Path, only: Text?, period: Period) {
@@ -52,6 +53,28 @@ pub fn touched(store: Path, name: Str, checked_at: Moment) {
     add(readings_header)
     for reading in readings { add(reading_row(cell, reading)) }
   })
+}
+
+// Prints every check that stands, of one electrode or of all.
+pub fn checks(store: Path, only: Text?) {
+  history = load(store)
+  names = chosen_names(history, only)
+  print(add => {
+    add(checks_header)
+    for name in names {
+      cell = name_cell(name)
+      for (at, verdict) in history.electrodes[name].checks.pairs() {
+        add(check_row(cell, at, verdict))
+      }
+    }
+  })
+}
+
+fn check_row(electrode_cell: Str, at: Moment, verdict: Verdict) -> Text {
+  match verdict {
+    :passed => "{electrode_cell},{times.text(at)},passed,\n"
+    :failed(offset) => "{electrode_cell},{times.text(at)},failed,{offset}\n"
+  }
 }
 
 fn correction_row(
