@@ -100,6 +100,11 @@ fn describe_conflict(conflict: Conflict) -> Text {
     :reading(electrode, given, stored) =>
       "{electrode} can't read both {stored} and {given.raw} mV at {times.text(given.at)}"
     :check(given, stored) => "{given.electrode} already has a check at {times.text(given.at)}, which {describe_verdict(stored)}"
+    :nothing_there(withdrawal) => match withdrawal.target {
+      :readings(first, last) =>
+        "{withdrawal.electrode} has no readings from {times.text(first)} to {times.text(last)}"
+      :check(at) => "{withdrawal.electrode} has no check at {times.text(at)}"
+    }
   }
 }
 

@@ -61,6 +61,36 @@ pub fn Electrode.add_check(edit self, at: Moment, verdict: Verdict) -> Verdict? 
   none
 }
 
+// One reading or one check.
+pub data Entry { at: Moment, value: Value }
+pub type Value = reading(Measured) | check(Verdict)
+
+// What to withdraw: the readings from one time to another, both included, or the check at a time.
+pub type Target = readings(first: Moment, last: Moment) | check(at: Moment)
+
+pub fn Target.covers(self, entry: Entry) -> Bool {
+  match self {
+    :readings(first, last) => entry.value is :reading(_) and first <= entry.at <= last
+    :check(at) => entry.value is :check(_) and entry.at == at
+  }
+}
+
+// Removes what the target covers, and returns it, oldest first.
+pub fn Electrode.remove(edit self, target: Target) -> List<Entry> {
+  match target {
+    :readings(first, last) => {
+      span = @readings.iter().at_least(first).at_most(last)
+      removed = span.map((at, raw) => Entry { at, value: :reading(raw) })
+      for entry in removed { _ = @readings.remove(entry.at) }
+      removed
+    }
+    :check(at) => {
+      verdict = @checks.remove(at) else return []
+      [Entry { at, value: :check(verdict) }]
+    }
+  }
+}
+
 // The spec's rule: the correction is the first failing check after the reading, and the electrode
 // passed no check between the two.
 pub spec fn Electrode.is_due(self, at: Moment, correction: Correction) -> Bool {

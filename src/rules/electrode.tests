@@ -80,3 +80,21 @@ test "every failing check is a correction, even with no offset and no readings" 
     Correction { checked_at: hour(30), offset: 0 },
   ]
 }
+
+test "removing readings takes both ends of the span, and leaves the checks" {
+  var electrode = sample()
+  expect electrode.remove(:readings(hour(10), hour(20)))
+    == [10, 15, 20].map(at => Entry { at: hour(at), value: :reading(-850) })
+  expect electrode.readings.keys() == [0, 5, 25, 30, 35].map(at => hour(at))
+  expect electrode.checks == sample().checks
+  expect electrode.remove(each(Target.readings(hour(6), hour(24)), :readings(hour(5), hour(0))))
+    .is_empty()
+}
+
+test "once a check is removed, the next one decides its readings" {
+  var electrode = sample()
+  expect electrode.remove(:check(hour(10))) == [Entry { at: hour(10), value: :check(:passed) }]
+  expect electrode.offset_at(5) == -12.5
+  expect electrode.readings == sample().readings
+  expect electrode.remove(:check(hour(10))).is_empty()
+}

@@ -2,9 +2,11 @@
 // comes from a command or from the journal.
 pub module
 
+part withdrawals
+
 import bytes { Bytes }
 import unicode
-import ./electrode { Electrode, Measured, Verdict }
+import ./electrode { Electrode, Entry, Measured, Target, Verdict }
 
 // Any name that a journal may hold. A new electrode's also has to be plain.
 pub type Name = Text
@@ -30,7 +32,7 @@ pub fn is_plain(name: Str) -> Bool {
 pub data Reading { at: Moment, raw: Measured }
 pub data Series { electrode: Name, readings: List<Reading> }
 pub data Check { electrode: Name, at: Moment, verdict: Verdict }
-pub type Change = imported(List<Series>) | checked(Check)
+pub type Change = imported(List<Series>) | checked(Check) | withdrew(Withdrawal)
 
 pub Change is Bytes { is_saved = true }
 
@@ -49,26 +51,33 @@ pub spec fn Change.gives_check(self, name: Str, at: Moment, verdict: Verdict) ->
     and check.verdict == verdict
 }
 
+// The change gives readings or a check to this electrode.
 pub spec fn Change.names(self, name: Str) -> Bool {
   match self {
     :checked(check) => check.electrode == name
     :imported(all) => any series in all { series.electrode == name }
+    :withdrew(_) => false
   }
 }
 
-// A change gave a second, different value for one electrode and time.
+// A change gave a second, different value for one electrode and time, or would withdraw something
+// that was never there.
 pub type Conflict =
   | reading(electrode: Text, given: Reading, stored: Measured)
   | check(given: Check, stored: Verdict)
+  | nothing_there(Withdrawal)
 
-pub type History { pub readonly electrodes: Map<Text, Electrode> }
-  // An electrode is only known by its readings and checks.
+pub type History {
+  pub readonly electrodes: Map<Text, Electrode>,  // What stands.
+  pub readonly withdrawn: List<Withdrawn>,        // In the order of the withdrawals.
+}
+  // An electrode is only known by the readings and checks that stand.
   claim every _, electrode in @electrodes { electrode.readings.size + electrode.checks.size > 0 }
 
 pub fn History.new() -> History {
-  claim result.electrodes.is_empty()
+  claim result.electrodes.is_empty() and result.withdrawn.is_empty()
 
-  History { electrodes: Map() }
+  History { electrodes: Map(), withdrawn: [] }
 }
 
 pub fn History.raw(self, name: Str, at: Moment) -> Measured? {
@@ -81,9 +90,11 @@ pub fn History.verdict(self, name: Str, at: Moment) -> Verdict? {
   electrode.checks.get(at)
 }
 
-// How many readings and checks there are, of all the electrodes together.
+// How many times a reading or a check has been stored or withdrawn. Every change adds to it, so it
+// shows whether one has been lost. What's withdrawn was stored first, and so counts twice.
 pub spec fn History.size(self) -> Int {
   @electrodes.values().sum(electrode => electrode.readings.size + electrode.checks.size)
+    + 2 * @withdrawn.sum(withdrawn => withdrawn.entries.size)
 }
 
 // Works out `size` without copying the electrodes.
@@ -92,21 +103,23 @@ pub fn History.count(self) -> Int {
 
   var count = 0
   for _, electrode in @electrodes { count += electrode.readings.size + electrode.checks.size }
-  count
+  count + 2 * @withdrawn.sum(withdrawn => withdrawn.entries.size)
 }
 
-// Everything that the change gives is stored already.
+// Everything that the change gives is stored already, or all that it would take is withdrawn.
 pub spec fn History.holds(self, change: Change) -> Bool {
   match change {
     :checked(check) => @verdict(check.electrode, check.at) == check.verdict
     :imported(all) => every series in all {
       every reading in series.readings { @raw(series.electrode, reading.at) == reading.raw }
     }
+    :withdrew(withdrawal) => not @has_standing(withdrawal.electrode, withdrawal.target)
+      and @has_withdrawn(withdrawal.electrode, withdrawal.target)
   }
 }
 
 // A change may be stored unless it would give one electrode two values for the same time, whether
-// the other is stored already or is in the same import.
+// the other is stored already or is in the same import, or would withdraw what was never there.
 pub spec fn History.accepts(self, change: Change) -> Bool {
   match change {
     :checked(check) =>
@@ -117,6 +130,8 @@ pub spec fn History.accepts(self, change: Change) -> Bool {
         other == raw
       }
     }
+    :withdrew(withdrawal) => @has_standing(withdrawal.electrode, withdrawal.target)
+      or @has_withdrawn(withdrawal.electrode, withdrawal.target)
   }
 }
 
@@ -138,6 +153,7 @@ pub fn History.find_confusable_name(self, change: Change) -> Text? {
     :imported(all) => for series in all {
       if @is_confusable(series.electrode) { return series.electrode }
     }
+    :withdrew(_) => {}
   }
 
   none
@@ -166,6 +182,7 @@ pub fn History.new_names(self, change: Change) -> List<Text> {
 
       if not @electrodes.has(series.electrode) { names.add(series.electrode) }
     }
+    :withdrew(_) => {}
   }
 
   names.keys().sorted()
@@ -174,7 +191,7 @@ pub fn History.new_names(self, change: Change) -> List<Text> {
 // Leaves out of an import the readings that are stored already, since a logger's downloads overlap.
 pub fn History.without_repeats(self, change: Change) -> Change {
   // Nothing else is left out.
-  claim if change is :checked(_) { result == change }
+  claim if change is not :imported(_) { result == change }
   claim if change is :imported(all) {
     result is :imported(fresh) and fresh.size == all.size and every i in 0..all.size {
       fresh[i].electrode == all[i].electrode and every reading in all[i].readings {
@@ -190,7 +207,7 @@ pub fn History.without_repeats(self, change: Change) -> Change {
   }
 
   match change {
-    :checked(check) => :checked(check)
+    :checked(_) | :withdrew(_) => change
     :imported(all) => :imported(all.map(series => Series {
       electrode: series.electrode,
       readings: series.readings.filter(
@@ -200,8 +217,8 @@ pub fn History.without_repeats(self, change: Change) -> Change {
   }
 }
 
-// Applies a change, and returns how many readings or checks were new. After a conflict, part of an
-// import may have been applied, so the history must be thrown away.
+// Applies a change, and returns how many readings or checks it added or withdrew. After a conflict,
+// part of an import may have been applied, so the history must be thrown away.
 pub fn History.apply(edit self, change: Change) -> Int fails Conflict {
   // Only a contradiction is refused.
   claim succeeds == (old self).accepts(change)
@@ -266,6 +283,7 @@ pub fn History.apply(edit self, change: Change) -> Int fails Conflict {
       for series in all { added += @add_series(series) }
       added
     }
+    :withdrew(withdrawal) => @withdraw(withdrawal)
   }
 }
 

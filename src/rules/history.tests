@@ -76,3 +76,39 @@ test "an import may repeat itself, but may not contradict itself" {
   history = History.new()
   expect history.apply(:imported([first, clash])) fails Conflict.reading("A", _, -850)
 }
+
+fn withdrawal(electrode: Name, target: Target) -> Change {
+  :withdrew(Withdrawal { electrode, target, reason: "a slip" })
+}
+
+test "a withdrawal keeps what it took, counts as a change, and adds nothing the second time" {
+  var history = History.new()
+  for change in [one_reading("A", 1, -850), one_reading("B", 1, -900)] { _ = history.apply(change) }
+
+  change = withdrawal("A", :readings(hour(0), hour(1)))
+  expect history.apply(change) == 1
+  expect history.apply(change) == 0
+  expect history.electrodes.keys() == ["B"] and history.count() == 3
+  entries: List<Entry> = [Entry { at: hour(1), value: :reading(-850) }]
+  expect history.withdrawn == [Withdrawn { electrode: "A", entries, reason: "a slip" }]
+  expect history.apply(one_reading("A", 1, -851)) == 1
+}
+
+test "a withdrawal is refused where there was never anything of its kind" {
+  var history = History.new()
+  for change in [one_reading("A", 1, -850), one_check("A", 2, :passed)] {
+    _ = history.apply(change)
+  }
+
+  if each(false, true) {
+    expect history.apply(withdrawal("A", :readings(hour(1), hour(1)))) == 1
+    expect history.apply(withdrawal("A", :check(hour(2)))) == 1
+  }
+
+  change = each(
+    withdrawal("A", :check(hour(1))),
+    withdrawal("A", :readings(hour(2), hour(9))),
+    withdrawal("B", :check(hour(2))),
+  )
+  expect history.apply(change) fails Conflict.nothing_there(_)
+}

@@ -1,0 +1,51 @@
+// Taking readings and checks back. What's withdrawn leaves its electrode, so no correction or
+// report can see it, and is kept with its reason in a list that only ever grows.
+part of history
+
+pub type Reason = Text
+  where is_name(it), "can't be empty, start or end with a space, or hold a control character"
+
+// The journal keeps the request, and replaying it takes whatever stood at that point.
+pub data Withdrawal { electrode: Name, target: Target, reason: Reason }
+
+// What one withdrawal took, oldest first.
+pub data Withdrawn { electrode: Name, entries: List<Entry>, reason: Reason }
+
+pub fn History.stands(self, name: Str, entry: Entry) -> Bool {
+  match entry.value {
+    :reading(raw) => @raw(name, entry.at) == raw
+    :check(verdict) => @verdict(name, entry.at) == verdict
+  }
+}
+
+// Returns how many readings or checks it took, which is 0 if they were withdrawn already.
+fn History.withdraw(edit self, withdrawal: Withdrawal) -> Int {
+  Withdrawal { electrode, target, reason } = withdrawal
+  entries = remove_entries(edit @electrodes, electrode, target)
+  count = entries.size
+  if count > 0 {
+    @withdrawn.push(Withdrawn { electrode, entries, reason })
+  } else if not @has_withdrawn(electrode, target) {
+    fail Conflict.nothing_there(withdrawal)
+  }
+
+  count
+}
+
+// An electrode that has nothing left is forgotten, as if the store had never been given it.
+fn remove_entries(edit electrodes: Map<Text, Electrode>, name: Str, target: Target) -> List<Entry> {
+  edit electrode = electrodes.get(name) else return []
+  entries = electrode.remove(target)
+  if electrode.readings.size + electrode.checks.size == 0 { _ = electrodes.swap_remove(name) }
+  entries
+}
+
+pub spec fn History.has_standing(self, name: Str, target: Target) -> Bool {
+  any entry: Entry { target.covers(entry) and @stands(name, entry) }
+}
+
+pub fn History.has_withdrawn(self, name: Str, target: Target) -> Bool {
+  @withdrawn.any(withdrawn => {
+    withdrawn.electrode == name and withdrawn.entries.any(entry => target.covers(entry))
+  })
+}
