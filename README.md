@@ -34,6 +34,8 @@ The last command prints:
 | `import FILE` | Adds a CSV file's readings, all or none, and skips those that are stored already. Names each new electrode on standard error, so that a misspelling shows |
 | `check ELECTRODE TIME passed` | Records a passing check |
 | `check ELECTRODE TIME failed OFFSET` | Records a failing one. OFFSET is in mV, and is **added** to the readings |
+| `withdraw-check ELECTRODE TIME REASON` | Withdraws a check, so that the next one decides its readings |
+| `withdraw-readings ELECTRODE FIRST LAST REASON` | Withdraws the readings from time FIRST to time LAST, both included |
 | `list [--electrode NAME] [--from DATE] [--to DATE]` | Prints corrected readings. Dates are UTC days, and both are included |
 | `corrections [--electrode NAME]` | Prints each failing check, with the count, first and last of its readings |
 | `touched ELECTRODE TIME` | Prints the readings that one failing check corrects |

@@ -685,6 +685,126 @@ test "passing and failing checks are listed by electrode and then by time" with 
   })
 }
 
+const withdraw_pass = "withdraw-check A 2026-03-15T10:00:00Z misdated"
+const withdraw_failure = "withdraw-check A 2026-05-15T10:00:00Z 'wrong sign'"
+const withdraw_april = "withdraw-readings A 2026-04-01T08:00:00Z 2026-05-01T08:00:00Z 'cut cable'"
+const withdraw_b = "withdraw-readings B 0000-01-01T00:00:00Z 9999-12-31T23:59:59Z dug"
+
+fn run_all(commands: [Str]) {
+  for command in commands { _ = output_of(command) }
+}
+
+test "withdrawing a pass extends the next correction, and a failure takes it away" with scenarios {
+  with_tool(() => {
+    run_all(["import spring.csv", march_pass, may_failure])
+    expect run_command("store {withdraw_pass}") == CommandResult {
+      stdout: "withdrew the check of A at 2026-03-15T10:00:00Z, which changes 1 reading\n",
+    }
+
+    expect column_of("list", 4) == ["-862.500", "-864.000", "-865.500", "-900.000"]
+    expect output_of("withdraw-check A 2026-05-15T12:00:00+02:00 'wrong sign'")
+      == "withdrew the check of A at 2026-05-15T10:00:00Z, which changes 3 readings\n"
+    expect column_of("list", 4) == ["-850.000", "-851.500", "-853.000", "-900.000"]
+    expect output_of("checks") == checks_header
+  })
+}
+
+test "a withdrawn check changes a reading if any cell of its row changes" with scenarios {
+  (withdrawn, next, changed) = each(
+    ("passed", "passed", "0 readings"),
+    ("passed", "failed 0", "1 reading"),
+    ("failed 0", "passed", "1 reading"),
+    ("failed 5", "failed 5", "1 reading"),
+  )
+  with_tool(() => {
+    _ = output_of("import spring.csv")
+    run_all(["check A 2026-03-15T10:00:00Z {withdrawn}", "check A 2026-05-15T10:00:00Z {next}"])
+    expect output_of(withdraw_pass).ends_with(", which changes {changed}\n")
+  })
+}
+
+test "withdrawing readings takes both ends, and leaves checks and other electrodes" with scenarios {
+  with_tool(() => {
+    run_all(["import spring.csv", "check A 2026-04-01T08:00:00Z failed 1"])
+    expect output_of(withdraw_april) == "withdrew 2 readings of A\n"
+    expect column_of("list", 4) == ["-849.000", "-900.000"]
+
+    journal = journal_records()
+    for again in [
+      withdraw_april,
+      "withdraw-readings A 2026-04-15T00:00:00Z 2027-01-01T00:00:00Z x",
+    ] {
+      expect run_command("store {again}") == CommandResult { stdout: "already withdrawn\n" }
+    }
+
+    expect run_command("store withdraw-check A 2026-05-01T08:00:00Z x")
+      == refusal("A has no check at 2026-05-01T08:00:00Z. Nothing was changed")
+    expect run_command("store withdraw-readings A 2026-05-02T00:00:00Z 2026-06-01T00:00:00Z x")
+      == refusal(
+        "A has no readings from 2026-05-02T00:00:00Z to 2026-06-01T00:00:00Z. Nothing was changed"
+      )
+    expect journal_records() == journal
+  })
+}
+
+test "what has nothing standing is unknown, until it's given something" with scenarios {
+  with_tool(() => {
+    _ = output_of("import spring.csv")
+    expect output_of(withdraw_b) == "withdrew 1 reading of B\n"
+    for report in ["list", "corrections", "checks"] {
+      expect run_command("store {report} --electrode B")
+        == refusal("the store has no electrode named B")
+    }
+
+    _ = output_of("withdraw-readings A 2026-01-01T00:00:00Z 2027-01-01T00:00:00Z dug")
+    for report in ["list", "corrections", "checks", "touched A 2026-05-15T10:00:00Z"] {
+      expect run_command("store {report}") == run_command("never {report}")
+    }
+
+    expect output_of(withdraw_b) == "already withdrawn\n"
+    write_file("more.csv", "{readings_header}B,2026-04-01T08:00:00Z,-901\n")
+    expect run_command("store import more.csv").stderr == "electrodes: B is new to the store\n"
+    expect column_of("list", 2) == ["-901.000"]
+  })
+}
+
+test "a withdrawal creates no store, whether or not its folder is there" with scenarios {
+  command = each(withdraw_pass, withdraw_april)
+  with_tool(() => {
+    expect run_command("store {command}") == refusal("nothing has been stored in that folder")
+    scenarios.main_host().run_function(() => {
+      expect not (io.exists("store") catch e { panic("{e}") })
+    })
+
+    write_file("store/notes.txt", "")
+    expect run_command("store {command}") == refusal("nothing has been stored in that folder")
+    expect store_files().keys() == ["store/notes.txt"]
+  })
+}
+
+test "a withdrawal needs a name, whole times in order and a reason" with scenarios {
+  with_tool(() => {
+    run_all(["import spring.csv", march_pass])
+    before = store_files()
+    for (command, times) in [
+      ("withdraw-check", "2026-03-15T10:00:00Z"),
+      ("withdraw-readings", "2026-03-01T08:00:00Z 2026-03-01T08:00:00Z"),
+    ] {
+      for reason in ["", "''", "' x'", "'x '", "'x\u{a0}'", "'x\ty'", "'x\ny'", "two words"] {
+        expect run_command("store {command} A {times} {reason}").exit_code == 2
+      }
+
+      expect run_command("store {command} 'A ' {times} x").exit_code == 2
+      expect run_command("store {command} A {times.trim_suffix("Z")} x").exit_code == 2
+    }
+
+    backward =
+      run_command("store withdraw-readings A 2026-03-01T08:00:00-01:00 2026-03-01T08:30:00Z x")
+    expect backward.exit_code == 2 and backward.stderr.contains("FIRST is after LAST")
+    expect store_files() == before
+  })
+}
+
 // A model, written from the spec's words. It counts times in microseconds from the start of January
 // 2026, and potentials in microvolts, and shares no parsing or printing with the program.
 type Site = a | b
@@ -1226,7 +1346,7 @@ test "a check that stops for a damaged end leaves what's left of the store alone
     expect store_files() == before
     expect outcome == CommandResult {
       exit_code: 3,
-      stderr: "electrodes: the change wasn't saved: the journal has lost 900 of its 901 readings and checks. {backup_advice}, or remove journal.count from the store to go on without them\n",
+      stderr: "electrodes: the change wasn't saved: the journal has lost 900 of its 901 readings and checks, or withdrawals of them. {backup_advice}, or remove journal.count from the store to go on without them\n",
     }
   })
 }

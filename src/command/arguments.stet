@@ -3,8 +3,8 @@ pub module
 
 import cli
 import time
-import rules/electrode { Measured, Period, Verdict }
-import rules/history { Check, Name }
+import rules/electrode { Measured, Period, Target, Verdict }
+import rules/history { Check, Name, Reason, Withdrawal }
 import storage/journal
 import ./changes
 import ./reports
@@ -14,13 +14,25 @@ import ./times
 data Arguments { store: cli.File, command: Command }
   where has_valid_name(command),
     "ELECTRODE can't be empty, start or end with a space, or hold a control character",
-    has_verdict(command), "a check has to end in `passed` or `failed OFFSET`"
+    has_verdict(command), "a check has to end in `passed` or `failed OFFSET`",
+    has_valid_reason(command),
+    "REASON can't be empty, start or end with a space, or hold a control character",
+    has_valid_span(command), "FIRST is after LAST"
 
 type Command =
   // add the readings in a CSV file (electrode,time,potential_mv)
   | import_file(file: cli.File)
   // record `passed`, or `failed OFFSET` to add OFFSET mV to the readings since the previous check
   | check(electrode: cli.AnyText, time: times.Argument, outcome: Outcome, offset: Measured?)
+  // withdraw the check at TIME, so that the next one decides its readings
+  | withdraw_check(electrode: cli.AnyText, time: times.Argument, reason: cli.AnyText)
+  // withdraw the readings from time FIRST to time LAST, both included
+  | withdraw_readings(
+    electrode: cli.AnyText,
+    first: times.Argument,
+    last: times.Argument,
+    reason: cli.AnyText,
+  )
   // print corrected readings
   | list(Listing)
   // print each failing check, and the span of readings that it corrects
@@ -32,7 +44,19 @@ type Command =
 
 // A name may start with a dash, so it's read as an AnyText, which can't have a `where` of its own.
 fn has_valid_name(command: Command) -> Bool {
-  command is not :check(typed, _, _, _) or Name.of(typed.text()) is not none
+  command is not (:check(typed, _, _, _)
+      | :withdraw_check(typed, _, _)
+      | :withdraw_readings(typed, _, _, _))
+    or Name.of(typed.text()) is not none
+}
+
+fn has_valid_reason(command: Command) -> Bool {
+  command is not (:withdraw_check(_, _, typed) | :withdraw_readings(_, _, _, typed))
+    or Reason.of(typed.text()) is not none
+}
+
+fn has_valid_span(command: Command) -> Bool {
+  command is not :withdraw_readings(_, first, last, _) or first.at <= last.at
 }
 
 fn has_verdict(command: Command) -> Bool {
@@ -112,13 +136,25 @@ fn dispatch(store: Path, command: Command) {
   match command {
     :import_file(file) => changes.import_file(store, file)
     :check(typed, checked, outcome, offset) => {
-      electrode = Name.of(typed.text()) else panic("the name was checked with the arguments")
       verdict = outcome.verdict(offset) else panic("the verdict was checked with the arguments")
-      changes.record_check(store, Check { electrode, at: checked.at, verdict })
+      changes.record_check(store, Check { electrode: name_in(typed), at: checked.at, verdict })
     }
+    :withdraw_check(electrode, checked, reason) =>
+      changes.withdraw(store, withdrawal_of(electrode, :check(checked.at), reason))
+    :withdraw_readings(electrode, first, last, reason) =>
+      changes.withdraw(store, withdrawal_of(electrode, :readings(first.at, last.at), reason))
     :list(listing) => reports.list(store, listing.electrode, listing.period())
     :corrections(selection) => reports.corrections(store, selection.electrode)
     :touched(electrode, checked) => reports.touched(store, electrode.text(), checked.at)
     :checks(selection) => reports.checks(store, selection.electrode)
   }
+}
+
+fn name_in(typed: cli.AnyText) -> Name {
+  Name.of(typed.text()) else panic("the name was checked with the arguments")
+}
+
+fn withdrawal_of(electrode: cli.AnyText, target: Target, typed_reason: cli.AnyText) -> Withdrawal {
+  reason = Reason.of(typed_reason.text()) else panic("the reason was checked with the arguments")
+  Withdrawal { electrode: name_in(electrode), target, reason }
 }

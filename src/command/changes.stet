@@ -1,11 +1,11 @@
-// The commands that add to the store.
+// The commands that change the store.
 import cli
 import error
 import io
-import rules/electrode { Correction, Verdict }
-import rules/history { Change, Check, Conflict }
+import rules/electrode { Correction, Entry, Verdict }
+import rules/history { Change, Check, Conflict, History, Withdrawal }
 import storage/journal
-import ./failure { Failure }
+import ./failure { Failure, no_store }
 import ./logger_file
 import ./times
 
@@ -62,12 +62,40 @@ pub fn record_check(store: Path, check: Check) {
   }
 }
 
+pub fn withdraw(store: Path, withdrawal: Withdrawal) {
+  // A withdrawal is only confirmed once it has been committed.
+  claim before Console.print(_) { journal.commit(store, :withdrew(withdrawal)) returned _ }
+  claim journal.commit.calls.size <= 1
+  claim if succeeds { Console.print called }
+
+  committed = commit(store, :withdrew(withdrawal))
+  if committed.added == 0 { return Console.print("already withdrawn") }
+
+  name = withdrawal.electrode
+  match withdrawal.target {
+    :readings(_, _) =>
+      Console.print("withdrew {committed.added.with_noun("reading", "readings")} of {name}")
+    :check(at) => {
+      changed = count_changed_by_last_withdrawal(committed.history).with_noun("reading", "readings")
+      Console.print("withdrew the check of {name} at {times.text(at)}, which changes {changed}")
+    }
+  }
+}
+
+fn count_changed_by_last_withdrawal(history: History) -> Int {
+  withdrawn = history.withdrawn.last() else panic("a check has just been withdrawn")
+  [Entry { at, value: :check(verdict) }] = withdrawn.entries else panic("it took only that check")
+  electrode = history.electrodes.get(withdrawn.electrode) else return 0
+  electrode.count_changed_without(at, verdict)
+}
+
 fn commit(store: Path, change: Change) -> journal.Committed fails Failure {
   journal.commit(store, change) catch e {
     fail match e {
       Conflict(conflict) => Failure.refused("{describe_conflict(conflict)}. Nothing was changed")
       journal.ConfusableName(confusable) =>
         Failure.refused("{describe_confusable(confusable.name)}. Nothing was changed")
+      journal.NoStore(_) => no_store()
       io.Error(problem) => Failure.broken(problem.unquoted())
       error.Error(problem) => Failure.broken(describe_journal_error(problem))
       journal.NeedsRoom(_) =>

@@ -6,6 +6,8 @@ pub type Failure =
   | refused(Text)  // The request or its input is wrong, and nothing was changed.
   | broken(Text)   // A file couldn't be read or written.
 
+pub fn no_store() -> Failure { :refused("nothing has been stored in that folder") }
+
 // Prints the message, and returns the exit code. A mistake in the command line has the code 2.
 pub fn Failure.report(self) -> u8 {
   match self {

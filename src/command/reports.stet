@@ -5,7 +5,7 @@ import io
 import rules/electrode { CorrectedReading, Correction, Period, Verdict }
 import rules/history { History }
 import storage/journal
-import ./failure { Failure }
+import ./failure { Failure, no_store }
 import ./times
 
 const readings_header = "electrode,time,raw_mv,offset_mv,corrected_mv,failed_check\n"
@@ -122,14 +122,18 @@ fn chosen_names(history: History, only: Text?) -> List<Text> {
 // An unknown name is refused, so that a typo doesn't look like an electrode with no readings.
 fn unknown_electrode(name: Str) -> Failure { :refused("the store has no electrode named {name}") }
 
+// A store with nothing standing is refused, as one that was given nothing is.
 fn load(store: Path) -> History fails Failure {
-  journal.load(store) catch e {
+  history = journal.load(store) catch e {
     fail match e {
-      journal.NoStore(_) => Failure.refused("nothing has been stored in that folder")
+      journal.NoStore(_) => no_store()
       io.Error(problem) => Failure.broken(problem.unquoted())
       error.Error(problem) => Failure.broken(problem.operator_message())
     }
   }
+
+  if history.electrodes.is_empty() { fail no_store() }
+  history
 }
 
 fn print(fill: fn(fn([u8]) fails io.Error) fails io.Error) fails Failure {

@@ -232,3 +232,16 @@ pub fn Electrode.touched_by(self, correction: Correction) -> List<CorrectedReadi
   var earlier = @checks.iter().less_than(correction.checked_at).descending()
   @corrected(Period { start: earlier.next()?.key, end: correction.checked_at })
 }
+
+// Counts the readings whose correction changed when this check was removed. They can only be those
+// that it decided, and they stay the same if it was a pass and no failure comes next.
+pub fn Electrode.count_changed_without(self, checked_at: Moment, verdict: Verdict) -> Int {
+  former = match verdict {
+    :passed => none
+    :failed(offset) => some(Correction { checked_at, offset })
+  }
+
+  var earlier = @checks.iter().less_than(checked_at).descending()
+  decided = @corrected(Period { start: earlier.next()?.key, end: checked_at })
+  decided.count(reading => reading.correction != former)
+}

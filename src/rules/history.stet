@@ -80,6 +80,9 @@ pub fn History.new() -> History {
   History { electrodes: Map(), withdrawn: [] }
 }
 
+// It has never held anything.
+pub fn History.is_empty(self) -> Bool { @electrodes.is_empty() and @withdrawn.is_empty() }
+
 pub fn History.raw(self, name: Str, at: Moment) -> Measured? {
   electrode = try @electrodes.get(name)
   electrode.readings.get(at)

@@ -1,7 +1,7 @@
-// Keeps the history in a folder, as a journal with one record for each import or check.
+// Keeps the history in a folder, as a journal with one record for each import, check or withdrawal.
 //
 // The log keeps a record whole or not at all, so a change must never be split over several. Nothing
-// in a history is ever replaced, so a checkpoint would save nothing, and none is made.
+// in a history is ever erased, so a checkpoint would save nothing, and none is made.
 pub module
 
 part sessions
@@ -16,7 +16,7 @@ import ./tally
 
 const log_name = "journal"
 
-// The history after a change, how many readings or checks the change added to it, and which
+// The history after a change, how many readings or checks the change added or withdrew, and which
 // electrodes it brought in.
 pub data Committed { history: History, added: Int, new_names: List<Text> }
 
@@ -82,7 +82,7 @@ pub fn load(folder: Path) -> History {
     fail NoStore {}
   }
 
-  if history.electrodes.is_empty() { fail NoStore {} }
+  if history.is_empty() { fail NoStore {} }
   history
 }
 
@@ -184,7 +184,8 @@ fn open_log(folder: Path, records: Int) -> wal.BlockingLog {
   log
 }
 
-// Saves a change, and creates the store if there's none. It waits while another command uses it.
+// Saves a change. If there's no store, an import or a check creates it, and a withdrawal is
+// refused. It waits while another command uses the store.
 pub fn commit(folder: Path, change: Change) -> Committed {
   // A change that added anything is only confirmed once the log has synced it.
   claim if succeeds and result.added > 0 { wal.BlockingLog.append returned _ }
@@ -277,10 +278,17 @@ pub fn commit(folder: Path, change: Change) -> Committed {
       or save failed _
   }
 
-  io.make_folders(folder)
-  _lock = io.lock("{folder}/")
+  needs_store = change is :withdrew(_)
+  if not needs_store { io.make_folders(folder) }
+  _lock = io.lock("{folder}/") catch e {
+    if needs_store and e.reason is :missing { fail NoStore {} }
+    fail e
+  }
+
   confirmed = tally.read(folder)
   replayed = preview(folder, confirmed)
+  if needs_store and replayed.history.is_empty() { fail NoStore {} }
+
   var log = open_log(folder, replayed.records), history = take replayed.history
   if not log.repair() { fail NeedsRoom {} }
   if history.find_confusable_name(change) is some(name) { fail ConfusableName { name } }

@@ -1,4 +1,4 @@
-// Keeps the number of stored readings and checks in a file beside the journal.
+// Keeps the history's size in a file beside the journal. It grows with every change that's saved.
 //
 // The log takes a damaged or missing end for an interrupted write, and opens without it. Only a
 // count that's kept elsewhere can show that those changes had been confirmed. It's written after
@@ -23,7 +23,7 @@ internal fn refuse_loss(confirmed: Int, found: Int) {
 
   if found < confirmed {
     fail error.other(
-      "the journal has lost {confirmed - found} of its {confirmed} readings and checks. {backup_advice}, or remove journal.count from the store to go on without them"
+      "the journal has lost {confirmed - found} of its {confirmed} readings and checks, or withdrawals of them. {backup_advice}, or remove journal.count from the store to go on without them"
     )
   }
 }
