@@ -40,6 +40,7 @@ The last command prints:
 | `corrections [--electrode NAME]` | Prints each failing check, with the count, first and last of its readings |
 | `touched ELECTRODE TIME` | Prints the readings that one failing check corrects |
 | `checks [--electrode NAME]` | Prints every check that stands, passing or failing |
+| `withdrawn [--electrode NAME]` | Prints each reading and check of each withdrawal, with its value, the reason, and whether it has been reinstated |
 
 A time needs its zone, as above. The first import or check creates the store. If a command was
 interrupted, run it again. To back up, copy the whole folder while no command is running. If the

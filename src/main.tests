@@ -805,6 +805,46 @@ test "a withdrawal needs a name, whole times in order and a reason" with scenari
   })
 }
 
+const withdrawn_header = "electrode,time,kind,potential_mv,offset_mv,status,reason\n"
+
+test "what's withdrawn is shown in the order of the withdrawals, with the reasons" with scenarios {
+  with_tool(() => {
+    expect run_command("store withdrawn") == refusal("nothing has been stored in that folder")
+    run_all(["import spring.csv", march_pass, may_failure])
+    for only in ["", "--electrode B"] { expect output_of("withdrawn {only}") == withdrawn_header }
+
+    run_all([withdraw_failure, withdraw_b, withdraw_april, withdraw_pass])
+    _ = output_of("withdraw-readings A 2026-01-01T00:00:00Z 2027-01-01T00:00:00Z 'the rest'")
+    b_row = "B,2026-04-01T08:00:00Z,reading,-900.000,,withdrawn,dug\n"
+    expect output_of("withdrawn") == withdrawn_header + """
+      A,2026-05-15T10:00:00Z,failed,,-12.500,withdrawn,wrong sign
+      {b_row}A,2026-04-01T08:00:00Z,reading,-851.500,,withdrawn,cut cable
+      A,2026-05-01T08:00:00Z,reading,-853.000,,withdrawn,cut cable
+      A,2026-03-15T10:00:00Z,passed,,,withdrawn,misdated
+      A,2026-03-01T08:00:00Z,reading,-850.000,,withdrawn,the rest
+
+      """
+    expect output_of("withdrawn --electrode B") == withdrawn_header + b_row
+    expect run_command("store withdrawn --electrode C")
+      == refusal("the store has no electrode named C")
+  })
+}
+
+test "a reason is taken, quoted and guarded as a name is" with scenarios {
+  (text, cell) = each(
+    ("=1,2", `"'=1,2"`),
+    (`12" pipe`, `"12"" pipe"`),
+    ("--reinstate", `"'--reinstate"`),
+    ("S\u{fc}d 4", "S\u{fc}d 4"),
+  )
+  with_tool(() => {
+    _ = output_of("check '{text}' 2026-03-15T10:00:00Z passed")
+    _ = output_of("withdraw-check '{text}' 2026-03-15T10:00:00Z '{text}'")
+    expect output_of("withdrawn")
+      == "{withdrawn_header}{cell},2026-03-15T10:00:00Z,passed,,,withdrawn,{cell}\n"
+  })
+}
+
 // A model, written from the spec's words. It counts times in microseconds from the start of January
 // 2026, and potentials in microvolts, and shares no parsing or printing with the program.
 type Site = a | b

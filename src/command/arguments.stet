@@ -41,6 +41,8 @@ type Command =
   | touched(electrode: cli.AnyText, time: times.Argument)
   // print every check that stands, whether it passed or failed
   | checks(Selection)
+  // print each reading and check that has been withdrawn, with the reason
+  | withdrawn(Selection)
 
 // A name may start with a dash, so it's read as an AnyText, which can't have a `where` of its own.
 fn has_valid_name(command: Command) -> Bool {
@@ -125,7 +127,7 @@ pub fn run() -> u8 {
 
 fn dispatch(store: Path, command: Command) {
   // A report never changes the store.
-  claim if command is :list(_) | :corrections(_) | :touched(_, _) | :checks(_) {
+  claim if command is :list(_) | :corrections(_) | :touched(_, _) | :checks(_) | :withdrawn(_) {
     journal.commit never called
   }
 
@@ -147,6 +149,7 @@ fn dispatch(store: Path, command: Command) {
     :corrections(selection) => reports.corrections(store, selection.electrode)
     :touched(electrode, checked) => reports.touched(store, electrode.text(), checked.at)
     :checks(selection) => reports.checks(store, selection.electrode)
+    :withdrawn(selection) => reports.withdrawn(store, selection.electrode)
   }
 }
 

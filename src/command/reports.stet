@@ -2,7 +2,7 @@
 import csv
 import error
 import io
-import rules/electrode { CorrectedReading, Correction, Period, Verdict }
+import rules/electrode { CorrectedReading, Correction, Entry, Period, Verdict }
 import rules/history { History }
 import storage/journal
 import ./failure { Failure, no_store }
@@ -11,15 +11,16 @@ import ./times
 const readings_header = "electrode,time,raw_mv,offset_mv,corrected_mv,failed_check\n"
 const corrections_header = "electrode,failed_check,offset_mv,readings,first_reading,last_reading\n"
 const checks_header = "electrode,time,outcome,offset_mv\n"
+const withdrawn_header = "electrode,time,kind,potential_mv,offset_mv,status,reason\n"
 
 // Prints the corrected readings in a period, of one electrode or of all.
 pub fn list(store: Path, only: Text?, period: Period) {
-  history = load(store)
+  history = load_standing(store)
   names = chosen_names(history, only)
   print(add => {
     add(readings_header)
     for name in names {
-      cell = name_cell(name)
+      cell = text_cell(name)
       for reading in history.electrodes[name].corrected(period) { add(reading_row(cell, reading)) }
     }
   })
@@ -27,14 +28,14 @@ pub fn list(store: Path, only: Text?, period: Period) {
 
 // Prints a row for each failing check, with the span of readings that it corrects.
 pub fn corrections(store: Path, only: Text?) {
-  history = load(store)
+  history = load_standing(store)
   names = chosen_names(history, only)
   print(add => {
     add(corrections_header)
     for name in names {
       electrode = history.electrodes[name]
       for correction in electrode.corrections() {
-        add(correction_row(name_cell(name), correction, electrode.touched_by(correction)))
+        add(correction_row(text_cell(name), correction, electrode.touched_by(correction)))
       }
     }
   })
@@ -42,13 +43,13 @@ pub fn corrections(store: Path, only: Text?) {
 
 // Prints the readings that one failing check corrects.
 pub fn touched(store: Path, name: Str, checked_at: Moment) {
-  history = load(store)
+  history = load_standing(store)
   electrode = history.electrodes.get(name) else fail unknown_electrode(name)
   some(:failed(offset)) = electrode.checks.get(checked_at)
     else fail Failure.refused("{name} has no failing check at {times.text(checked_at)}")
 
   readings = electrode.touched_by(Correction { checked_at, offset })
-  cell = name_cell(name)
+  cell = text_cell(name)
   print(add => {
     add(readings_header)
     for reading in readings { add(reading_row(cell, reading)) }
@@ -57,17 +58,43 @@ pub fn touched(store: Path, name: Str, checked_at: Moment) {
 
 // Prints every check that stands, of one electrode or of all.
 pub fn checks(store: Path, only: Text?) {
-  history = load(store)
+  history = load_standing(store)
   names = chosen_names(history, only)
   print(add => {
     add(checks_header)
     for name in names {
-      cell = name_cell(name)
+      cell = text_cell(name)
       for (at, verdict) in history.electrodes[name].checks.pairs() {
         add(check_row(cell, at, verdict))
       }
     }
   })
+}
+
+// Prints a row for each reading or check of each withdrawal, of one electrode or of all.
+pub fn withdrawn(store: Path, only: Text?) {
+  history = load(store)
+  if only is some(name) and not history.has_held(name) { fail unknown_electrode(name) }
+
+  statuses = history.statuses()
+  print(add => {
+    add(withdrawn_header)
+    for number, taken in history.withdrawn {
+      if only is some(name) and name != taken.electrode { continue }
+      (electrode, reason) = (text_cell(taken.electrode), text_cell(taken.reason))
+      for index, entry in taken.entries {
+        add("{electrode},{entry_cells(entry)},{statuses[number][index].name},{reason}\n")
+      }
+    }
+  })
+}
+
+fn entry_cells(entry: Entry) -> Text {
+  match entry.value {
+    :reading(raw) => "{times.text(entry.at)},reading,{raw},"
+    :check(:passed) => "{times.text(entry.at)},passed,,"
+    :check(:failed(offset)) => "{times.text(entry.at)},failed,,{offset}"
+  }
 }
 
 fn check_row(electrode_cell: Str, at: Moment, verdict: Verdict) -> Text {
@@ -93,11 +120,11 @@ fn reading_row(electrode_cell: Str, reading: CorrectedReading) -> Text {
   "{start},{correction.offset},{reading.value()},{times.text(correction.checked_at)}\n"
 }
 
-// Only a name can need quotes, or run as a spreadsheet's formula. Given whole rows, the writer
-// would quote every cell of a row that has a negative potential, and nearly all rows do.
-fn name_cell(name: Str) -> Text {
+// Only a name or a reason can need quotes, or run as a spreadsheet's formula. Given whole rows, the
+// writer would quote every cell of a row that has a negative potential, and nearly all rows do.
+fn text_cell(text: Str) -> Text {
   var writer = csv.Writer.for_people(',', line_ending: :lf)
-  writer.write_cell(name)
+  writer.write_cell(text)
   writer.take_text().trim_suffix("\n")
 }
 
@@ -123,17 +150,20 @@ fn chosen_names(history: History, only: Text?) -> List<Text> {
 fn unknown_electrode(name: Str) -> Failure { :refused("the store has no electrode named {name}") }
 
 // A store with nothing standing is refused, as one that was given nothing is.
+fn load_standing(store: Path) -> History fails Failure {
+  history = load(store)
+  if history.electrodes.is_empty() { fail no_store() }
+  history
+}
+
 fn load(store: Path) -> History fails Failure {
-  history = journal.load(store) catch e {
+  journal.load(store) catch e {
     fail match e {
       journal.NoStore(_) => no_store()
       io.Error(problem) => Failure.broken(problem.unquoted())
       error.Error(problem) => Failure.broken(problem.operator_message())
     }
   }
-
-  if history.electrodes.is_empty() { fail no_store() }
-  history
 }
 
 fn print(fill: fn(fn([u8]) fails io.Error) fails io.Error) fails Failure {

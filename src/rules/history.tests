@@ -112,3 +112,19 @@ test "a withdrawal is refused where there was never anything of its kind" {
   )
   expect history.apply(change) fails Conflict.nothing_there(_)
 }
+
+test "a withdrawn value is reinstated for good once it stands again, and no other value is" {
+  var history = History.new()
+  withdraw = withdrawal("A", :check(hour(1)))
+  for change in [one_check("A", 1, :passed), withdraw, one_check("A", 1, :failed(0)), withdraw] {
+    _ = history.apply(change)
+  }
+
+  _ = history.apply(one_check("B", 1, :passed))
+  _ = history.apply(withdrawal("B", :check(hour(1))))
+  expect history.statuses() == [[:withdrawn], [:withdrawn], [:withdrawn]]
+  _ = history.apply(one_check("A", 1, :passed))
+  expect history.statuses() == [[:reinstated], [:withdrawn], [:withdrawn]]
+  _ = history.apply(withdraw)
+  expect history.statuses() == [[:reinstated], [:withdrawn], [:withdrawn], [:withdrawn]]
+}

@@ -49,3 +49,26 @@ pub fn History.has_withdrawn(self, name: Str, target: Target) -> Bool {
     withdrawn.electrode == name and withdrawn.entries.any(entry => target.covers(entry))
   })
 }
+
+pub type Status = withdrawn | reinstated
+
+// Returns the status of each entry of each withdrawal. One has been reinstated if it stands now, or
+// if it stood for a later withdrawal to take it again.
+pub fn History.statuses(self) -> List<List<Status>> {
+  var statuses = List<List<Status>>(), taken_later = Map<Text, Set<Entry>>()
+  for withdrawn in reverse @withdrawn {
+    edit later = taken_later.get_or_insert(withdrawn.electrode, Set())
+    statuses.push(withdrawn.entries.map(entry => {
+      if later.has(entry) or @stands(withdrawn.electrode, entry) { :reinstated } else { :withdrawn }
+    }))
+
+    later.extend(withdrawn.entries)
+  }
+
+  statuses.reversed()
+}
+
+// Something of this electrode stands, or has been withdrawn.
+pub fn History.has_held(self, name: Str) -> Bool {
+  @electrodes.has(name) or @withdrawn.any(withdrawn => withdrawn.electrode == name)
+}
