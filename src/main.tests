@@ -479,7 +479,7 @@ test "a check of an electrode with no readings is kept, with a warning" with sce
 }
 
 test "any electrode that can be imported can be checked" with scenarios {
-  name = each("-A", "--north", "-5", "passed", "help", "Tank 4")
+  name = each("-A", "--north", "--reinstate", "-5", "passed", "help", "Tank 4")
   with_tool(() => {
     write_file("odd.csv", "{readings_header}{name},2026-03-01T08:00:00Z,-850\n")
     _ = output_of("import odd.csv")
@@ -607,6 +607,11 @@ test "a check needs a name, a whole time, a verdict and an exact offset" with sc
       "A 2026-05-15T10:00:00Z failed 3 4",
       "A 2026-05-15T10:00:00Z failed 0.0001",
       "A 2026-05-15T10:00:00Z failed 1e15",
+      "A 2026-05-15T10:00:00Z failed --reinstate",
+      "A 2026-05-15T10:00:00Z failed --reinstate 3",
+      "A 2026-05-15T10:00:00Z failed 3 --reinstat",
+      "A 2026-05-15T10:00:00Z passed 3 --reinstate",
+      "A 2026-05-15T10:00:00Z passed --reinstate --reinstate",
     ] {
       expect run_command("store check {operands}").exit_code == 2
     }
@@ -842,6 +847,137 @@ test "a reason is taken, quoted and guarded as a name is" with scenarios {
     _ = output_of("withdraw-check '{text}' 2026-03-15T10:00:00Z '{text}'")
     expect output_of("withdrawn")
       == "{withdrawn_header}{cell},2026-03-15T10:00:00Z,passed,,,withdrawn,{cell}\n"
+  })
+}
+
+test "withdrawn readings are skipped as repeats, until they're reinstated" with scenarios {
+  with_tool(() => {
+    run_all(["import spring.csv", withdraw_april, withdraw_b])
+    journal = journal_records()
+    expect run_command("store import spring.csv") == CommandResult {
+      stdout: "imported 0 readings, and skipped 4 repeats\n",
+      stderr: "electrodes: skipped 3 rows that equal a withdrawn reading. Add --reinstate to bring withdrawn readings back\n",
+    }
+
+    expect journal_records() == journal
+    expect run_command("store import spring.csv --reinstate") == CommandResult {
+      stdout: "imported 3 readings, and skipped 1 repeat\n",
+      stderr: "electrodes: B is new to the store\n",
+    }
+
+    expect run_command("store import spring.csv")
+      == CommandResult { stdout: "imported 0 readings, and skipped 4 repeats\n" }
+    _ = output_of(withdraw_b)
+    expect column_of("withdrawn", 5) == ["reinstated", "reinstated", "reinstated", "withdrawn"]
+  })
+}
+
+test "a replacement stands in a withdrawn value's way, and a file can't have both" with scenarios {
+  with_tool(() => {
+    replacement = "B,2026-04-01T08:00:00Z,-901\n"
+    write_file("new.csv", readings_header + replacement)
+    write_file("both.csv", spring + replacement)
+    both = refusal(
+      "B can't read both -900.000 and -901.000 mV at 2026-04-01T08:00:00Z. Nothing was changed"
+    )
+
+    run_all(["import spring.csv", withdraw_april, withdraw_b])
+    expect run_command("store import both.csv") == both
+    _ = output_of("import new.csv")
+    expect run_command("store import both.csv") == both
+    expect output_of("import spring.csv") == "imported 0 readings, and skipped 4 repeats\n"
+    expect run_command("store import spring.csv --reinstate") == refusal(
+      "B can't read both -901.000 and -900.000 mV at 2026-04-01T08:00:00Z. Nothing was changed"
+    )
+    expect column_of("list", 2) == ["-850.000", "-901.000"]
+
+    _ = output_of(withdraw_b)
+    expect run_command("store import both.csv") == both
+  })
+}
+
+test "a withdrawn check is refused, unless it's reinstated and no other stands" with scenarios {
+  with_tool(() => {
+    run_all(["import spring.csv", may_failure, withdraw_failure])
+    refused = refusal(
+      "that check of A at 2026-05-15T10:00:00Z was withdrawn. Add --reinstate to bring it back. Nothing was changed"
+    )
+
+    expect run_command("store {may_failure}") == refused
+    _ = output_of("check A 2026-05-15T10:00:00Z passed")
+    expect run_command("store {may_failure}") == refused
+    expect run_command("store {may_failure} --reinstate")
+      == refusal("A already has a check at 2026-05-15T10:00:00Z, which passed. Nothing was changed")
+
+    _ = output_of(withdraw_failure)
+    expect output_of("{may_failure} --reinstate").starts_with("recorded: ")
+    expect output_of(may_failure).starts_with("already recorded: ")
+    expect column_of("withdrawn", 5) == ["reinstated", "withdrawn"]
+  })
+}
+
+test "after --, any name's check can be withdrawn and reinstated" with scenarios {
+  (name, verdict) = (each("-h", "--", "--reinstate"), each("passed", "failed -1"))
+  with_tool(() => {
+    check = "check -- {name} 2026-05-15T10:00:00Z {verdict}"
+    run_all([check, "withdraw-check -- {name} 2026-05-15T10:00:00Z --help"])
+    expect run_command("store {check}").exit_code == 1
+    expect output_of("{check} --reinstate").starts_with("recorded: ")
+  })
+}
+
+test "a cut cable and an offset with the wrong sign are put right" with scenarios {
+  with_tool(() => {
+    write_file(
+      "spring.csv",
+      readings_header + """
+        RE-1,2026-03-01T08:00:00Z,-850
+        RE-1,2026-04-01T08:00:00Z,-851.5
+        RE-1,2026-04-02T08:00:00Z,-3
+        RE-1,2026-04-03T08:00:00Z,0
+        RE-2,2026-04-02T08:00:00Z,-900
+
+        """,
+    )
+    write_file(
+      "overlap.csv",
+      readings_header + """
+        RE-1,2026-04-01T08:00:00Z,-851.5
+        RE-1,2026-04-02T08:00:00Z,-3
+        RE-1,2026-04-03T08:00:00Z,-853
+        RE-1,2026-06-01T08:00:00Z,-864
+
+        """,
+    )
+    expect output_of("import spring.csv") == "imported 5 readings, and skipped 0 repeats\n"
+    expect output_of("check RE-1 2026-05-15T10:00:00Z failed 12.5")
+      == "recorded: at 2026-05-15T10:00:00Z, RE-1 failed with an offset of 12.500 mV, which corrects 4 readings\n"
+    expect output_of(
+      "withdraw-readings RE-1 2026-04-02T03:00:00-05:00 2026-04-03T08:00:00Z 'cable cut, since mended'"
+    ) == "withdrew 2 readings of RE-1\n"
+    expect output_of("withdraw-check RE-1 2026-05-15T10:00:00Z 'wrong sign'")
+      == "withdrew the check of RE-1 at 2026-05-15T10:00:00Z, which changes 2 readings\n"
+    expect run_command("store import overlap.csv") == CommandResult {
+      stdout: "imported 2 readings, and skipped 2 repeats\n",
+      stderr: "electrodes: skipped 1 row that equals a withdrawn reading. Add --reinstate to bring withdrawn readings back\n",
+    }
+
+    expect output_of("check RE-1 2026-05-15T10:00:00Z failed -12.5")
+      == "recorded: at 2026-05-15T10:00:00Z, RE-1 failed with an offset of -12.500 mV, which corrects 3 readings\n"
+    expect output_of("list") == list_header + """
+      RE-1,2026-03-01T08:00:00Z,-850.000,-12.500,-862.500,2026-05-15T10:00:00Z
+      RE-1,2026-04-01T08:00:00Z,-851.500,-12.500,-864.000,2026-05-15T10:00:00Z
+      RE-1,2026-04-03T08:00:00Z,-853.000,-12.500,-865.500,2026-05-15T10:00:00Z
+      RE-1,2026-06-01T08:00:00Z,-864.000,,-864.000,
+      RE-2,2026-04-02T08:00:00Z,-900.000,,-900.000,
+
+      """
+    expect output_of("withdrawn") == withdrawn_header + """
+      RE-1,2026-04-02T08:00:00Z,reading,-3.000,,withdrawn,"cable cut, since mended"
+      RE-1,2026-04-03T08:00:00Z,reading,0.000,,withdrawn,"cable cut, since mended"
+      RE-1,2026-05-15T10:00:00Z,failed,,12.500,withdrawn,wrong sign
+
+      """
   })
 }
 

@@ -3,7 +3,7 @@ pub module
 
 import cli
 import time
-import rules/electrode { Measured, Period, Target, Verdict }
+import rules/electrode { Measured, Millivolts, Period, Target, Verdict }
 import rules/history { Check, Name, Reason, Withdrawal }
 import storage/journal
 import ./changes
@@ -14,16 +14,26 @@ import ./times
 data Arguments { store: cli.File, command: Command }
   where has_valid_name(command),
     "ELECTRODE can't be empty, start or end with a space, or hold a control character",
-    has_verdict(command), "a check has to end in `passed` or `failed OFFSET`",
+    has_valid_offset(command),
+    "OFFSET has to be a number with at most 3 decimal places, and 15 digits before its point",
+    has_verdict(command),
+    "a check has to end in `passed` or `failed OFFSET`, and then any --reinstate",
     has_valid_reason(command),
     "REASON can't be empty, start or end with a space, or hold a control character",
     has_valid_span(command), "FIRST is after LAST"
 
 type Command =
   // add the readings in a CSV file (electrode,time,potential_mv)
-  | import_file(file: cli.File)
-  // record `passed`, or `failed OFFSET` to add OFFSET mV to the readings since the previous check
-  | check(electrode: cli.AnyText, time: times.Argument, outcome: Outcome, offset: Measured?)
+  | import_file(file: cli.File, Importing)
+  // record `passed`, or `failed OFFSET` to add OFFSET mV to the readings since the previous check.
+  // End with --reinstate to record a check that was withdrawn
+  | check(
+    electrode: cli.AnyText,
+    time: times.Argument,
+    outcome: Outcome,
+    offset: cli.AnyText?,
+    reinstate: cli.AnyText?,
+  )
   // withdraw the check at TIME, so that the next one decides its readings
   | withdraw_check(electrode: cli.AnyText, time: times.Argument, reason: cli.AnyText)
   // withdraw the readings from time FIRST to time LAST, both included
@@ -46,7 +56,7 @@ type Command =
 
 // A name may start with a dash, so it's read as an AnyText, which can't have a `where` of its own.
 fn has_valid_name(command: Command) -> Bool {
-  command is not (:check(typed, _, _, _)
+  command is not (:check(typed, _, _, _, _)
       | :withdraw_check(typed, _, _)
       | :withdraw_readings(typed, _, _, _))
     or Name.of(typed.text()) is not none
@@ -61,19 +71,37 @@ fn has_valid_span(command: Command) -> Bool {
   command is not :withdraw_readings(_, first, last, _) or first.at <= last.at
 }
 
+fn has_valid_offset(command: Command) -> Bool {
+  command is not :check(_, _, :failed, some(typed), _) or offset_in(typed.text()) is not none
+}
+
 fn has_verdict(command: Command) -> Bool {
-  command is not :check(_, _, outcome, offset) or outcome.verdict(offset) is not none
+  command is not :check(_, _, outcome, offset, reinstate)
+    or outcome.ending(offset, reinstate) is not none
 }
 
 // These are operands and not subcommands, which a `--` before the name would hide.
 type Outcome = passed | failed
 
-fn Outcome.verdict(self, offset: Measured?) -> Verdict? {
-  match (self, offset) {
-    (:passed, none) => Verdict.passed
-    (:failed, some(measured)) => Verdict.failed(measured)
+data Ending { verdict: Verdict, reinstates: Bool }
+
+// A check's --reinstate is read as an operand. As an option it would be hidden by a `--` before the
+// name, and would itself hide an electrode of that name.
+fn Outcome.ending(self, first: cli.AnyText?, second: cli.AnyText?) -> Ending? {
+  var words = [first, second].filter_map(word => word?.text())
+  reinstates = words.last() == "--reinstate"
+  if reinstates { _ = words.pop() }
+  match (self, words[..]) {
+    (:passed, []) => Ending { verdict: :passed, reinstates }
+    (:failed, [offset]) => Ending { verdict: :failed(try offset_in(offset)), reinstates }
     else => none
   }
+}
+
+fn offset_in(typed: Str) -> Measured? { Measured.of(try Millivolts.read(typed)) }
+
+data Importing {
+  reinstate: Bool,  // treat withdrawn readings as new ones
 }
 
 data Selection {
@@ -109,6 +137,7 @@ fn Listing.period(self) -> Period {
 
 Arguments is cli.Cli { store as "STORE", command as "COMMAND" }
 Command is cli.Cli { import_file as "import" }
+Importing is cli.Cli
 Selection is cli.Cli { electrode as "--electrode NAME" }
 
 Listing is cli.Cli {
@@ -136,10 +165,11 @@ fn dispatch(store: Path, command: Command) {
   }
 
   match command {
-    :import_file(file) => changes.import_file(store, file)
-    :check(typed, checked, outcome, offset) => {
-      verdict = outcome.verdict(offset) else panic("the verdict was checked with the arguments")
-      changes.record_check(store, Check { electrode: name_in(typed), at: checked.at, verdict })
+    :import_file(file, importing) => changes.import_file(store, file, importing.reinstate)
+    :check(typed, checked, outcome, offset, reinstate) => {
+      ending = outcome.ending(offset, reinstate) else panic("it was checked with the arguments")
+      check = Check { electrode: name_in(typed), at: checked.at, verdict: ending.verdict }
+      changes.record_check(store, check, ending.reinstates)
     }
     :withdraw_check(electrode, checked, reason) =>
       changes.withdraw(store, withdrawal_of(electrode, :check(checked.at), reason))

@@ -9,14 +9,15 @@ import ./failure { Failure, no_store }
 import ./logger_file
 import ./times
 
-pub fn import_file(store: Path, file: cli.File) {
+pub fn import_file(store: Path, file: cli.File, reinstates: Bool) {
   // An import is only confirmed once all that was read from the file has been committed.
   claim before Console.print(_) {
-    last logger_file.parse(_) returned all and journal.commit(store, :imported(all)) returned _
+    last logger_file.parse(_) returned all
+      and journal.commit(store, :imported(all), reinstates) returned _
   }
 
   // A file that's cut anywhere but at the end of a line never reaches the store.
-  claim before journal.commit(_, _) {
+  claim before journal.commit(_, _, _) {
     last io.read(_) returned contents and contents.last() == '\n'
   }
 
@@ -29,8 +30,13 @@ pub fn import_file(store: Path, file: cli.File) {
   }
 
   rows = all.sum(series => series.readings.size)
-  committed = commit(store, :imported(all))
+  committed = commit(store, :imported(all), reinstates)
   for name in committed.new_names { io.print_error("electrodes: {name} is new to the store") }
+  if committed.held_back > 0 {
+    io.print_error(
+      "electrodes: skipped {committed.held_back.with_noun("row that equals", "rows that equal")} a withdrawn reading. Add --reinstate to bring withdrawn readings back"
+    )
+  }
 
   added = committed.added
   Console.print(
@@ -38,13 +44,16 @@ pub fn import_file(store: Path, file: cli.File) {
   )
 }
 
-pub fn record_check(store: Path, check: Check) {
+pub fn record_check(store: Path, check: Check, reinstates: Bool) {
   // A check is only confirmed once it has been committed.
-  claim before Console.print(_) { journal.commit(store, :checked(check)) returned _ }
+  claim before Console.print(_) {
+    journal.commit(store, :checked(check), reinstates) returned _
+  }
+
   claim journal.commit.calls.size <= 1
   claim if succeeds { Console.print called }
 
-  committed = commit(store, :checked(check))
+  committed = commit(store, :checked(check), reinstates)
   electrode = committed.history.electrodes[check.electrode]
   if electrode.readings.is_empty() {
     io.print_error("electrodes: the store has no readings of {check.electrode} yet")
@@ -64,11 +73,14 @@ pub fn record_check(store: Path, check: Check) {
 
 pub fn withdraw(store: Path, withdrawal: Withdrawal) {
   // A withdrawal is only confirmed once it has been committed.
-  claim before Console.print(_) { journal.commit(store, :withdrew(withdrawal)) returned _ }
+  claim before Console.print(_) {
+    journal.commit(store, :withdrew(withdrawal), false) returned _
+  }
+
   claim journal.commit.calls.size <= 1
   claim if succeeds { Console.print called }
 
-  committed = commit(store, :withdrew(withdrawal))
+  committed = commit(store, :withdrew(withdrawal), reinstates: false)
   if committed.added == 0 { return Console.print("already withdrawn") }
 
   name = withdrawal.electrode
@@ -89,8 +101,8 @@ fn count_changed_by_last_withdrawal(history: History) -> Int {
   electrode.count_changed_without(at, verdict)
 }
 
-fn commit(store: Path, change: Change) -> journal.Committed fails Failure {
-  journal.commit(store, change) catch e {
+fn commit(store: Path, change: Change, reinstates: Bool) -> journal.Committed fails Failure {
+  journal.commit(store, change, reinstates) catch e {
     fail match e {
       Conflict(conflict) => Failure.refused("{describe_conflict(conflict)}. Nothing was changed")
       journal.ConfusableName(confusable) =>
@@ -128,6 +140,7 @@ fn describe_conflict(conflict: Conflict) -> Text {
     :reading(electrode, given, stored) =>
       "{electrode} can't read both {stored} and {given.raw} mV at {times.text(given.at)}"
     :check(given, stored) => "{given.electrode} already has a check at {times.text(given.at)}, which {describe_verdict(stored)}"
+    :withdrawn(check) => "that check of {check.electrode} at {times.text(check.at)} was withdrawn. Add --reinstate to bring it back"
     :nothing_there(withdrawal) => match withdrawal.target {
       :readings(first, last) =>
         "{withdrawal.electrode} has no readings from {times.text(first)} to {times.text(last)}"

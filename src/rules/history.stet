@@ -36,6 +36,9 @@ pub type Change = imported(List<Series>) | checked(Check) | withdrew(Withdrawal)
 
 pub Change is Bytes { is_saved = true }
 
+pub fn Reading.entry(self) -> Entry { Entry { at: @at, value: :reading(@raw) } }
+pub fn Check.entry(self) -> Entry { Entry { at: @at, value: :check(@verdict) } }
+
 pub spec fn Series.gives(self, name: Str, at: Moment, raw: Measured) -> Bool {
   @electrode == name and any reading in @readings { reading.at == at and reading.raw == raw }
 }
@@ -60,12 +63,13 @@ pub spec fn Change.names(self, name: Str) -> Bool {
   }
 }
 
-// A change gave a second, different value for one electrode and time, or would withdraw something
-// that was never there.
+// A change gave a second, different value for one electrode and time, would withdraw something that
+// was never there, or would bring back a withdrawn check.
 pub type Conflict =
   | reading(electrode: Text, given: Reading, stored: Measured)
   | check(given: Check, stored: Verdict)
   | nothing_there(Withdrawal)
+  | withdrawn(Check)
 
 pub type History {
   pub readonly electrodes: Map<Text, Electrode>,  // What stands.
@@ -138,16 +142,16 @@ pub spec fn History.accepts(self, change: Change) -> Bool {
   }
 }
 
-// Returns a name that the change would bring in, and that isn't plain. One that's stored already
-// stays usable, since its readings still have to be corrected.
+// Returns a name that the change would bring in, and that isn't plain. One that has been stored
+// stays usable, since its readings still have to be corrected or reinstated.
 pub fn History.find_confusable_name(self, change: Change) -> Text? {
   claim if result is some(name) {
-    change.names(name) and not @electrodes.has(name) and not is_plain(name)
+    change.names(name) and not @has_held(name) and not is_plain(name)
   }
 
   claim if result is none {
     every name: Text {
-      if change.names(name) { @electrodes.has(name) or is_plain(name) }
+      if change.names(name) { @has_held(name) or is_plain(name) }
     }
   }
 
@@ -162,11 +166,9 @@ pub fn History.find_confusable_name(self, change: Change) -> Text? {
   none
 }
 
-fn History.is_confusable(self, name: Str) -> Bool {
-  not @electrodes.has(name) and not is_plain(name)
-}
+fn History.is_confusable(self, name: Str) -> Bool { not @has_held(name) and not is_plain(name) }
 
-// Lists the electrodes that the change names, and that have no reading or check yet, by name.
+// Lists the electrodes that the change names, and that have nothing standing, by name.
 pub fn History.new_names(self, change: Change) -> List<Text> {
   claim every name: Text {
     result.has(name) == (change.names(name) and not @electrodes.has(name))

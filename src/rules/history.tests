@@ -55,6 +55,8 @@ test "a name that could pass for another is only taken if it's stored already" {
   expect history.find_confusable_name(change) == name
   _ = history.apply(one_reading(name, 1, -850))
   expect history.find_confusable_name(change) is none
+  _ = history.apply(withdrawal(name, :readings(hour(1), hour(1))))
+  expect history.find_confusable_name(change) is none
 }
 
 test "only the readings that are stored already are left out of an import" {

@@ -72,3 +72,58 @@ pub fn History.statuses(self) -> List<List<Status>> {
 pub fn History.has_held(self, name: Str) -> Bool {
   @electrodes.has(name) or @withdrawn.any(withdrawn => withdrawn.electrode == name)
 }
+
+// It has been withdrawn, and hasn't been reinstated since.
+pub fn History.is_withdrawn(self, name: Str, entry: Entry) -> Bool {
+  not @stands(name, entry)
+    and @withdrawn.any(withdrawn => withdrawn.electrode == name and withdrawn.entries.has(entry))
+}
+
+// An import has too many rows to ask `is_withdrawn` about each.
+fn History.withdrawn_entries(self, name: Str) -> Set<Entry> {
+  var entries = Set<Entry>()
+  for withdrawn in @withdrawn {
+    if withdrawn.electrode == name { entries.extend(withdrawn.entries) }
+  }
+
+  entries.retain(entry => not @stands(name, entry))
+  entries
+}
+
+// Counts the change's readings or checks that equal a withdrawn one.
+pub fn History.count_withdrawn(self, change: Change) -> Int {
+  match change {
+    :checked(check) => if @is_withdrawn(check.electrode, check.entry()) { 1 } else { 0 }
+    :imported(all) => all.sum(series => {
+      withdrawn = @withdrawn_entries(series.electrode)
+      series.readings.count(reading => withdrawn.has(reading.entry()))
+    })
+    :withdrew(_) => 0
+  }
+}
+
+// Leaves the withdrawn readings out of an import, and refuses a withdrawn check.
+pub fn History.without_withdrawn(self, change: Change) -> Change fails Conflict {
+  match change {
+    :checked(check) => {
+      if @is_withdrawn(check.electrode, check.entry()) { fail Conflict.withdrawn(check) }
+      change
+    }
+    :imported(all) => {
+      // Leaving out one of two values for the same time would hide that they disagree.
+      refuse_contradiction(change)
+      :imported(all.map(series => {
+        withdrawn = @withdrawn_entries(series.electrode)
+        readings = series.readings.filter(reading => not withdrawn.has(reading.entry()))
+        Series { electrode: series.electrode, readings }
+      }))
+    }
+    :withdrew(_) => change
+  }
+}
+
+// An empty history only refuses an import that contradicts itself.
+fn refuse_contradiction(change: Change) fails Conflict {
+  var empty = History.new()
+  _ = empty.apply(change)
+}

@@ -16,9 +16,12 @@ import ./tally
 
 const log_name = "journal"
 
-// The history after a change, how many readings or checks the change added or withdrew, and which
-// electrodes it brought in.
-pub data Committed { history: History, added: Int, new_names: List<Text> }
+pub data Committed {
+  history: History,       // As the change left it.
+  added: Int,             // How many readings or checks it added or withdrew.
+  held_back: Int,         // How many of its readings were left out for equaling a withdrawn one.
+  new_names: List<Text>,  // The electrodes that it brought in.
+}
 
 // After a crash, the log needs room for a copy of itself before it can vouch for its last record.
 pub type NeedsRoom {}
@@ -186,7 +189,7 @@ fn open_log(folder: Path, records: Int) -> wal.BlockingLog {
 
 // Saves a change. If there's no store, an import or a check creates it, and a withdrawal is
 // refused. It waits while another command uses the store.
-pub fn commit(folder: Path, change: Change) -> Committed {
+pub fn commit(folder: Path, change: Change, reinstates: Bool) -> Committed {
   // A change that added anything is only confirmed once the log has synced it.
   claim if succeeds and result.added > 0 { wal.BlockingLog.append returned _ }
 
@@ -214,17 +217,17 @@ pub fn commit(folder: Path, change: Change) -> Committed {
   }
 
   // The change is judged against the whole journal, and only `save` adds to that.
-  claim before save(_, _, _) {
+  claim before save(_, _, _, _) {
     wal.open_blocking(folder, log_name) returned _ and replay never returned false
   }
 
-  claim before save(_, _, _) {
+  claim before save(_, _, _, _) {
     wal.read(folder, log_name) returned _ or has_written_file(folder) returned false
   }
 
-  claim before save(_, stored, given) { given == change and is_replayed(stored) }
-  claim before save(_, stored, _) { has_lost_nothing(stored) }
-  claim before save(_, stored, given) { stored.find_confusable_name(given) is none }
+  claim before save(_, stored, given, _) { given == change and is_replayed(stored) }
+  claim before save(_, stored, _, _) { has_lost_nothing(stored) }
+  claim before save(_, stored, given, _) { stored.find_confusable_name(given) is none }
   claim never uses files except [
     io.make_folders,
     io.lock,
@@ -236,13 +239,14 @@ pub fn commit(folder: Path, change: Change) -> Committed {
     save,
   ]
   claim if succeeds {
-    last save(_, updated, _) returned added
-      and added == result.added
+    last save(_, updated, _, _) returned saved
+      and saved.added == result.added
+      and saved.held_back == result.held_back
       and identical(updated, result.history)
   }
 
   // Which electrodes are new is decided by the history from before the change.
-  claim before save(_, stored, given) {
+  claim before save(_, stored, given, _) {
     last History.new_names(asked, about) returned _ and identical(asked, stored) and about == given
   }
 
@@ -251,11 +255,11 @@ pub fn commit(folder: Path, change: Change) -> Committed {
   }
 
   // After a crash, even a repeat isn't confirmed until the log can vouch for what it replayed.
-  claim before save(_, _, _) { last wal.BlockingLog.repair returned true }
+  claim before save(_, _, _, _) { last wal.BlockingLog.repair returned true }
 
   // Only what's synced is counted, so a crash can't be mistaken for a loss.
   claim before tally.write(_, written) {
-    last save(_, updated, _) returned _ and written == updated.size()
+    last save(_, updated, _, _) returned _ and written == updated.size()
   }
 
   // A change isn't confirmed while the count is behind, without a try at writing it.
@@ -293,18 +297,26 @@ pub fn commit(folder: Path, change: Change) -> Committed {
   if not log.repair() { fail NeedsRoom {} }
   if history.find_confusable_name(change) is some(name) { fail ConfusableName { name } }
 
-  new_names = history.new_names(change)
-  added = save(edit log, edit history, change)
+  unknown = history.new_names(change)
+  Prepared { added, held_back, .. } = save(edit log, edit history, change, reinstates)
+
+  // An electrode stays unknown if all of its readings were held back.
+  new_names = unknown.filter(name => history.electrodes.has(name))
 
   // A repeat writes the count too, if the first try was interrupted just before this.
   count = history.count()
   if count > confirmed { tally.write(folder, count) }
-  Committed { history, added, new_names }
+  Committed { history, added, held_back, new_names }
 }
 
-// Applies a change to the log's history and appends what's new in it. Returns how much that was.
+// Applies a change to the log's history and appends what's new in it.
 // After a failure, the history must be thrown away.
-fn save(edit log: wal.BlockingLog, edit history: History, change: Change) -> Int {
+fn save(
+  edit log: wal.BlockingLog,
+  edit history: History,
+  change: Change,
+  reinstates: Bool,
+) -> Prepared {
   claim never uses files except [wal.BlockingLog.append]
 
   // A change that's refused, or that's stored already, appends nothing.
@@ -329,35 +341,43 @@ fn save(edit log: wal.BlockingLog, edit history: History, change: Change) -> Int
     }
   }
 
-  claim if succeeds { result == history.size() - (old history).size() }
-  claim if succeeds { (result == 0) == (old history).holds(change) }
+  claim if succeeds { result.added == history.size() - (old history).size() }
+  claim if succeeds { (result.added == 0) == (old history).holds(change) }
 
   // What's appended is the record that `prepare` made, which is what sessions.stet replays.
   claim prepare.calls.size == 1
-  claim before prepare(stored, given) { identical(stored, old history) and given == change }
+  claim before prepare(stored, given, _) { identical(stored, old history) and given == change }
   claim before wal.BlockingLog.append(_, record) {
-    last prepare(_, _) returned prepared and prepared.record == record
+    last prepare(_, _, _) returned prepared and prepared.record == record
   }
 
   claim if succeeds {
-    last prepare(updated, _) returned prepared
+    last prepare(updated, _, _) returned prepared
       and identical(updated, history)
       and (wal.BlockingLog.append returned _) == (prepared.record is not none)
   }
 
   // Applying it first keeps a change that would be refused out of the journal.
-  prepared = prepare(edit history, change)
+  prepared = prepare(edit history, change, reinstates)
   if prepared.record is some(record) { log.append(record) }
-  prepared.added
+  prepared
 }
 
-// How many readings or checks a change added, and the record of them, unless there were none.
-data Prepared { added: Int, record: List<u8>? }
+// A change's counts, as in Committed, and its record, unless it added nothing.
+data Prepared { added: Int, held_back: Int, record: List<u8>? }
 
-fn prepare(edit history: History, change: Change) -> Prepared fails Conflict {
-  fresh = history.without_repeats(change)
+// Withdrawn values are kept out here. Whatever reaches a record stands when it's replayed, so one
+// that reinstates them looks like any other import or check.
+fn prepare(edit history: History, change: Change, reinstates: Bool) -> Prepared fails Conflict {
+  held_back = if reinstates { 0 } else { history.count_withdrawn(change) }
+  fresh = if held_back == 0 {
+    history.without_repeats(change)
+  } else {
+    history.without_repeats(history.without_withdrawn(change))
+  }
+
   added = history.apply(fresh)
-  Prepared { added, record: if added > 0 { bytes.encode(fresh) } else { none } }
+  Prepared { added, held_back, record: if added > 0 { bytes.encode(fresh) } else { none } }
 }
 
 // Returns false if the record isn't a change that this history can take.

@@ -23,18 +23,18 @@ spec fn is_made_of(history: History, changes: [Change]) -> Bool {
 
 // Makes any number of changes, of which any may be refused or repeated, and keeps their records as
 // `save` does. Replaying all of those never fails, and gives the same corrected values.
-pub fn replay_repeats_every_session(changes: [Change]) -> ProofOnly<Bool> {
+pub fn replay_repeats_every_session(changes: [(Change, Bool)]) -> ProofOnly<Bool> {
   claim result
 
   var session = History.new(), records = List<List<u8>>()
   spec var saved = List<Change>()
-  for change in changes {
+  for (change, reinstates) in changes {
     invariant is_made_of(session, saved)
     invariant records.size == saved.size
     invariant every i in 0..saved.size { bytes.spells(records[i], saved[i]) }
 
     var updated = copy session
-    prepared = prepare(edit updated, change) catch _ { continue }
+    prepared = prepare(edit updated, change, reinstates) catch _ { continue }
     if prepared.record is some(record) {
       records.push(record)
       spec saved = saved + [session.without_repeats(change)]
