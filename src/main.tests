@@ -986,26 +986,57 @@ test "a cut cable and an offset with the wrong sign are put right" with scenario
 type Site = a | b
 data Row { site: Site, at: Int, microvolts: Int }
 data Visit { site: Site, at: Int, offset: Int? }
-type Model { rows: List<Row> = [], visits: List<Visit> = [] }
+type Item = row(Row) | visit(Visit)
+data Taken { item: Item, reason: Text, is_reinstated: Bool = false }
+
+// The rows and visits are those that stand.
+type Model { rows: List<Row> = [], visits: List<Visit> = [], taken: List<Taken> = [] }
+
+fn Item.site(self) -> Site {
+  match self {
+    :row(row) => row.site
+    :visit(visit) => visit.site
+  }
+}
+
+fn Model.is_withdrawn(self, item: Item) -> Bool {
+  @taken.any(taken => taken.item == item and not taken.is_reinstated)
+}
+
+fn Model.mark_reinstated(edit self, item: Item) {
+  for edit taken in @taken {
+    if taken.item == item { taken.is_reinstated = true }
+  }
+}
 
 fn Model.knows(self, site: Site) -> Bool {
   @rows.any(row => row.site == site) or @visits.any(visit => visit.site == site)
 }
 
 // Returns how many of the rows were new, or none if they're refused.
-fn Model.add_rows(edit self, rows: List<Row>) -> Int? {
-  both = @rows + rows
-  if both.any(x => both.any(y => x.site == y.site and x.at == y.at and x != y)) { return none }
+fn Model.add_rows(edit self, rows: List<Row>, reinstates: Bool) -> Int? {
+  wanted = rows.filter(row => reinstates or not @is_withdrawn(:row(row)))
+  if has_two_values(rows) or has_two_values(@rows + wanted) { return none }
   before = @rows.size
-  for row in rows { _ = @rows.push_unique(row) }
+  for row in wanted {
+    _ = @rows.push_unique(row)
+    @mark_reinstated(:row(row))
+  }
+
   @rows.size - before
 }
 
+fn has_two_values(rows: [Row]) -> Bool {
+  rows.any(x => rows.any(y => x.site == y.site and x.at == y.at and x != y))
+}
+
 // Returns 1 if the visit was new, 0 if it wasn't, and none if it's refused.
-fn Model.add_visit(edit self, visit: Visit) -> Int? {
+fn Model.add_visit(edit self, visit: Visit, reinstates: Bool) -> Int? {
+  if @is_withdrawn(:visit(visit)) and not reinstates { return none }
   if @visits.has(visit) { return 0 }
   if @visits.any(other => other.site == visit.site and other.at == visit.at) { return none }
   @visits.push(visit)
+  @mark_reinstated(:visit(visit))
   1
 }
 
@@ -1083,6 +1114,22 @@ fn checks_table_of(visits: [Visit]) -> Text {
   lines
 }
 
+fn withdrawn_table_of(all: [Taken]) -> Text {
+  var lines = Text(withdrawn_header)
+  for taken in all {
+    cells = match taken.item {
+      :row(row) => "{time_text(row.at)},reading,{mv_text(row.microvolts)},"
+      :visit(Visit { at, offset: none, .. }) => "{time_text(at)},passed,,"
+      :visit(Visit { at, offset: some(offset), .. }) => "{time_text(at)},failed,,{mv_text(offset)}"
+    }
+
+    status = if taken.is_reinstated { "reinstated" } else { "withdrawn" }
+    lines.add("{taken.item.site().name},{cells},{status},{taken.reason}\n")
+  }
+
+  lines
+}
+
 // Steps pick their times and values from a palette. With so few of each, they often collide.
 data Palette { times: List<Int>, values: List<Int> }
 type TimeIndex = Int where 0 <= it < 6
@@ -1093,9 +1140,20 @@ type RowPicks = List<RowPick> where it.size <= 4
 type Step = load(RowPicks) | visit(VisitPick)
 type Steps = List<Step> where it.size <= 12
 
-// Runs a command that should add this much to the store, or else be refused, and returns what it
-// printed. The journal has to gain one record if something is added, and otherwise none.
-fn run_change(command: Str, added: Int?, new_sites: [Site] = []) -> Text {
+// What the crew does after those steps. So that it often meets what's there, it picks by position
+// from what the store has held, or from the steps.
+type Fix =
+  | withdraw_rows(site: Site, first: TimeIndex, last: TimeIndex, zone: Zone)
+  | withdraw_visit(site: Site, time: TimeIndex, zone: Zone)
+  | withdraw_held(position: u8)
+  | repeat(position: u8, reinstates: Bool)
+  | step(step: Step, reinstates: Bool)
+
+type Fixes = List<Fix> where it.size <= 12
+
+// Runs a command that should add or withdraw this much, or else be refused. The journal has to gain
+// one record if something changes, and otherwise none.
+fn run_change(command: Str, added: Int?, new_sites: [Site] = []) -> CommandResult {
   before = journal_records()
   outcome = run_command("store {command}")
   expect outcome.exit_code == if added is none { 1 } else { 0 }
@@ -1103,10 +1161,10 @@ fn run_change(command: Str, added: Int?, new_sites: [Site] = []) -> Text {
   after = journal_records()
   expect after.size == before.size + if (added else 0) > 0 { 1 } else { 0 }
   expect after[..before.size] == before
-  outcome.stdout
+  outcome
 }
 
-fn Model.run_import(edit self, picks: RowPicks, palette: Palette) {
+fn Model.run_import(edit self, picks: RowPicks, palette: Palette, reinstates: Bool) {
   var rows = List<Row>(), file = Text(readings_header)
   for pick in picks {
     (at, microvolts) = (palette.times[pick.time], palette.values[pick.value])
@@ -1117,32 +1175,131 @@ fn Model.run_import(edit self, picks: RowPicks, palette: Palette) {
 
   write_file("rows.csv", file)
   unknown = Site.all.filter(site => not @knows(site))
-  added = @add_rows(rows)
+  held_back = rows.count(row => not reinstates and @is_withdrawn(:row(row)))
+  added = @add_rows(rows, reinstates)
   new_sites = unknown.filter(site => @knows(site))
-  expect run_change("import rows.csv", added, new_sites) == match added {
+  outcome = run_change("import rows.csv{ending_for(reinstates)}", added, new_sites)
+  expect outcome.stderr.contains("--reinstate") == (added is not none and held_back > 0)
+  if added is not none and held_back > 0 {
+    expect outcome.stderr.contains("skipped {counted(held_back, "row")} that")
+  }
+
+  expect outcome.stdout == match added {
     none => ""
     some(new) =>
       "imported {counted(new, "reading")}, and skipped {counted(rows.size - new, "repeat")}\n"
   }
 }
 
-fn Model.run_check(edit self, pick: VisitPick, palette: Palette) {
+fn ending_for(reinstates: Bool) -> Str {
+  if reinstates { " --reinstate" } else { "" }
+}
+
+fn Model.run_check(edit self, pick: VisitPick, palette: Palette, reinstates: Bool) {
   at = palette.times[pick.time]
   visit = Visit { site: pick.site, at, offset: pick.offset.map(index => palette.values[index]) }
-  added = @add_visit(visit)
-  var typed = "passed", told = "passed"
+  is_held_back = not reinstates and @is_withdrawn(:visit(visit))
+  added = @add_visit(visit, reinstates)
+  var typed = Text("passed"), told = "passed"
   if visit.offset is some(offset) {
     typed = "failed {mv_text(offset).trim_suffix(".000")}"
     corrected = counted(@touched_by(visit).size, "reading")
     told = "failed with an offset of {mv_text(offset)} mV, which corrects {corrected}"
   }
 
-  printed = run_change("check {visit.site.name} {time_text(at, pick.zone)} {typed}", added)
-  expect printed == match added {
+  typed.add(ending_for(reinstates))
+  outcome = run_change("check {visit.site.name} {time_text(at, pick.zone)} {typed}", added)
+  expect outcome.stderr.contains("--reinstate") == is_held_back
+  expect outcome.stdout == match added {
     none => ""
     some(0) => "already recorded: at {time_text(at)}, {visit.site.name} {told}\n"
     some(_) => "recorded: at {time_text(at)}, {visit.site.name} {told}\n"
   }
+}
+
+fn Model.run_step(edit self, step: Step, palette: Palette, reinstates: Bool) {
+  match step {
+    :load(picks) => @run_import(picks, palette, reinstates)
+    :visit(pick) => @run_check(pick, palette, reinstates)
+  }
+}
+
+// Withdraws the rows and visits that the test picks out. Returns how many stood, or none if there
+// never were any.
+fn Model.withdraw(edit self, reason: Str, is_there: fn(Item) -> Bool) -> Int? {
+  rows = @rows.sorted_by(row => row.at).map(row => Item.row(row))
+  items = (rows + @visits.map(visit => Item.visit(visit))).filter(is_there)
+  for item in items { @taken.push(Taken { item, reason }) }
+  @rows.retain(row => not items.has(:row(row)))
+  @visits.retain(visit => not items.has(:visit(visit)))
+  if @taken.any(taken => is_there(taken.item)) { items.size } else { none }
+}
+
+fn expect_withdrawal(command: Str, count: Int?, confirmation: Str) {
+  expect run_change(command, count).stdout == match count {
+    none => ""
+    some(0) => "already withdrawn\n"
+    some(_) => "{confirmation}\n"
+  }
+}
+
+fn Model.run_withdraw_rows(edit self, site: Site, first: Int, last: Int, zone: Zone, reason: Str) {
+  command = "withdraw-readings {site.name} {time_text(first, zone)} {time_text(last)} {reason}"
+  count =
+    @withdraw(reason, item => item is :row(row) and row.site == site and first <= row.at <= last)
+  expect_withdrawal(command, count, "withdrew {counted(count else 0, "reading")} of {site.name}")
+}
+
+fn Model.run_withdraw_visit(edit self, site: Site, at: Int, zone: Zone, reason: Str) {
+  before = @table_of(@rows)
+  count = @withdraw(reason, item => item is :visit(visit) and visit.site == site and visit.at == at)
+  changed = @table_of(@rows).lines().count(line => not before.lines().has(line))
+  expect_withdrawal(
+    "withdraw-check {site.name} {time_text(at, zone)} {reason}",
+    count,
+    "withdrew the check of {site.name} at {time_text(at)}, which changes {counted(changed, "reading")}",
+  )
+}
+
+fn Model.run_fix(edit self, fix: Fix, steps: Steps, palette: Palette, reason: Str) {
+  match fix {
+    :withdraw_rows(site, one, other, zone) => {
+      (first, last) = (palette.times[one], palette.times[other])
+      @run_withdraw_rows(site, min(first, last), max(first, last), zone, reason)
+    }
+    :withdraw_visit(site, time, zone) =>
+      @run_withdraw_visit(site, palette.times[time], zone, reason)
+    :withdraw_held(position) => {
+      held = @visits.map(visit => Item.visit(visit))
+        + @rows.map(row => Item.row(row))
+        + @taken.map(taken => taken.item)
+      if held.is_empty() { return }
+      match held[Int(position) % held.size] {
+        :row(row) => @run_withdraw_rows(row.site, row.at, row.at, :utc, reason)
+        :visit(visit) => @run_withdraw_visit(visit.site, visit.at, :utc, reason)
+      }
+    }
+    :repeat(position, reinstates) => if not steps.is_empty() {
+      @run_step(steps[Int(position) % steps.size], palette, reinstates)
+    }
+    :step(step, reinstates) => @run_step(step, palette, reinstates)
+  }
+}
+
+fn Model.compare_withdrawn(self, site: Site) {
+  own = @taken.filter(taken => taken.item.site() == site)
+  if @rows.is_empty() and @visits.is_empty() and @taken.is_empty() {
+    expect run_command("store withdrawn") == refusal("nothing has been stored in that folder")
+    return
+  }
+
+  expect output_of("withdrawn") == withdrawn_table_of(@taken)
+  expect run_command("store withdrawn --electrode {site.name}")
+    == if @knows(site) or own.size > 0 {
+      CommandResult { stdout: withdrawn_table_of(own) }
+    } else {
+      refusal("the store has no electrode named {site.name}")
+    }
 }
 
 type Day = Int where 1 <= it <= 6
@@ -1183,17 +1340,13 @@ fn Model.compare_reports(self, query: Query) {
   expect output_of("checks {only}") == checks_table_of(own_visits)
 }
 
-fn compare_with_model(palette: Palette, steps: Steps, query: Query) {
+fn compare_with_model(palette: Palette, steps: Steps, query: Query, fixes: Fixes = []) {
   with_tool(() => {
     var model = Model {}
-    for step in steps {
-      match step {
-        :load(picks) => model.run_import(picks, palette)
-        :visit(pick) => model.run_check(pick, palette)
-      }
-    }
-
+    for step in steps { model.run_step(step, palette, reinstates: false) }
+    for number, fix in fixes { model.run_fix(fix, steps, palette, "slip{number}") }
     model.compare_reports(query)
+    model.compare_withdrawn(query.site)
   })
 }
 
@@ -1223,6 +1376,17 @@ test "they agree for any times and values" (
 ) with scenarios {
   times = instants.map(instant => instant.micros())
   compare_with_model(Palette { times, values: values.map(value => Int(value)) }, steps, query)
+}
+
+// With only two values, a replacement is often one that was withdrawn before.
+test "they agree when things are withdrawn, replaced and reinstated" (
+  instants: [Instant; 3],
+  steps: Steps,
+  fixes: Fixes,
+  query: Query,
+) with scenarios {
+  times = [0, 1, 2, 0, 1, 2].map(index => instants[index].micros())
+  compare_with_model(Palette { times, values: [0, 0, 0, -1500, -1500] }, steps, query, fixes)
 }
 
 // These run on a store that `fill_store` has prepared.
