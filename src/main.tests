@@ -1,4 +1,5 @@
 // These tests run the real main on a simulated machine.
+import codec
 import file_details
 import server/scenarios {
   CommandResult, check_all_or_nothing, check_concurrent, read_file, read_file_bytes, remove_file,
@@ -1441,6 +1442,81 @@ test "two commands at once act as if one ran after the other" (first: Use, secon
 
 test "two commands can create the store at once" with scenarios {
   with_tool(() => check_concurrent("store import spring.csv", "store {may_failure}", reads: reads))
+}
+
+// These run on a store that `fill_store_with_withdrawals` has prepared.
+table Mend | arguments: Str {
+  pass     | "store withdraw-check A 2026-03-15T10:00:00Z misdated"
+  readings | "store withdraw-readings A 2026-01-01T00:00:00Z 2026-05-10T00:00:00Z dug"
+  overlap  | "store import summer.csv"
+  rows     | "store import spring.csv --reinstate"
+  failure  | "store check A 2026-05-15T10:00:00Z failed -12.5 --reinstate"
+}
+
+fn fill_store_with_withdrawals() {
+  fill_store()
+  run_all([may_failure, withdraw_failure, withdraw_april])
+}
+
+const audit: List<Text> = ["store list", "store checks", "store withdrawn"]
+
+test "whatever fails, withdrawing or reinstating is saved whole or not at all" with scenarios {
+  command = each(Mend.pass, :readings, :rows, :failure).arguments
+  with_tool(() => {
+    fill_store_with_withdrawals()
+    check_all_or_nothing(command, reads: audit)
+  })
+}
+
+test "withdrawing and reinstating at once act as if one ran after the other" (
+  first: Mend,
+  second: Mend,
+) with scenarios {
+  with_tool(() => {
+    fill_store_with_withdrawals()
+    check_concurrent(first.arguments, second.arguments, reads: audit)
+  })
+}
+
+test "a withdrawal can run while the store is being created" with scenarios {
+  var commands = ["store import spring.csv", "store {withdraw_b}"]
+  if each(false, true) { commands.reverse() }
+  with_tool(() => check_concurrent(commands[0], commands[1], reads: audit))
+}
+
+test "a journal that has lost a withdrawal or a reinstatement stops every command" with scenarios {
+  lost = each(Mend.all)
+  with_tool(() => {
+    fill_store_with_withdrawals()
+    journal = journal_bytes()
+    expect run_command(lost.arguments).exit_code == 0
+    write_file("store/journal.0", journal)
+    before = store_files()
+    for command in audit + Mend.all.map(mend => Text(mend.arguments)) {
+      outcome = run_command(command)
+      expect outcome.exit_code == 3 and outcome.stdout == ""
+      expect outcome.stderr.contains("the journal has lost") and store_files() == before
+    }
+  })
+}
+
+// The release before withdrawals wrote this, for two readings of A, `march_pass` and `may_failure`.
+const earlier_journal =
+  "0a323138343231333439362031200a0a3236383937393531313220313520c18e35a1023b9f95f0a202ad420e"
+    + "511e008060dbf14b063a4ff80c1e00207578614e063a2bfe0c41410a0a3332353439363033333220373220c1"
+    + "d76f83ad42d68b95f01e00084f2a0d4d06c0a5e641410a0a333234383036363332302031313120c1d76f83ad"
+    + "42d68b95f01e00e8a046d85106c1182f39d33041410a0a34313733313530313338203d3135340a"
+
+test "a store from before withdrawals opens, and can be put right" with scenarios {
+  with_tool(() => {
+    write_file("store/journal.0", codec.from_hex(earlier_journal) else panic("that's hex"))
+    write_file("store/journal.1", "\n{"-".repeat(62)}\n")
+    write_file("store/journal.count", "4\n")
+    expect column_of("list", 4) == ["-850.000", "-864.000"]
+    expect output_of("withdrawn") == withdrawn_header
+    _ = output_of(withdraw_pass)
+    expect column_of("list", 4) == ["-862.500", "-864.000"]
+  })
 }
 
 test "a damaged journal is reported, and is neither read nor added to" with scenarios {

@@ -1,10 +1,12 @@
 #!/usr/bin/env python3
 """Runs ten years of readings from 100 electrodes through every command of the built program.
 
-The argument is the number of hours between readings, which is 6 if it's left out.
+The argument is the number of hours between readings, which is 6 if it's left out. A second
+is how many electrodes have their readings withdrawn, which is 5 if it's left out.
 """
 import hashlib
 import os
+import shutil
 import subprocess
 import sys
 import time
@@ -14,6 +16,7 @@ from pathlib import Path
 PROGRAM = os.environ["PROGRAM"]
 STEP = int(sys.argv[1]) if len(sys.argv) > 1 else 6
 NAMES = [f"RE-{n:03}" for n in range(100)]
+CUT = NAMES[: int(sys.argv[2]) if len(sys.argv) > 2 else 5]
 TIMES = [
     f"{datetime(2016, 1, 1) + timedelta(hours=hour):%Y-%m-%dT%H:%M:%SZ}"
     for hour in range(0, 3653 * 24, STEP)
@@ -55,6 +58,14 @@ def listing(names, wanted):
                 yield f"{name},{at},{raw(index)}.000,15.000,{raw(index) + 15}.000,{FAILURE}\n"
             else:
                 yield f"{name},{at},{raw(index)}.000,,{raw(index)}.000,\n"
+
+
+def withdrawals(status):
+    yield "electrode,time,kind,potential_mv,offset_mv,status,reason\n"
+    yield f"RE-007,{FAILURE},failed,,15.000,{status},misread\n"
+    for name in CUT:
+        for index, at in enumerate(TIMES):
+            yield f"{name},{at},reading,{raw(index)}.000,,{status},cut cable\n"
 
 
 def journal_size():
@@ -111,6 +122,14 @@ expect_output([
     f"RE-007,{FAILURE},15.000,{len(touched)},{touched[0]},{touched[-1]}\n",
 ])
 
+run("checks")
+expect_output([
+    "electrode,time,outcome,offset_mv\n",
+    f"RE-007,{PASS},passed,\n",
+    f"RE-007,{FAILURE},failed,15.000\n",
+    f"RE-008,{PASS},passed,\n",
+])
+
 # A report that can't be written has to say so, since a partial one looks like fewer readings.
 if os.path.exists("/dev/full"):
     with open("/dev/full", "w") as full:
@@ -118,6 +137,29 @@ if os.path.exists("/dev/full"):
     assert lost.returncode == 3 and b"the output is incomplete" in lost.stderr, lost
 
 print(f"the journal has {journal_size()} bytes")
+
+# Some electrodes lose all of their readings, which are then reinstated. The store is put back after.
+shutil.copytree("store", "original")
+run("withdraw-check", "RE-007", FAILURE, "misread")
+expect_output([f"withdrew the check of RE-007 at {FAILURE}, which changes {len(touched):,} readings\n"])
+for name in CUT:
+    run("withdraw-readings", name, TIMES[0], TIMES[-1], "cut cable")
+    expect_output([f"withdrew {len(TIMES):,} readings of {name}\n"])
+run("import", "all.csv")
+expect_output([f"imported 0 readings, and skipped {total:,} repeats\n"])
+run("withdrawn")
+expect_output(withdrawals("withdrawn"))
+
+cut = len(CUT) * len(TIMES)
+run("import", "all.csv", "--reinstate")
+expect_output([f"imported {cut:,} readings, and skipped {total - cut:,} repeats\n"])
+run("check", "RE-007", FAILURE, "failed", "15", "--reinstate")
+run("withdrawn")
+expect_output(withdrawals("reinstated"))
+run("list")
+expect_output(listing(NAMES, lambda at: True))
+shutil.rmtree("store")
+os.rename("original", "store")
 
 # A damaged end reaches into the import's record, which is far more than journal.torn could keep.
 journal = max(Path("store").glob("journal.[01]"), key=lambda file: file.stat().st_size)
