@@ -98,7 +98,7 @@ fn count_changed_by_last_withdrawal(history: History) -> Int {
   withdrawn = history.withdrawn.last() else panic("a check has just been withdrawn")
   [Entry { at, value: :check(verdict) }] = withdrawn.entries else panic("it took only that check")
   electrode = history.electrodes.get(withdrawn.electrode) else return 0
-  electrode.count_changed_without(at, verdict)
+  electrode.changed_without(at, verdict).size
 }
 
 fn commit(store: Path, change: Change, reinstates: Bool) -> journal.Committed fails Failure {

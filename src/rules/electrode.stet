@@ -75,17 +75,83 @@ pub fn Target.covers(self, entry: Entry) -> Bool {
   }
 }
 
+pub spec fn Electrode.has(self, entry: Entry) -> Bool {
+  match entry.value {
+    :reading(raw) => @readings.get(entry.at) == raw
+    :check(verdict) => @checks.get(entry.at) == verdict
+  }
+}
+
 // Removes what the target covers, and returns it, oldest first.
 pub fn Electrode.remove(edit self, target: Target) -> List<Entry> {
+  claim every at: Moment {
+    @readings.get(at)
+      == if target is :readings(first, last) and first <= at <= last {
+        none
+      } else {
+        (old self).readings.get(at)
+      }
+  }
+
+  claim every at: Moment {
+    @checks.get(at) == if target == :check(at) { none } else { (old self).checks.get(at) }
+  }
+
+  claim every entry: Entry {
+    result.has(entry) == (target.covers(entry) and (old self).has(entry))
+  }
+
+  claim every i in 1..result.size { result[i - 1].at < result[i].at }
+  claim @readings.size + @checks.size + result.size == old @readings.size + old @checks.size
+  claim if result.is_empty() { identical(self, old self) }
+
   match target {
     :readings(first, last) => {
       span = @readings.iter().at_least(first).at_most(last)
       removed = span.map((at, raw) => Entry { at, value: :reading(raw) })
-      for entry in removed { _ = @readings.remove(entry.at) }
+
+      spec entries = span.entries()
+      prove every i in 1..entries.size { entries[i - 1].key < entries[i].key } by {
+        span.is_ascending_when_valid()
+        unfold sorted.is_ascending(entries)
+      }
+
+      prove removed.size == entries.size
+      prove every i in 0..entries.size {
+        removed[i] == Entry { at: entries[i].key, value: :reading(entries[i].value) }
+      }
+
+      prove every at: Moment {
+        if @readings.has(at) and first <= at <= last { sorted.index_of(entries, at) >= 0 }
+      }
+
+      prove every at: Moment {
+        if @readings.get(at) is some(raw) and first <= at <= last {
+          removed[sorted.index_of(entries, at)] == Entry { at, value: :reading(raw) }
+        }
+      }
+
+      prove every entry in removed { target.covers(entry) and @has(entry) }
+      for done, entry in removed {
+        invariant @readings.is_valid() and @readings.size + done == old @readings.size
+        invariant done > 0 or identical(@readings, old @readings)
+        invariant every at: Moment {
+          @readings.get(at)
+            == if done > 0 and first <= at <= removed[done - 1].at {
+              none
+            } else {
+              (old self).readings.get(at)
+            }
+        }
+
+        _ = @readings.remove(entry.at)
+      }
+
       removed
     }
     :check(at) => {
-      verdict = @checks.remove(at) else return []
+      verdict = @checks.get(at) else return []
+      _ = @checks.remove(at)
       [Entry { at, value: :check(verdict) }]
     }
   }
@@ -233,15 +299,76 @@ pub fn Electrode.touched_by(self, correction: Correction) -> List<CorrectedReadi
   @corrected(Period { start: earlier.next()?.key, end: correction.checked_at })
 }
 
-// Counts the readings whose correction changed when this check was removed. They can only be those
+// Lists the readings whose correction changed when this check was removed. They can only be those
 // that it decided, and they stay the same if it was a pass and no failure comes next.
-pub fn Electrode.count_changed_without(self, checked_at: Moment, verdict: Verdict) -> Int {
+pub fn Electrode.changed_without(
+  self,
+  checked_at: Moment,
+  verdict: Verdict,
+) -> List<CorrectedReading> {
+  claim every i in 1..result.size { result[i - 1].at < result[i].at }
+  claim every before: Electrode, at: Moment {
+    if before.has_one_more_check(self, checked_at, verdict) {
+      (any reading in result { reading.at == at })
+        == (@readings.has(at) and before.correction_at(at) != @correction_at(at))
+    }
+  }
+
   former = match verdict {
     :passed => none
     :failed(offset) => some(Correction { checked_at, offset })
   }
 
   var earlier = @checks.iter().less_than(checked_at).descending()
-  decided = @corrected(Period { start: earlier.next()?.key, end: checked_at })
-  decided.count(reading => reading.correction != former)
+  period = Period { start: earlier.next()?.key, end: checked_at }
+  decided = @corrected(period)
+  changed = decided.filter(reading => reading.correction != former)
+  prove every i in 1..changed.size { changed[i - 1].at < changed[i].at }
+  prove every at: Moment {
+    period.covers(at)
+      == (at < checked_at and every between: Moment {
+        if at < between < checked_at { not @checks.has(between) }
+      })
+  }
+
+  prove every before: Electrode, at: Moment {
+    if before.has_one_more_check(self, checked_at, verdict) {
+      before.correction_at(at) == if period.covers(at) { former } else { @correction_at(at) }
+    }
+  } by {
+    only_its_readings_change(before, self, checked_at, verdict, at)
+  }
+
+  changed
+}
+
+spec fn Electrode.has_one_more_check(self, other: Electrode, at: Moment, verdict: Verdict) -> Bool {
+  @checks.get(at) == verdict
+    and not other.checks.has(at)
+    and every time: Moment { time == at or @checks.get(time) == other.checks.get(time) }
+}
+
+proof fn only_its_readings_change(
+  before: Electrode,
+  after: Electrode,
+  checked_at: Moment,
+  verdict: Verdict,
+  at: Moment,
+) {
+  require before.has_one_more_check(after, checked_at, verdict)
+
+  spec was_next = at < checked_at and every between: Moment {
+    if at < between < checked_at { not after.checks.has(between) }
+  }
+
+  claim if was_next and verdict is :passed { before.correction_at(at) is none }
+  claim if was_next and verdict is :failed(offset) {
+    before.correction_at(at) == Correction { checked_at, offset }
+  }
+
+  claim if not was_next { before.correction_at(at) == after.correction_at(at) }
+
+  prove every correction: Correction {
+    was_next or before.is_due(at, correction) == after.is_due(at, correction)
+  }
 }

@@ -54,6 +54,19 @@ pub spec fn Change.gives_check(self, name: Str, at: Moment, verdict: Verdict) ->
     and check.verdict == verdict
 }
 
+pub spec fn Change.gives(self, name: Str, entry: Entry) -> Bool {
+  match entry.value {
+    :reading(raw) => @gives_reading(name, entry.at, raw)
+    :check(verdict) => @gives_check(name, entry.at, verdict)
+  }
+}
+
+pub spec fn Change.has_two_values(self) -> Bool {
+  any name: Text, at: Moment, raw: Measured, other: Measured {
+    @gives_reading(name, at, raw) and @gives_reading(name, at, other) and other != raw
+  }
+}
+
 // The change gives readings or a check to this electrode.
 pub spec fn Change.names(self, name: Str) -> Bool {
   match self {
@@ -228,26 +241,36 @@ pub fn History.apply(edit self, change: Change) -> Int fails Conflict {
   // Only a contradiction is refused.
   claim succeeds == (old self).accepts(change)
 
-  // No change alters or loses a stored reading or check.
-  claim every name: Text, at: Moment {
-    if (old self).raw(name, at) is some(raw) { @raw(name, at) == raw }
-  }
-
-  claim every name: Text, at: Moment {
-    if (old self).verdict(name, at) is some(verdict) { @verdict(name, at) == verdict }
+  // No change alters or loses a reading or check that stands, unless it withdraws that very one.
+  claim every name: Text, entry: Entry {
+    if (old self).stands(name, entry) { @stands(name, entry) == not change.takes(name, entry) }
   }
 
   // Nothing is stored that the change didn't give.
-  claim every name: Text, at: Moment {
-    if @raw(name, at) is some(raw) {
-      (old self).raw(name, at) == raw or change.gives_reading(name, at, raw)
+  claim every name: Text, entry: Entry {
+    if @stands(name, entry) { (old self).stands(name, entry) or change.gives(name, entry) }
+  }
+
+  claim if succeeds {
+    every name: Text, entry: Entry {
+      if change.gives(name, entry) { @stands(name, entry) }
     }
   }
 
-  claim every name: Text, at: Moment {
-    if @verdict(name, at) is some(verdict) {
-      (old self).verdict(name, at) == verdict or change.gives_check(name, at, verdict)
-    }
+  // A withdrawal keeps what it took, with the reason, and nothing else touches that list.
+  claim if succeeds and result > 0 and change is :withdrew(withdrawal) {
+    @withdrawn.last() is some(taken)
+      and @withdrawn == old @withdrawn + [taken]
+      and taken.records(withdrawal, old self)
+      and taken.entries.size == result
+  } else {
+    @withdrawn == old @withdrawn
+  }
+
+  claim every name: Text, entry: Entry {
+    @was_taken(name, entry)
+      == ((old self).was_taken(name, entry)
+        or ((old self).stands(name, entry) and change.takes(name, entry)))
   }
 
   // The count is exactly how much the history grew by.
@@ -255,12 +278,7 @@ pub fn History.apply(edit self, change: Change) -> Int fails Conflict {
 
   // A change is only journaled if it added something, so one that didn't must have had no effect.
   claim if succeeds { result >= 0 and (result == 0) == (old self).holds(change) }
-  claim if succeeds and result == 0 {
-    every name: Text, at: Moment {
-      @raw(name, at) == (old self).raw(name, at)
-        and @verdict(name, at) == (old self).verdict(name, at)
-    }
-  }
+  claim if succeeds and result == 0 { identical(self, old self) }
 
   // A check is refused only if it contradicts a stored one. It leaves the other electrodes exactly
   // as they were.
@@ -285,7 +303,17 @@ pub fn History.apply(edit self, change: Change) -> Int fails Conflict {
     :checked(check) => if @add_check(check) { 1 } else { 0 }
     :imported(all) => {
       var added = 0
-      for series in all { added += @add_series(series) }
+      for series in all {
+        invariant every name: Text, at: Moment {
+          @raw(name, at) == (old self).raw(name, at)
+            or ((old self).raw(name, at) is none
+              and @raw(name, at) is some(raw)
+              and change.gives_reading(name, at, raw))
+        }
+
+        added += @add_series(series)
+      }
+
       added
     }
     :withdrew(withdrawal) => @withdraw(withdrawal)
@@ -294,6 +322,7 @@ pub fn History.apply(edit self, change: Change) -> Int fails Conflict {
 
 // Returns how many of the readings were new.
 fn History.add_series(edit self, series: Series) -> Int {
+  claim identical(@withdrawn, old @withdrawn)
   claim every name: Text, at: Moment { @verdict(name, at) == (old self).verdict(name, at) }
   claim every name: Text, at: Moment {
     @raw(name, at) == (old self).raw(name, at)
@@ -313,9 +342,7 @@ fn History.add_series(edit self, series: Series) -> Int {
   }
 
   claim if succeeds { result >= 0 and result == @size() - (old self).size() }
-  claim if succeeds and result == 0 {
-    every name: Text, at: Moment { @raw(name, at) == (old self).raw(name, at) }
-  }
+  claim if succeeds and result == 0 { identical(self, old self) }
 
   claim if succeeds and result > 0 {
     any reading in series.readings { (old self).raw(series.electrode, reading.at) is none }
@@ -331,6 +358,7 @@ fn History.add_series(edit self, series: Series) -> Int {
 
 // Returns whether the reading was new.
 fn History.add_reading(edit self, name: Str, reading: Reading) -> Bool {
+  claim if succeeds and not result { identical(self, old self) }
   claim if succeeds {
     @size() == (old self).size() + if result { 1 } else { 0 }
   }

@@ -18,8 +18,48 @@ pub fn History.stands(self, name: Str, entry: Entry) -> Bool {
   }
 }
 
+// The change would withdraw this reading or check, if it stood.
+pub spec fn Change.takes(self, name: Str, entry: Entry) -> Bool {
+  self is :withdrew(withdrawal) and withdrawal.electrode == name and withdrawal.target.covers(entry)
+}
+
+// Some withdrawal took it, though it may have been reinstated since.
+pub spec fn History.was_taken(self, name: Str, entry: Entry) -> Bool {
+  any withdrawn in @withdrawn { withdrawn.electrode == name and withdrawn.entries.has(entry) }
+}
+
+// It has the withdrawal's reason, and all that stood there in this history, once each and in order.
+pub spec fn Withdrawn.records(self, withdrawal: Withdrawal, history: History) -> Bool {
+  @electrode == withdrawal.electrode
+    and @reason == withdrawal.reason
+    and (every i in 1..@entries.size { @entries[i - 1].at < @entries[i].at })
+    and every entry: Entry {
+      @entries.has(entry) == (withdrawal.target.covers(entry) and history.stands(@electrode, entry))
+    }
+}
+
 // Returns how many readings or checks it took, which is 0 if they were withdrawn already.
 fn History.withdraw(edit self, withdrawal: Withdrawal) -> Int {
+  claim succeeds == (old self).accepts(:withdrew(withdrawal))
+  claim if succeeds {
+    result >= 0 and (result == 0) == (old self).holds(:withdrew(withdrawal))
+  }
+
+  claim if succeeds { result == @size() - (old self).size() }
+  claim if fails or result == 0 { identical(self, old self) }
+  claim if succeeds and result > 0 {
+    @withdrawn.last() is some(taken)
+      and @withdrawn == old @withdrawn + [taken]
+      and taken.records(withdrawal, old self)
+      and taken.entries.size == result
+  }
+
+  claim every name: Text, entry: Entry {
+    @stands(name, entry)
+      == ((old self).stands(name, entry)
+        and not (name == withdrawal.electrode and withdrawal.target.covers(entry)))
+  }
+
   Withdrawal { electrode, target, reason } = withdrawal
   entries = remove_entries(edit @electrodes, electrode, target)
   count = entries.size
@@ -55,8 +95,18 @@ pub type Status = withdrawn | reinstated
 // Returns the status of each entry of each withdrawal. One has been reinstated if it stands now, or
 // if it stood for a later withdrawal to take it again.
 pub fn History.statuses(self) -> List<List<Status>> {
+  claim result.size == @withdrawn.size
+  claim every number in 0..result.size { @has_statuses(number, result[number]) }
+
   var statuses = List<List<Status>>(), taken_later = Map<Text, Set<Entry>>()
-  for withdrawn in reverse @withdrawn {
+  for number, withdrawn in reverse @withdrawn {
+    invariant statuses.size == @withdrawn.size - number
+    invariant every i in 0..statuses.size { @has_statuses(@withdrawn.size - 1 - i, statuses[i]) }
+    invariant every name: Text, entry: Entry {
+      (taken_later.get(name) is some(entries) and entries.has(entry))
+        == @is_taken_from(number, name, entry)
+    }
+
     edit later = taken_later.get_or_insert(withdrawn.electrode, Set())
     statuses.push(withdrawn.entries.map(entry => {
       if later.has(entry) or @stands(withdrawn.electrode, entry) { :reinstated } else { :withdrawn }
@@ -68,6 +118,22 @@ pub fn History.statuses(self) -> List<List<Status>> {
   statuses.reversed()
 }
 
+spec fn History.has_statuses(self, number: Int, statuses: [Status]) -> Bool {
+  @withdrawn.get(number) is some(withdrawn)
+    and statuses.size == withdrawn.entries.size
+    and every i, entry in withdrawn.entries {
+      (statuses[i] == :reinstated)
+        == (@stands(withdrawn.electrode, entry)
+          or @is_taken_from(number + 1, withdrawn.electrode, entry))
+    }
+}
+
+spec fn History.is_taken_from(self, first: Int, name: Str, entry: Entry) -> Bool {
+  any number, withdrawn in @withdrawn {
+    number >= first and withdrawn.electrode == name and withdrawn.entries.has(entry)
+  }
+}
+
 // Something of this electrode stands, or has been withdrawn.
 pub fn History.has_held(self, name: Str) -> Bool {
   @electrodes.has(name) or @withdrawn.any(withdrawn => withdrawn.electrode == name)
@@ -75,14 +141,72 @@ pub fn History.has_held(self, name: Str) -> Bool {
 
 // It has been withdrawn, and hasn't been reinstated since.
 pub fn History.is_withdrawn(self, name: Str, entry: Entry) -> Bool {
+  claim result == (@was_taken(name, entry) and not @stands(name, entry))
+
   not @stands(name, entry)
     and @withdrawn.any(withdrawn => withdrawn.electrode == name and withdrawn.entries.has(entry))
 }
 
+// A command is stricter than a replay. Unless it reinstates, a withdrawn check is refused, and a
+// withdrawn reading is skipped, so that it can only clash with another row of its own file.
+pub spec fn History.admits(self, change: Change, reinstates: Bool) -> Bool {
+  if reinstates { return @accepts(change) }
+  match change {
+    :checked(check) => @accepts(change) and not @is_held_back(check.electrode, check.entry())
+    :imported(_) => not change.has_two_values() and every name: Text, at: Moment, raw: Measured {
+      if change.gives_reading(name, at, raw) and @raw(name, at) is some(stored) {
+        stored == raw or @was_taken(name, Entry { at, value: :reading(raw) })
+      }
+    }
+    :withdrew(_) => @accepts(change)
+  }
+}
+
+spec fn History.is_held_back(self, name: Str, entry: Entry) -> Bool {
+  @was_taken(name, entry) and not @stands(name, entry)
+}
+
+// The command is a repeat, as an import of withdrawn readings is unless it reinstates them.
+pub spec fn History.has_nothing_from(self, change: Change, reinstates: Bool) -> Bool {
+  if change is not :imported(_) { return @holds(change) }
+  every name: Text, entry: Entry {
+    if change.gives(name, entry) {
+      @stands(name, entry) or (not reinstates and @was_taken(name, entry))
+    }
+  }
+}
+
+// This is what a command leaves, if it found the earlier history.
+pub spec fn History.follows(self, earlier: History, change: Change, reinstates: Bool) -> Bool {
+  (every name: Text, entry: Entry {
+    @stands(name, entry)
+      == if earlier.stands(name, entry) {
+        not change.takes(name, entry)
+      } else {
+        change.gives(name, entry) and (reinstates or not earlier.was_taken(name, entry))
+      }
+  })
+    and if change is :withdrew(withdrawal)
+        and earlier.has_standing(withdrawal.electrode, withdrawal.target) {
+          @withdrawn.last() is some(taken)
+            and @withdrawn == earlier.withdrawn + [taken]
+            and taken.records(withdrawal, earlier)
+        } else {
+          @withdrawn == earlier.withdrawn
+        }
+}
+
 // An import has too many rows to ask `is_withdrawn` about each.
 fn History.withdrawn_entries(self, name: Str) -> Set<Entry> {
+  claim every entry: Entry { result.has(entry) == @is_withdrawn(name, entry) }
+
   var entries = Set<Entry>()
-  for withdrawn in @withdrawn {
+  for done, withdrawn in @withdrawn {
+    invariant every entry: Entry {
+      entries.has(entry)
+        == any seen in @withdrawn[..done] { seen.electrode == name and seen.entries.has(entry) }
+    }
+
     if withdrawn.electrode == name { entries.extend(withdrawn.entries) }
   }
 
@@ -92,6 +216,11 @@ fn History.withdrawn_entries(self, name: Str) -> Set<Entry> {
 
 // Counts the change's readings or checks that equal a withdrawn one.
 pub fn History.count_withdrawn(self, change: Change) -> Int {
+  claim result >= 0
+  claim (result == 0) == every name: Text, entry: Entry {
+    not (change.gives(name, entry) and @is_withdrawn(name, entry))
+  }
+
   match change {
     :checked(check) => if @is_withdrawn(check.electrode, check.entry()) { 1 } else { 0 }
     :imported(all) => all.sum(series => {
@@ -104,6 +233,24 @@ pub fn History.count_withdrawn(self, change: Change) -> Int {
 
 // Leaves the withdrawn readings out of an import, and refuses a withdrawn check.
 pub fn History.without_withdrawn(self, change: Change) -> Change fails Conflict {
+  claim fails == match change {
+    :checked(check) => @is_withdrawn(check.electrode, check.entry())
+    :imported(_) => change.has_two_values()
+    :withdrew(_) => false
+  }
+
+  claim if succeeds {
+    if change is :imported(_) { result is :imported(_) } else { result == change }
+  }
+
+  claim if succeeds {
+    every name: Text, at: Moment, raw: Measured {
+      result.gives_reading(name, at, raw)
+        == (change.gives_reading(name, at, raw)
+          and not @is_withdrawn(name, Entry { at, value: :reading(raw) }))
+    }
+  }
+
   match change {
     :checked(check) => {
       if @is_withdrawn(check.electrode, check.entry()) { fail Conflict.withdrawn(check) }
@@ -124,6 +271,8 @@ pub fn History.without_withdrawn(self, change: Change) -> Change fails Conflict 
 
 // An empty history only refuses an import that contradicts itself.
 fn refuse_contradiction(change: Change) fails Conflict {
+  claim if change is :imported(_) { fails == change.has_two_values() }
+
   var empty = History.new()
   _ = empty.apply(change)
 }

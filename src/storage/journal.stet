@@ -9,7 +9,7 @@ part sessions
 import bytes
 import error
 import io
-import rules/electrode { Correction, Measured, Verdict }
+import rules/electrode { Entry }
 import rules/history { Change, Conflict, History }
 import server/wal
 import ./tally
@@ -32,23 +32,11 @@ pub data ConfusableName { name: Text }
 // A crash during the first change can leave an empty journal, which has to look the same as none.
 pub type NoStore {}
 
-// In a function's claims, these two ask about the records that it has read from the journal so far.
-spec fn has_reading(name: Str, at: Moment, raw: Measured) -> Bool {
-  any bytes.try_decode<Change>(_) returned some(change) { change.gives_reading(name, at, raw) }
-}
-
-spec fn has_check(name: Str, at: Moment, verdict: Verdict) -> Bool {
-  any bytes.try_decode<Change>(_) returned some(change) { change.gives_check(name, at, verdict) }
-}
-
-// The history has every reading and check of those records, and nothing else.
+// In a function's claims, this says that the history is just as the latest record left it, or is
+// empty if there has been none. If each record finds it so too, it's what they all make, in order.
 spec fn is_replayed(history: History) -> Bool {
-  (every name: Text, at: Moment, raw: Measured {
-    (history.raw(name, at) == raw) == has_reading(name, at, raw)
-  })
-    and every name: Text, at: Moment, verdict: Verdict {
-      (history.verdict(name, at) == verdict) == has_check(name, at, verdict)
-    }
+  (replay never called and history.is_empty())
+    or (last replay(left, _) returned _ and identical(left, history))
 }
 
 // The history is at least as large as the store's count of what it has confirmed.
@@ -61,6 +49,7 @@ pub fn load(folder: Path) -> History {
   claim never uses files except [files.read, io.lock]
   claim if succeeds { wal.read(folder, log_name) returned _ }
   claim if succeeds { replay never returned false }
+  claim before replay(found, _) { is_replayed(found) }
   claim if succeeds { is_replayed(result) }
   claim if succeeds { has_lost_nothing(result) }
 
@@ -68,9 +57,8 @@ pub fn load(folder: Path) -> History {
   claim succeeds
     or wal.read never returned _
     or tally.refuse_loss failed _
-    or every name: Text, at: Moment, raw: Measured, verdict: Verdict {
-      not has_reading(name, at, raw) and not has_check(name, at, verdict)
-    }
+    or replay never called
+    or (last replay(left, _) returned _ and left.is_empty())
 
   _lock = io.lock("{folder}/", shared: true) catch io.Error { reason: :missing, .. } {
     fail NoStore {}
@@ -97,6 +85,7 @@ fn read_whole(folder: Path, confirmed: Int) -> Replayed {
   claim never uses files except [files.read]
   claim if succeeds { wal.read(folder, log_name) returned _ }
   claim if succeeds { replay never returned false }
+  claim before replay(found, _) { is_replayed(found) }
   claim if succeeds { is_replayed(result.history) }
   claim if succeeds { tally.refuse_loss(confirmed, _) returned _ }
   claim if succeeds { confirmed <= result.history.size() }
@@ -201,6 +190,7 @@ pub fn commit(folder: Path, change: Change, reinstates: Bool) -> Committed {
     every series in all {
       every reading in series.readings {
         result.history.raw(series.electrode, reading.at) == reading.raw
+          or (not reinstates and result.history.is_withdrawn(series.electrode, reading.entry()))
       }
     }
   }
@@ -225,7 +215,11 @@ pub fn commit(folder: Path, change: Change, reinstates: Bool) -> Committed {
     wal.read(folder, log_name) returned _ or has_written_file(folder) returned false
   }
 
-  claim before save(_, stored, given, _) { given == change and is_replayed(stored) }
+  claim before replay(found, _) { is_replayed(found) }
+  claim before save(_, stored, given, asked) {
+    given == change and asked == reinstates and is_replayed(stored)
+  }
+
   claim before save(_, stored, _, _) { has_lost_nothing(stored) }
   claim before save(_, stored, given, _) { stored.find_confusable_name(given) is none }
   claim never uses files except [
@@ -251,7 +245,8 @@ pub fn commit(folder: Path, change: Change, reinstates: Bool) -> Committed {
   }
 
   claim if succeeds {
-    last History.new_names(_, _) returned names and names == result.new_names
+    last History.new_names(_, _) returned names
+      and result.new_names == names.filter(name => result.history.electrodes.has(name))
   }
 
   // After a crash, even a repeat isn't confirmed until the log can vouch for what it replayed.
@@ -267,6 +262,12 @@ pub fn commit(folder: Path, change: Change, reinstates: Bool) -> Committed {
     or tally.write(folder, _) called
     or (last tally.read(folder) returned counted and counted == result.history.size())
 
+  // A withdrawal creates no store.
+  claim if change is :withdrew(_) { io.make_folders never called }
+  claim before wal.open_blocking(_, _, _) {
+    change is not :withdrew(_) or has_written_file(folder) returned true
+  }
+
   // Once a change is saved, nothing turns it down.
   claim succeeds or save never returned _
 
@@ -276,6 +277,7 @@ pub fn commit(folder: Path, change: Change, reinstates: Bool) -> Committed {
       or io.lock failed _
       or tally.read failed _
       or preview failed _
+      or (change is :withdrew(_) and last preview returned found and found.history.is_empty())
       or open_log failed _
       or wal.BlockingLog.repair returned false
       or History.find_confusable_name(_, change) returned some(_)
@@ -321,32 +323,58 @@ fn save(
 
   // A change that's refused, or that's stored already, appends nothing.
   claim before wal.BlockingLog.append(_, _) {
-    (old history).accepts(change) and not (old history).holds(change)
+    (old history).admits(change, reinstates)
+      and not (old history).has_nothing_from(change, reinstates)
   }
 
   // Any other change is saved, unless the log fails.
-  claim (fails Conflict) == not (old history).accepts(change)
-  claim succeeds == ((old history).accepts(change) and wal.BlockingLog.append never failed)
+  claim (fails Conflict) == not (old history).admits(change, reinstates)
+  claim succeeds
+    == ((old history).admits(change, reinstates) and wal.BlockingLog.append never failed)
   claim if succeeds {
-    (wal.BlockingLog.append returned _) == not (old history).holds(change)
+    (wal.BlockingLog.append returned _) == not (old history).has_nothing_from(change, reinstates)
   }
 
-  // The history gains exactly what the change gives, and the count says how much that was.
-  claim if succeeds {
-    every name: Text, at: Moment, raw: Measured, verdict: Verdict {
-      (history.raw(name, at) == raw)
-          == ((old history).raw(name, at) == raw or change.gives_reading(name, at, raw))
-        and (history.verdict(name, at) == verdict)
-          == ((old history).verdict(name, at) == verdict or change.gives_check(name, at, verdict))
+  // The history gains and loses exactly what the change says, and the count says how much that was.
+  claim if succeeds { history.follows(old history, change, reinstates) }
+  claim if succeeds and change is :imported(all) {
+    every series in all {
+      every reading in series.readings {
+        history.raw(series.electrode, reading.at) == reading.raw
+          or (not reinstates and history.is_withdrawn(series.electrode, reading.entry()))
+      }
     }
   }
 
   claim if succeeds { result.added == history.size() - (old history).size() }
-  claim if succeeds { (result.added == 0) == (old history).holds(change) }
+  claim if succeeds {
+    (result.added == 0) == (old history).has_nothing_from(change, reinstates)
+  }
+
+  // Nothing is erased.
+  claim if succeeds {
+    every name: Text, entry: Entry {
+      if (old history).stands(name, entry) or (old history).was_taken(name, entry) {
+        history.stands(name, entry) or history.was_taken(name, entry)
+      }
+    }
+  }
+
+  claim if succeeds { history.withdrawn.starts_with((old history).withdrawn) }
+
+  // What's withdrawn never stands again unless that's asked for.
+  claim if succeeds and not reinstates {
+    every name: Text, entry: Entry {
+      if (old history).is_withdrawn(name, entry) { history.is_withdrawn(name, entry) }
+    }
+  }
 
   // What's appended is the record that `prepare` made, which is what sessions.stet replays.
   claim prepare.calls.size == 1
-  claim before prepare(stored, given, _) { identical(stored, old history) and given == change }
+  claim before prepare(stored, given, asked) {
+    identical(stored, old history) and given == change and asked == reinstates
+  }
+
   claim before wal.BlockingLog.append(_, record) {
     last prepare(_, _, _) returned prepared and prepared.record == record
   }
@@ -369,6 +397,18 @@ data Prepared { added: Int, held_back: Int, record: List<u8>? }
 // Withdrawn values are kept out here. Whatever reaches a record stands when it's replayed, so one
 // that reinstates them looks like any other import or check.
 fn prepare(edit history: History, change: Change, reinstates: Bool) -> Prepared fails Conflict {
+  claim succeeds == (old history).admits(change, reinstates)
+  claim if succeeds { history.follows(old history, change, reinstates) }
+  claim if succeeds {
+    result.added >= 0 and result.added == history.size() - (old history).size()
+  }
+
+  claim if succeeds {
+    (result.added == 0) == (old history).has_nothing_from(change, reinstates)
+  }
+
+  claim if succeeds and result.added == 0 { identical(history, old history) }
+
   held_back = if reinstates { 0 } else { history.count_withdrawn(change) }
   fresh = if held_back == 0 {
     history.without_repeats(change)
@@ -376,6 +416,26 @@ fn prepare(edit history: History, change: Change, reinstates: Bool) -> Prepared 
     history.without_repeats(history.without_withdrawn(change))
   }
 
+  prove every name: Text, entry: Entry {
+    fresh.gives(name, entry)
+      == (change.gives(name, entry)
+        and (reinstates or not history.is_withdrawn(name, entry))
+        and (change is :checked(_) or not history.stands(name, entry)))
+  }
+
+  prove if change is :imported(_) { fresh is :imported(_) } else { fresh == change }
+  prove history.accepts(fresh) == history.admits(change, reinstates) by { cases change }
+  prove if fresh is :imported(all) {
+    every series in all {
+      every reading in series.readings { fresh.gives(series.electrode, reading.entry()) }
+    }
+  }
+
+  prove if fresh is :imported(_) {
+    history.holds(fresh) == every name: Text, entry: Entry { not fresh.gives(name, entry) }
+  }
+
+  prove history.holds(fresh) == history.has_nothing_from(change, reinstates) by { cases change }
   added = history.apply(fresh)
   Prepared { added, held_back, record: if added > 0 { bytes.encode(fresh) } else { none } }
 }
@@ -389,16 +449,13 @@ fn replay(edit history: History, record: [u8]) -> Bool {
   }
 
   claim if result {
-    every name: Text, at: Moment, raw: Measured {
-      (history.raw(name, at) == raw)
-        == ((old history).raw(name, at) == raw or has_reading(name, at, raw))
-    }
-  }
-
-  claim if result {
-    every name: Text, at: Moment, verdict: Verdict {
-      (history.verdict(name, at) == verdict)
-        == ((old history).verdict(name, at) == verdict or has_check(name, at, verdict))
+    last bytes.try_decode<Change>(_) returned some(change) and every name: Text, entry: Entry {
+      history.stands(name, entry)
+          == (change.gives(name, entry)
+            or ((old history).stands(name, entry) and not change.takes(name, entry)))
+        and history.was_taken(name, entry)
+          == ((old history).was_taken(name, entry)
+            or ((old history).stands(name, entry) and change.takes(name, entry)))
     }
   }
 

@@ -1,4 +1,5 @@
 import system { FakeDisk }
+import rules/electrode { Verdict }
 import rules/history { Check }
 
 fn record_of(verdict: Verdict) -> List<u8> {
