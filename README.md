@@ -2,8 +2,8 @@
 
 Keeps years of reference electrode readings in a folder. When an electrode fails its check against
 the master electrode, the measured offset is added to the readings that it took since its previous
-check. Raw readings are never rewritten, and each import or check is one record in a journal, so a
-crash can't leave history half corrected.
+check. A mistake can be withdrawn, but nothing is rewritten or erased. Each change is one record in
+a journal, so a crash can't leave history half corrected.
 
 ## Running it
 Build it with `stet build`, which writes tmp/main. Then:
@@ -31,9 +31,9 @@ The last command prints:
 
 | After the store's folder | What it does |
 |-|-|
-| `import FILE` | Adds a CSV file's readings, all or none, and skips those that are stored already. Names each new electrode on standard error, so that a misspelling shows |
-| `check ELECTRODE TIME passed` | Records a passing check |
-| `check ELECTRODE TIME failed OFFSET` | Records a failing one. OFFSET is in mV, and is **added** to the readings |
+| `import FILE [--reinstate]` | Adds a CSV file's readings, all or none, and skips those that are stored already or were withdrawn. Names each new electrode on standard error, so that a misspelling shows |
+| `check ELECTRODE TIME passed [--reinstate]` | Records a passing check |
+| `check ELECTRODE TIME failed OFFSET [--reinstate]` | Records a failing one. OFFSET is in mV, and is **added** to the readings |
 | `withdraw-check ELECTRODE TIME REASON` | Withdraws a check, so that the next one decides its readings |
 | `withdraw-readings ELECTRODE FIRST LAST REASON` | Withdraws the readings from time FIRST to time LAST, both included |
 | `list [--electrode NAME] [--from DATE] [--to DATE]` | Prints corrected readings. Dates are UTC days, and both are included |
@@ -60,7 +60,35 @@ can't be read or written. It's 101 if a change was saved but its confirmation co
 
 Every command replays the journal into memory. With ten years of hourly readings from 100 electrodes
 (8.8 million, in a journal of 105 MB), a check takes about a second, importing or listing them all
-takes about 3 seconds, and a command needs 500 to 650 MB.
+takes about 3 seconds, and a command needs 500 to 650 MB. A withdrawal takes about a second too. If
+every reading has been withdrawn, an import or `withdrawn` takes up to 5 seconds and 700 MB.
+
+## Putting a mistake right
+A reading or a check *stands* from when it's stored until it's withdrawn, and only `withdrawn` shows
+those that don't. Say that the offset above had the wrong sign. Withdraw that check, with a reason,
+and record the right one:
+
+    ./electrodes store withdraw-check RE-1 2026-05-15T10:00:00Z "wrong sign"
+    ./electrodes store check RE-1 2026-05-15T10:00:00Z failed 12.5
+    ./electrodes store withdrawn
+
+These print:
+
+    withdrew the check of RE-1 at 2026-05-15T10:00:00Z, which changes 1 reading
+    recorded: at 2026-05-15T10:00:00Z, RE-1 failed with an offset of 12.500 mV, which corrects 1 reading
+    electrode,time,kind,potential_mv,offset_mv,status,reason
+    RE-1,2026-05-15T10:00:00Z,failed,,-12.500,withdrawn,wrong sign
+
+The next check that stands decides a withdrawn check's readings, so withdrawing a pass can extend a
+later correction. Use `checks` to find a wrong pass.
+
+A withdrawn value doesn't come back by itself. An import skips it as a repeat, and says so on
+standard error, and `check` refuses it. If the withdrawal was the mistake, give that import or check
+again with `--reinstate` at the end, after withdrawing any replacement. That brings back every
+withdrawn reading in the file. Their rows stay in `withdrawn`, with the status `reinstated`.
+
+Stores from before withdrawals open as they are. Once a store has a withdrawal, an older build takes
+its journal for a damaged one, so update every copy of the program that uses it.
 
 ## What's proved
 Corrections:
@@ -68,35 +96,45 @@ Corrections:
   after it, unless a passing check comes first. Otherwise it's the raw value.
 - No correction reaches back past a passing check, and a check leaves other electrodes as they were.
 
-Imports and checks:
+Imports, checks and withdrawals:
 - A file that doesn't end with a line ending never reaches the store.
 - An import has one reading for each row that the CSV reader gives after the header. That every line
   which isn't blank gives such a row, or refuses the file, is only tested.
-- The store takes one unless it would give an electrode two values for the same time, a new
-  electrode's name fails the test for look-alike spellings, or the files can't be used. It adds
-  exactly the readings or the check that it was given, and changes or loses none. Its count of what
-  was new is exact, and so is its list of the electrodes that were new.
+- The store takes an import or a check unless it would give an electrode two values for the same
+  time, it's a withdrawn check without `--reinstate`, a new electrode's name fails the test for
+  look-alike spellings, or the files can't be used. It adds exactly the readings or the check that
+  it was given, apart from withdrawn readings without `--reinstate`, and changes or loses none. Its
+  count of what was new is exact, and so is its list of the electrodes that were new.
+- The store takes a withdrawal unless nothing of that kind was ever there, or the files can't be
+  used. It takes away exactly what stood there, counts it exactly, and keeps each value once, oldest
+  first, with the reason. It makes no folder, and starts no journal.
+- After any change, whatever stood or was withdrawn before either stands or is among the withdrawn,
+  and the earlier withdrawals are as they were.
+- What's withdrawn never stands again, unless the change was told to reinstate it.
 - Applying the same check twice changes nothing the second time. A change that's refused, or that's
   stored already, appends nothing to the journal.
-- Any other change is appended as one record, before it's confirmed. Only an import or a check
-  writes to a store.
+- Any other change is appended as one record, before it's confirmed. No report writes to a store.
 
 Replay:
-- The history that's loaded from a store, for a report or before a change, has exactly the readings
-  and checks in the journal's records. No record is skipped.
-- The store counts its saved readings and checks, in journal.count. A journal that has fewer than
+- The history that's loaded from a store, for a report or before a change, is exactly what the
+  journal's records make, when they're applied in order. No record is skipped.
+- Every saved change adds to a count, which is kept in journal.count. A journal that has less than
   that count is neither reported on nor added to, and isn't opened for writing.
 - After any series of changes, including refused and repeated ones, replaying all their records
-  succeeds, and gives the same readings, checks and corrections.
+  succeeds, and gives the same readings, checks, corrections and withdrawals.
 
 Reports:
 - `--from` and `--to` select exactly the times of those UTC days, and an electrode's listing has
   exactly its readings in that period.
 - An electrode's corrections are exactly its failing checks, and the readings that one is said to
   touch are exactly those that it corrects. All of these lists have each item once, oldest first.
-- The electrodes that are chosen for a report are all of them, once each, or just the one named.
+- The electrodes that are chosen for a report of what stands are all those that have something
+  standing, once each, or just the one named. The lists above go only by what stands.
+- A withdrawn value's status is `reinstated` exactly if it stands, or was withdrawn again later.
+- The readings that a withdrawn check is said to change are exactly those whose correction differs
+  without it. Finding that check again, for the confirmation, is only tested.
 
-The proofs start once an import's cells, a check or a report's options have been read, and stop at
+The proofs start once an import's cells or a command's arguments have been read, and stop at
 the lists and counts that are handed back for printing. They also stop at the files: they don't show
 that the log, `server/wal`, gives back the records that were appended, or that journal.count gives
 back its number. Most say nothing about a command that panics or runs out of memory.
@@ -108,13 +146,17 @@ back its number. Most say nothing about a command that panics or runs out of mem
 - That damage is reported, by flipping a bit in each byte of a small journal, and by cutting, zeroing
   and removing its files. A lost end goes unnoticed if journal.count is lost with it, or is as old.
 - That a command which stops for damage leaves every file as it was, and what its message says.
+- How many of an import's rows are said to equal a withdrawn reading.
+- Which rows `checks` and `withdrawn` print, and that a store with nothing standing is refused.
+- That a store from before withdrawals opens.
 - Which spellings of a name count as look-alikes.
 - Reading CSV files and arguments, putting each report together from the lists above, printing, and
   the exit codes. The commands are compared with a plain model of the spec, on generated times,
-  zones, values and options.
+  zones, values, options, withdrawals and reinstatements.
 
-The range of each number and the form of each name are checked at run time, as they come in.
+The range of each number and the form of each name and reason are checked at run time, as they come in.
 
 ## The code
-src/rules has the correction rules and can't reach a file, src/storage has the journal, and
-src/command has the arguments, the CSV reader and the reports. NOTES.md has the other rules.
+src/rules has the rules for corrections and withdrawals and can't reach a file, src/storage has the
+journal, and src/command has the arguments, the CSV reader and the reports. NOTES.md has the other
+rules.
