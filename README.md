@@ -52,11 +52,12 @@ even in the header or in a column that's ignored, since a note of several lines 
 two ditto marks with readings between them. A quoted cell may hold commas and doubled quotes.
 
 Its last line has to end with LF or CRLF, or the file is refused, since it may have been cut short.
-If it's whole, add the line ending. A file that was cut exactly at the end of a line can't be noticed.
+If it's whole, add the line ending. A file that was cut exactly at the end of a line can't be
+noticed.
 
 The exit code is 1 if a request or its input is refused, 2 for a wrong command line, and 3 if a file
-can't be read or written. It's 101 if a change was saved but its confirmation couldn't be printed, or
-141 if that was for a closed pipe.
+can't be read or written. It's 101 if a change was saved but its confirmation couldn't be printed,
+or 141 if that was for a closed pipe.
 
 Every command replays the journal into memory. With ten years of hourly readings from 100 electrodes
 (8.8 million, in a journal of 105 MB), a check takes about a second, importing or listing them all
@@ -143,8 +144,9 @@ back its number. Most say nothing about a command that panics or runs out of mem
 - That a kill, a power loss or a failing disk leaves the old history or the new one, and that the
   journal's records come back in order. These are simulated, and one script kills a real import.
 - That commands which run at once take turns.
-- That damage is reported, by flipping a bit in each byte of a small journal, and by cutting, zeroing
-  and removing its files. A lost end goes unnoticed if journal.count is lost with it, or is as old.
+- That damage is reported, by flipping a bit in each byte of a small journal, and by cutting,
+  zeroing and removing its files. A lost end goes unnoticed if journal.count is lost with it, or is
+  as old.
 - That a command which stops for damage leaves every file as it was, and what its message says.
 - How many of an import's rows are said to equal a withdrawn reading.
 - Which rows `checks` and `withdrawn` print, and that a store with nothing standing is refused.
@@ -154,7 +156,8 @@ back its number. Most say nothing about a command that panics or runs out of mem
   the exit codes. The commands are compared with a plain model of the spec, on generated times,
   zones, values, options, withdrawals and reinstatements.
 
-The range of each number and the form of each name and reason are checked at run time, as they come in.
+The range of each number and the form of each name and reason are checked at run time, as they come
+in.
 
 ## The code
 src/rules has the rules for corrections and withdrawals and can't reach a file, src/storage has the
