@@ -1,7 +1,14 @@
 # Notes
 
 ## Open questions about the spec
-None.
+- **Which electrode is meant if a store has both `RE-1` and `re-1`?** An import can bring in both,
+  and so could `check` before it ignored case. The ticket doesn't say. For now they stay two
+  electrodes, and each is found by its exact spelling. Any other, such as `Re-1`, is refused with
+  exit 1, since a guess could correct or withdraw the wrong electrode's readings.
+- **Should a stray `re-1` stop counting once all of it is withdrawn?** For now it only does in
+  `list`, `corrections`, `touched` and `checks`, by rule 13. The other commands still find it, so
+  that it can be audited and reinstated, and a repeated withdrawal can't fall on `RE-1`. So in that
+  store `check re-1` still goes to `re-1`, with the warning that it has no readings.
 
 ## Rules that must always hold
 A reading or a check *stands* from when it's stored until it's withdrawn. Rules 1 to 3 are about
@@ -27,6 +34,9 @@ those that stand.
 13. `list`, `corrections`, `touched` and `checks` answer exactly as a store that was given only what
     stands would.
 14. What's withdrawn never stands again without `--reinstate`.
+15. A name typed on the command line never brings in a new spelling of an electrode that the store
+    has, even one with everything withdrawn.
+16. An electrode's stored spelling never changes.
 
 ## Other rules that a user would notice
 - Of two failing checks in a row, each covers only the readings since the check before it, so
@@ -50,8 +60,11 @@ those that stand.
   microsecond, for the years 0 to 9999, and are printed in UTC.
 - A potential or an offset has at most 15 digits before its point and 3 after. A finer one is
   refused, never rounded. A failing check may have an offset of 0.
-- Names are compared exactly, so `re-1` isn't `RE-1`. A name can't be empty, start or end with a
-  space, or hold a control character. In a report, one that a spreadsheet would run starts with `'`.
+- On the command line, A to Z match a to z, and every other character is compared exactly. The
+  command then acts and prints as if the stored spelling had been typed. In an imported file, names
+  are compared exactly, so there `re-1` isn't `RE-1`.
+- A name can't be empty, start or end with a space, or hold a control character. In a report, one
+  that a spreadsheet would run starts with `'`.
 - Names need no registering. A successful import says on standard error which of its electrodes had
   nothing standing before it and have now, once each and in the order that `list` uses.
 - A new electrode's name can't hold an invisible character or a special space, and has to be in
