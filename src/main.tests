@@ -403,7 +403,7 @@ test "a mistyped store or electrode isn't taken for an empty one" with scenarios
     _ = output_of("import spring.csv")
     expect run_command("{each("stoer", ".")} list")
       == refusal("nothing has been stored in that folder")
-    expect run_command("store list --electrode a") == refusal("the store has no electrode named a")
+    expect run_command("store list --electrode c") == refusal("the store has no electrode named c")
   })
 }
 
@@ -979,6 +979,72 @@ test "a cut cable and an offset with the wrong sign are put right" with scenario
       RE-1,2026-05-15T10:00:00Z,failed,,12.500,withdrawn,wrong sign
 
       """
+  })
+}
+
+const reports_of_one: List<Text> = ["list", "corrections", "checks", "withdrawn"]
+
+test "a report finds an electrode in any capitals, and prints its stored spelling" with scenarios {
+  with_tool(() => {
+    run_all(["import spring.csv", march_pass, may_failure, withdraw_pass])
+    for report in reports_of_one {
+      stored = run_command("store {report} --electrode A")
+      expect stored.stdout.lines()[1].starts_with("A,")
+      expect run_command("store {report} --electrode a") == stored
+    }
+
+    expect column_of("touched a 2026-05-15T10:00:00Z", 0) == ["A", "A", "A"]
+    expect run_command("store touched b 2026-05-15T10:00:00Z")
+      == refusal("B has no failing check at 2026-05-15T10:00:00Z")
+  })
+}
+
+// Gives each of these electrodes one reading.
+fn import_names(names: [Str]) {
+  rows = names.map(name => "{name},2026-03-01T08:00:00Z,-850\n")
+  write_file("names.csv", readings_header + rows.join(""))
+  _ = output_of("import names.csv")
+}
+
+test "only the letters A to Z are matched with a to z" with scenarios {
+  with_tool(() => {
+    import_names(["S\u{fc}d-1", "AZ@[", "K"])
+    expect column_of("list --electrode s\u{fc}D-1", 0) == ["S\u{fc}d-1"]
+    expect column_of("list --electrode az@[", 0) == [`"AZ@["`]
+
+    // Two are as far from @ and [ as a is from A, and the last is the sign for kelvin.
+    for typed in ["S\u{dc}D-1", "S\u{fc}d 1", "s\u{fc}d-", "az`[", "az@\{", "\u{212a}"] {
+      expect run_command("store list --electrode '{typed}'")
+        == refusal("the store has no electrode named {typed}")
+    }
+  })
+}
+
+const which_one = "Re-1 could be RE-1 or re-1, which are separate electrodes in this store. Type the name exactly as it's stored"
+
+test "of two spellings, a report takes the exact one and doesn't guess" with scenarios {
+  with_tool(() => {
+    import_names(["re-1", "RE-1"])
+    for name in ["re-1", "RE-1"] { expect column_of("list --electrode {name}", 0) == [name] }
+    for report in reports_of_one {
+      expect run_command("store {report} --electrode Re-1") == refusal(which_one)
+    }
+
+    expect run_command("store touched Re-1 2026-05-15T10:00:00Z") == refusal(which_one)
+  })
+}
+
+test "a spelling with nothing standing is only found by the report of withdrawals" with scenarios {
+  with_tool(() => {
+    import_names(["re-1", "RE-1", "B"])
+    run_all([withdraw_b, "withdraw-readings re-1 2026-03-01T08:00:00Z 2026-03-01T08:00:00Z stray"])
+    expect run_command("store list --electrode b") == refusal("the store has no electrode named b")
+    expect column_of("withdrawn --electrode b", 0) == ["B"]
+
+    for typed in ["re-1", "Re-1"] { expect column_of("list --electrode {typed}", 0) == ["RE-1"] }
+    expect column_of("withdrawn --electrode re-1", 0) == ["re-1"]
+    expect output_of("withdrawn --electrode RE-1") == withdrawn_header
+    expect run_command("store withdrawn --electrode Re-1") == refusal(which_one)
   })
 }
 

@@ -5,7 +5,7 @@ import io
 import rules/electrode { CorrectedReading, Correction, Entry, Period, Verdict }
 import rules/history { History }
 import storage/journal
-import ./failure { Failure, no_store }
+import ./failure { Failure, ambiguous, no_store }
 import ./times
 
 const readings_header = "electrode,time,raw_mv,offset_mv,corrected_mv,failed_check\n"
@@ -42,9 +42,10 @@ pub fn corrections(store: Path, only: Text?) {
 }
 
 // Prints the readings that one failing check corrects.
-pub fn touched(store: Path, name: Str, checked_at: Moment) {
+pub fn touched(store: Path, typed: Str, checked_at: Moment) {
   history = load_standing(store)
-  electrode = history.electrodes.get(name) else fail unknown_electrode(name)
+  name = standing_name(history, typed)
+  electrode = history.electrodes[name]
   some(:failed(offset)) = electrode.checks.get(checked_at)
     else fail Failure.refused("{name} has no failing check at {times.text(checked_at)}")
 
@@ -74,13 +75,12 @@ pub fn checks(store: Path, only: Text?) {
 // Prints a row for each reading or check of each withdrawal, of one electrode or of all.
 pub fn withdrawn(store: Path, only: Text?) {
   history = load(store)
-  if only is some(name) and not history.has_held(name) { fail unknown_electrode(name) }
-
+  chosen = only.map(typed => held_name(history, typed))
   statuses = history.statuses()
   print(add => {
     add(withdrawn_header)
     for number, taken in history.withdrawn {
-      if only is some(name) and name != taken.electrode { continue }
+      if chosen is some(name) and name != taken.electrode { continue }
       (electrode, reason) = (text_cell(taken.electrode), text_cell(taken.reason))
       for index, entry in taken.entries {
         add("{electrode},{entry_cells(entry)},{statuses[number][index].name},{reason}\n")
@@ -129,10 +129,13 @@ fn text_cell(text: Str) -> Text {
 }
 
 fn chosen_names(history: History, only: Text?) -> List<Text> {
-  claim fails == (only is some(name) and not history.electrodes.has(name))
+  claim fails
+    == (only is some(typed) and not any name: Text { history.finds_standing(typed, name) })
   claim if succeeds {
     every name: Text {
-      result.has(name) == (history.electrodes.has(name) and (only is none or only == name))
+      result.has(name)
+        == (history.electrodes.has(name)
+          and (only is not some(typed) or history.finds_standing(typed, name)))
     }
   }
 
@@ -140,10 +143,20 @@ fn chosen_names(history: History, only: Text?) -> List<Text> {
     every i in 1..result.size { result[i - 1] < result[i] }
   }
 
-  name = only else return history.electrodes.keys().sorted()
-  if not history.electrodes.has(name) { fail unknown_electrode(name) }
+  typed = only else return history.electrodes.keys().sorted()
+  [standing_name(history, typed)]
+}
 
-  [name]
+fn standing_name(history: History, typed: Str) -> Text fails Failure {
+  name = history.standing_spelling(typed) catch e { fail ambiguous(e) }
+  if not history.electrodes.has(name) { fail unknown_electrode(typed) }
+  name
+}
+
+fn held_name(history: History, typed: Str) -> Text fails Failure {
+  name = history.held_spelling(typed) catch e { fail ambiguous(e) }
+  if not history.has_held(name) { fail unknown_electrode(typed) }
+  name
 }
 
 // An unknown name is refused, so that a typo doesn't look like an electrode with no readings.

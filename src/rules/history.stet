@@ -2,7 +2,7 @@
 // comes from a command or from the journal.
 pub module
 
-part withdrawals
+part names, withdrawals
 
 import bytes { Bytes }
 import unicode
