@@ -472,9 +472,9 @@ test "a refused check keeps the records, even if the log copies itself first" wi
 test "a check of an electrode with no readings is kept, with a warning" with scenarios {
   with_tool(() => {
     _ = output_of("import spring.csv")
-    expect run_command("store check a 2026-03-15T10:00:00Z passed") == CommandResult {
-      stdout: "recorded: at 2026-03-15T10:00:00Z, a passed\n",
-      stderr: "electrodes: the store has no readings of a yet\n",
+    expect run_command("store check c 2026-03-15T10:00:00Z passed") == CommandResult {
+      stdout: "recorded: at 2026-03-15T10:00:00Z, c passed\n",
+      stderr: "electrodes: the store has no readings of c yet\n",
     }
   })
 }
@@ -1045,6 +1045,118 @@ test "a spelling with nothing standing is only found by the report of withdrawal
     expect column_of("withdrawn --electrode re-1", 0) == ["re-1"]
     expect output_of("withdrawn --electrode RE-1") == withdrawn_header
     expect run_command("store withdrawn --electrode Re-1") == refusal(which_one)
+  })
+}
+
+test "a technician's capitals needn't match the logger's" with scenarios {
+  with_tool(() => {
+    write_file(
+      "round.csv",
+      readings_header + """
+        RE-1,2026-03-01T08:00:00Z,-850
+        RE-1,2026-04-01T08:00:00Z,-851.5
+        RE-1,2026-05-01T08:00:00Z,-838
+        RE-10,2026-04-01T08:00:00Z,-870
+        Tank 4 North,2026-04-01T08:00:00Z,-3
+        Tank 4 North,2026-04-02T08:00:00Z,0
+        S\u{fc}d-1,2026-04-01T08:00:00Z,-900
+
+        """,
+    )
+    expect output_of("import round.csv") == "imported 7 readings, and skipped 0 repeats\n"
+    expect run_command("store check re-1 2026-03-15T10:00:00Z passed")
+      == CommandResult { stdout: "recorded: at 2026-03-15T10:00:00Z, RE-1 passed\n" }
+
+    recorded = "recorded: at 2026-05-15T10:00:00Z, RE-1 failed with an offset of -12.500 mV, which corrects 2 readings\n"
+    expect output_of("check Re-1 2026-05-15T10:00:00Z failed -12.5") == recorded
+    expect output_of("check RE-1 2026-05-15T10:00:00Z failed -12.5") == "already {recorded}"
+    expect output_of("list --electrode rE-1") == list_header + """
+      RE-1,2026-03-01T08:00:00Z,-850.000,,-850.000,
+      RE-1,2026-04-01T08:00:00Z,-851.500,-12.500,-864.000,2026-05-15T10:00:00Z
+      RE-1,2026-05-01T08:00:00Z,-838.000,-12.500,-850.500,2026-05-15T10:00:00Z
+
+      """
+    expect output_of(
+      "withdraw-readings 'TANK 4 NORTH' 2026-04-01T00:00:00Z 2026-04-03T00:00:00Z 'Cable cut'"
+    ) == "withdrew 2 readings of Tank 4 North\n"
+    expect output_of("withdrawn --electrode 'tank 4 north'") == withdrawn_header + """
+      Tank 4 North,2026-04-01T08:00:00Z,reading,-3.000,,withdrawn,Cable cut
+      Tank 4 North,2026-04-02T08:00:00Z,reading,0.000,,withdrawn,Cable cut
+
+      """
+    expect run_command("store list --electrode S\u{dc}D-1")
+      == refusal("the store has no electrode named S\u{dc}D-1")
+  })
+}
+
+// Each is a command, and what follows its electrode. They're accepted, repeated and refused in
+// turn, first while the electrode has something standing and then while it has nothing.
+const changes_of_one: List<(Text, Text)> = [
+  ("check", "2026-05-15T10:00:00Z failed 5"),
+  ("check", "2026-05-15T10:00:00Z failed 5"),
+  ("check", "2026-05-15T10:00:00Z passed"),
+  ("withdraw-check", "2026-05-16T10:00:00Z misdated"),
+  ("withdraw-check", "2026-05-15T10:00:00Z misread"),
+  ("withdraw-readings", "2026-01-01T00:00:00Z 2027-01-01T00:00:00Z dug"),
+  ("withdraw-readings", "2026-01-01T00:00:00Z 2027-01-01T00:00:00Z dug"),
+  ("withdraw-readings", "2020-01-01T00:00:00Z 2021-01-01T00:00:00Z dug"),
+  ("withdraw-check", "2026-05-15T10:00:00Z misread"),
+  ("check", "2026-05-15T10:00:00Z failed 5"),
+  ("check", "2026-05-15T10:00:00Z failed 5 --reinstate"),
+  ("withdraw-check", "2026-05-15T10:00:00Z misread"),
+  ("check", "2026-05-15T10:00:00Z passed"),
+]
+
+test "a change in other capitals prints and saves just what the stored spelling would"
+    with scenarios {
+  with_tool(() => {
+    for store in ["store", "exact"] { _ = run_command("{store} import spring.csv") }
+    exit_codes = changes_of_one.map(((command, rest)) => {
+      outcome = run_command("store {command} a {rest}")
+      expect outcome == run_command("exact {command} A {rest}")
+      expect read_file_bytes("store/journal.0") == read_file_bytes("exact/journal.0")
+      outcome.exit_code
+    })
+
+    expect exit_codes == [0, 0, 1, 1, 0, 0, 0, 1, 0, 1, 0, 0, 0]
+  })
+}
+
+test "of two spellings, a change takes the exact one and doesn't guess" with scenarios {
+  with_tool(() => {
+    import_names(["re-1", "RE-1"])
+    _ = output_of("check re-1 2026-05-15T10:00:00Z failed 5")
+    expect column_of("list", 4) == ["-850.000", "-845.000"]
+
+    // A withdrawal that's repeated mustn't fall on the spelling that's left.
+    withdraw = "withdraw-readings re-1 2026-01-01T00:00:00Z 2027-01-01T00:00:00Z stray"
+    for is_withdrawn in [false, true] {
+      journal = journal_records()
+      for (command, rest) in changes_of_one {
+        expect run_command("store {command} Re-1 {rest}") == refusal(which_one)
+      }
+
+      expect journal_records() == journal
+      _ = output_of("withdraw-check re-1 2026-05-15T10:00:00Z stray")
+      expect (output_of(withdraw) == "already withdrawn\n") == is_withdrawn
+    }
+
+    expect run_command("store check re-1 2026-05-15T10:00:00Z failed 5 --reinstate").stderr
+      == "electrodes: the store has no readings of re-1 yet\n"
+    expect column_of("list", 4) == ["-850.000"] and column_of("checks", 0) == ["re-1"]
+  })
+}
+
+test "a check finds a spelling that another command is bringing in at the same time"
+    with scenarios {
+  with_tool(() => {
+    if each(false, true) { _ = output_of("import spring.csv") }
+    write_file("other.csv", "{readings_header}re-1,2026-03-01T08:00:00Z,-850\n")
+    check_concurrent(
+      "store check RE-1 2026-03-15T10:00:00Z passed",
+      each("store check re-1 2026-05-15T10:00:00Z passed", "store import other.csv"),
+      reads: audit,
+    )
   })
 }
 

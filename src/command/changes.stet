@@ -3,9 +3,9 @@ import cli
 import error
 import io
 import rules/electrode { Correction, Entry, Verdict }
-import rules/history { Change, Check, Conflict, History, Withdrawal }
+import rules/history { AmbiguousName, Change, Check, Conflict, History, Withdrawal }
 import storage/journal
-import ./failure { Failure, no_store }
+import ./failure { Failure, ambiguous, no_store }
 import ./logger_file
 import ./times
 
@@ -44,16 +44,17 @@ pub fn import_file(store: Path, file: cli.File, reinstates: Bool) {
   )
 }
 
-pub fn record_check(store: Path, check: Check, reinstates: Bool) {
+pub fn record_check(store: Path, typed: Check, reinstates: Bool) {
   // A check is only confirmed once it has been committed.
   claim before Console.print(_) {
-    journal.commit(store, :checked(check), reinstates) returned _
+    journal.commit(store, :checked(typed), reinstates) returned _
   }
 
   claim journal.commit.calls.size <= 1
   claim if succeeds { Console.print called }
 
-  committed = commit(store, :checked(check), reinstates)
+  committed = commit(store, :checked(typed), reinstates)
+  :checked(check) = committed.change else panic("only the name can differ")
   electrode = committed.history.electrodes[check.electrode]
   if electrode.readings.is_empty() {
     io.print_error("electrodes: the store has no readings of {check.electrode} yet")
@@ -71,18 +72,17 @@ pub fn record_check(store: Path, check: Check, reinstates: Bool) {
   }
 }
 
-pub fn withdraw(store: Path, withdrawal: Withdrawal) {
+pub fn withdraw(store: Path, typed: Withdrawal) {
   // A withdrawal is only confirmed once it has been committed.
-  claim before Console.print(_) {
-    journal.commit(store, :withdrew(withdrawal), false) returned _
-  }
+  claim before Console.print(_) { journal.commit(store, :withdrew(typed), false) returned _ }
 
   claim journal.commit.calls.size <= 1
   claim if succeeds { Console.print called }
 
-  committed = commit(store, :withdrew(withdrawal), reinstates: false)
+  committed = commit(store, :withdrew(typed), reinstates: false)
   if committed.added == 0 { return Console.print("already withdrawn") }
 
+  :withdrew(withdrawal) = committed.change else panic("only the name can differ")
   name = withdrawal.electrode
   match withdrawal.target {
     :readings(_, _) =>
@@ -101,10 +101,11 @@ fn count_changed_by_last_withdrawal(history: History) -> Int {
   electrode.changed_without(at, verdict).size
 }
 
-fn commit(store: Path, change: Change, reinstates: Bool) -> journal.Committed fails Failure {
+fn commit(store: Path, take change: Change, reinstates: Bool) -> journal.Committed fails Failure {
   journal.commit(store, change, reinstates) catch e {
     fail match e {
       Conflict(conflict) => Failure.refused("{describe_conflict(conflict)}. Nothing was changed")
+      AmbiguousName(name) => ambiguous(name)
       journal.ConfusableName(confusable) =>
         Failure.refused("{describe_confusable(confusable.name)}. Nothing was changed")
       journal.NoStore(_) => no_store()

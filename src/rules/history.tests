@@ -59,6 +59,14 @@ test "a name that could pass for another is only taken if it's stored already" {
   expect history.find_confusable_name(change) is none
 }
 
+test "a stored name that could pass for another is found in any capitals too" {
+  var history = History.new()
+  _ = history.apply(one_reading("Tank\u{a0}4", 1, -850))
+  check = history.respelled(one_check("TANK\u{a0}4", 2, :passed))
+  expect check == one_check("Tank\u{a0}4", 2, :passed)
+  expect history.find_confusable_name(check) is none
+}
+
 test "only the readings that are stored already are left out of an import" {
   var history = History.new()
   _ = history.apply(one_reading("A", 1, -850))

@@ -38,6 +38,17 @@ pub fn History.held_spelling(self, typed: Str) -> Text fails AmbiguousName {
   spelling_among(Set.of(names), typed)
 }
 
+// Gives a check or a withdrawal its electrode's stored spelling. An import's names come from a
+// file, and are left as they are.
+pub fn History.respelled(self, take change: Change) -> Change fails AmbiguousName {
+  match take change {
+    :checked(check) => :checked(Check { ..check, electrode: @held_spelling(check.electrode) })
+    :withdrew(withdrawal) =>
+      :withdrew(Withdrawal { ..withdrawal, electrode: @held_spelling(withdrawal.electrode) })
+    :imported(all) => :imported(all)
+  }
+}
+
 // A name that matches none is returned as it was typed.
 fn spelling_among(names: Set<Text>, typed: Str) -> Text fails AmbiguousName {
   if names.has(typed) { return typed }

@@ -17,6 +17,7 @@ import ./tally
 const log_name = "journal"
 
 pub data Committed {
+  change: Change,         // With its electrode spelled as it's stored.
   history: History,       // As the change left it.
   added: Int,             // How many readings or checks it added or withdrew.
   held_back: Int,         // How many of its readings were left out for equaling a withdrawn one.
@@ -178,11 +179,11 @@ fn open_log(folder: Path, records: Int) -> wal.BlockingLog {
 
 // Saves a change. If there's no store, an import or a check creates it, and a withdrawal is
 // refused. It waits while another command uses the store.
-pub fn commit(folder: Path, change: Change, reinstates: Bool) -> Committed {
+pub fn commit(folder: Path, take change: Change, reinstates: Bool) -> Committed {
   // A change that added anything is only confirmed once the log has synced it.
   claim if succeeds and result.added > 0 { wal.BlockingLog.append returned _ }
 
-  claim if succeeds and change is :checked(check) {
+  claim if succeeds and result.change is :checked(check) {
     result.history.verdict(check.electrode, check.at) == check.verdict
   }
 
@@ -217,7 +218,7 @@ pub fn commit(folder: Path, change: Change, reinstates: Bool) -> Committed {
 
   claim before replay(found, _) { is_replayed(found) }
   claim before save(_, stored, given, asked) {
-    given == change and asked == reinstates and is_replayed(stored)
+    given == stored.respelled(change) and asked == reinstates and is_replayed(stored)
   }
 
   claim before save(_, stored, _, _) { has_lost_nothing(stored) }
@@ -233,7 +234,8 @@ pub fn commit(folder: Path, change: Change, reinstates: Bool) -> Committed {
     save,
   ]
   claim if succeeds {
-    last save(_, updated, _, _) returned saved
+    last save(_, updated, given, _) returned saved
+      and given == result.change
       and saved.added == result.added
       and saved.held_back == result.held_back
       and identical(updated, result.history)
@@ -280,7 +282,8 @@ pub fn commit(folder: Path, change: Change, reinstates: Bool) -> Committed {
       or (change is :withdrew(_) and last preview returned found and found.history.is_empty())
       or open_log failed _
       or wal.BlockingLog.repair returned false
-      or History.find_confusable_name(_, change) returned some(_)
+      or History.respelled(_, change) failed _
+      or History.find_confusable_name(_, _) returned some(_)
       or save failed _
   }
 
@@ -297,10 +300,14 @@ pub fn commit(folder: Path, change: Change, reinstates: Bool) -> Committed {
 
   var log = open_log(folder, replayed.records), history = take replayed.history
   if not log.repair() { fail NeedsRoom {} }
-  if history.find_confusable_name(change) is some(name) { fail ConfusableName { name } }
 
-  unknown = history.new_names(change)
-  Prepared { added, held_back, .. } = save(edit log, edit history, change, reinstates)
+  // The name is looked up under the lock, or two commands at once could each bring in a spelling.
+  // The record has the stored one, so replaying it never has to look a name up.
+  respelled = history.respelled(change)
+  if history.find_confusable_name(respelled) is some(name) { fail ConfusableName { name } }
+
+  unknown = history.new_names(respelled)
+  Prepared { added, held_back, .. } = save(edit log, edit history, respelled, reinstates)
 
   // An electrode stays unknown if all of its readings were held back.
   new_names = unknown.filter(name => history.electrodes.has(name))
@@ -308,7 +315,7 @@ pub fn commit(folder: Path, change: Change, reinstates: Bool) -> Committed {
   // A repeat writes the count too, if the first try was interrupted just before this.
   count = history.count()
   if count > confirmed { tally.write(folder, count) }
-  Committed { history, added, held_back, new_names }
+  Committed { change: respelled, history, added, held_back, new_names }
 }
 
 // Applies a change to the log's history and appends what's new in it.
