@@ -1162,7 +1162,16 @@ test "a check finds a spelling that another command is bringing in at the same t
 
 // A model, written from the spec's words. It counts times in microseconds from the start of January
 // 2026, and potentials in microvolts, and shares no parsing or printing with the program.
-type Site = a | b
+//
+// The sites are in the order of a listing. Those of one family differ only in their capitals.
+table Site | spelling: Str | family: Int {
+  upper    | "RE"          | 1
+  mixed    | "Re"          | 1
+  a        | "a"           | 2
+  b        | "b"           | 3
+  lower    | "re"          | 1
+}
+
 data Row { site: Site, at: Int, microvolts: Int }
 data Visit { site: Site, at: Int, offset: Int? }
 type Item = row(Row) | visit(Visit)
@@ -1190,6 +1199,25 @@ fn Model.mark_reinstated(edit self, item: Item) {
 
 fn Model.knows(self, site: Site) -> Bool {
   @rows.any(row => row.site == site) or @visits.any(visit => visit.site == site)
+}
+
+fn Model.has_held(self, site: Site) -> Bool {
+  @knows(site) or @taken.any(taken => taken.item.site() == site)
+}
+
+// Returns the site that's meant by a typed one, or none if that could be several of the stored
+// ones.
+fn find_site(typed: Site, is_stored: fn(Site) -> Bool) -> Site? {
+  match Site.all.filter(site => site.family == typed.family and is_stored(site))[..] {
+    [] => typed
+    [only] => only
+    else => if is_stored(typed) { typed } else { none }
+  }
+}
+
+fn expect_ambiguous(command: Str) {
+  outcome = run_change(command, none)
+  expect outcome.stdout == "" and outcome.stderr.contains("which are separate electrodes")
 }
 
 // Returns how many of the rows were new, or none if they're refused.
@@ -1260,7 +1288,7 @@ fn counted(count: Int, noun: Str) -> Text { "{count} {noun}{if count == 1 { "" }
 fn Model.table_of(self, rows: [Row]) -> Text {
   var lines = Text(list_header)
   for row in rows.sorted_by(each_row => (Int(each_row.site), each_row.at)) {
-    lines.add("{row.site.name},{time_text(row.at)},{mv_text(row.microvolts)},")
+    lines.add("{row.site.spelling},{time_text(row.at)},{mv_text(row.microvolts)},")
     if @failure_for(row) is some(failure) and failure.offset is some(offset) {
       lines.add("{mv_text(offset)},{mv_text(row.microvolts + offset)},{time_text(failure.at)}\n")
     } else {
@@ -1276,7 +1304,7 @@ fn Model.summary_of(self, visits: [Visit]) -> Text {
   for visit in visits.sorted_by(each_visit => (Int(each_visit.site), each_visit.at)) {
     offset = visit.offset else continue
     times = @touched_by(visit).map(row => time_text(row.at))
-    lines.add("{visit.site.name},{time_text(visit.at)},{mv_text(offset)},{times.size},")
+    lines.add("{visit.site.spelling},{time_text(visit.at)},{mv_text(offset)},{times.size},")
     lines.add("{times.first() else ""},{times.last() else ""}\n")
   }
 
@@ -1287,7 +1315,7 @@ fn checks_table_of(visits: [Visit]) -> Text {
   var lines = Text(checks_header)
   for visit in visits.sorted_by(each_visit => (Int(each_visit.site), each_visit.at)) {
     outcome = if visit.offset is some(offset) { "failed,{mv_text(offset)}" } else { "passed," }
-    lines.add("{visit.site.name},{time_text(visit.at)},{outcome}\n")
+    lines.add("{visit.site.spelling},{time_text(visit.at)},{outcome}\n")
   }
 
   lines
@@ -1303,18 +1331,19 @@ fn withdrawn_table_of(all: [Taken]) -> Text {
     }
 
     status = if taken.is_reinstated { "reinstated" } else { "withdrawn" }
-    lines.add("{taken.item.site().name},{cells},{status},{taken.reason}\n")
+    lines.add("{taken.item.site().spelling},{cells},{status},{taken.reason}\n")
   }
 
   lines
 }
 
-// Steps pick their times and values from a palette. With so few of each, they often collide.
-data Palette { times: List<Int>, values: List<Int> }
+// Steps pick their times, values and sites from a palette. With so few of each, they often collide.
+data Palette { times: List<Int>, values: List<Int>, sites: List<Site> = [:a, :b, :a, :b] }
+type SiteIndex = Int where 0 <= it < 4
 type TimeIndex = Int where 0 <= it < 6
 type ValueIndex = Int where 0 <= it < 5
-data RowPick { site: Site, time: TimeIndex, zone: Zone, value: ValueIndex }
-data VisitPick { site: Site, time: TimeIndex, zone: Zone, offset: ValueIndex? }
+data RowPick { site: SiteIndex, time: TimeIndex, zone: Zone, value: ValueIndex }
+data VisitPick { site: SiteIndex, time: TimeIndex, zone: Zone, offset: ValueIndex? }
 type RowPicks = List<RowPick> where it.size <= 4
 type Step = load(RowPicks) | visit(VisitPick)
 type Steps = List<Step> where it.size <= 12
@@ -1322,8 +1351,8 @@ type Steps = List<Step> where it.size <= 12
 // What the crew does after those steps. So that it often meets what's there, it picks by position
 // from what the store has held, or from the steps.
 type Fix =
-  | withdraw_rows(site: Site, first: TimeIndex, last: TimeIndex, zone: Zone)
-  | withdraw_visit(site: Site, time: TimeIndex, zone: Zone)
+  | withdraw_rows(site: SiteIndex, first: TimeIndex, last: TimeIndex, zone: Zone)
+  | withdraw_visit(site: SiteIndex, time: TimeIndex, zone: Zone)
   | withdraw_held(position: u8)
   | repeat(position: u8, reinstates: Bool)
   | step(step: Step, reinstates: Bool)
@@ -1336,7 +1365,8 @@ fn run_change(command: Str, added: Int?, new_sites: [Site] = []) -> CommandResul
   before = journal_records()
   outcome = run_command("store {command}")
   expect outcome.exit_code == if added is none { 1 } else { 0 }
-  expect news_in(outcome) == new_sites.map(site => "electrodes: {site.name} is new to the store")
+  expect news_in(outcome)
+    == new_sites.map(site => "electrodes: {site.spelling} is new to the store")
   after = journal_records()
   expect after.size == before.size + if (added else 0) > 0 { 1 } else { 0 }
   expect after[..before.size] == before
@@ -1347,9 +1377,10 @@ fn Model.run_import(edit self, picks: RowPicks, palette: Palette, reinstates: Bo
   var rows = List<Row>(), file = Text(readings_header)
   for pick in picks {
     (at, microvolts) = (palette.times[pick.time], palette.values[pick.value])
-    rows.push(Row { site: pick.site, at, microvolts })
+    site = palette.sites[pick.site]
+    rows.push(Row { site, at, microvolts })
     typed = mv_text(microvolts).trim_suffix(".000")
-    file.add("{pick.site.name},{time_text(at, pick.zone)},{typed}\n")
+    file.add("{site.spelling},{time_text(at, pick.zone)},{typed}\n")
   }
 
   write_file("rows.csv", file)
@@ -1375,24 +1406,29 @@ fn ending_for(reinstates: Bool) -> Str {
 }
 
 fn Model.run_check(edit self, pick: VisitPick, palette: Palette, reinstates: Bool) {
-  at = palette.times[pick.time]
-  visit = Visit { site: pick.site, at, offset: pick.offset.map(index => palette.values[index]) }
+  (named, at) = (palette.sites[pick.site], palette.times[pick.time])
+  offset = pick.offset.map(index => palette.values[index])
+  typed = if offset is some(mv) { "failed {mv_text(mv).trim_suffix(".000")}" } else { "passed" }
+  command = "check {named.spelling} {time_text(at, pick.zone)} {typed}{ending_for(reinstates)}"
+  site = find_site(named, stored => @has_held(stored)) else return expect_ambiguous(command)
+
+  visit = Visit { site, at, offset }
   is_held_back = not reinstates and @is_withdrawn(:visit(visit))
   added = @add_visit(visit, reinstates)
-  var typed = Text("passed"), told = "passed"
-  if visit.offset is some(offset) {
-    typed = "failed {mv_text(offset).trim_suffix(".000")}"
+  var told = "passed"
+  if offset is some(mv) {
     corrected = counted(@touched_by(visit).size, "reading")
-    told = "failed with an offset of {mv_text(offset)} mV, which corrects {corrected}"
+    told = "failed with an offset of {mv_text(mv)} mV, which corrects {corrected}"
   }
 
-  typed.add(ending_for(reinstates))
-  outcome = run_change("check {visit.site.name} {time_text(at, pick.zone)} {typed}", added)
+  outcome = run_change(command, added)
+  expect outcome.stderr.contains("has no readings")
+    == (added is not none and not @rows.any(row => row.site == site))
   expect outcome.stderr.contains("--reinstate") == is_held_back
   expect outcome.stdout == match added {
     none => ""
-    some(0) => "already recorded: at {time_text(at)}, {visit.site.name} {told}\n"
-    some(_) => "recorded: at {time_text(at)}, {visit.site.name} {told}\n"
+    some(0) => "already recorded: at {time_text(at)}, {visit.site.spelling} {told}\n"
+    some(_) => "recorded: at {time_text(at)}, {visit.site.spelling} {told}\n"
   }
 }
 
@@ -1422,21 +1458,28 @@ fn expect_withdrawal(command: Str, count: Int?, confirmation: Str) {
   }
 }
 
-fn Model.run_withdraw_rows(edit self, site: Site, first: Int, last: Int, zone: Zone, reason: Str) {
-  command = "withdraw-readings {site.name} {time_text(first, zone)} {time_text(last)} {reason}"
+fn Model.run_withdraw_rows(edit self, named: Site, first: Int, last: Int, zone: Zone, reason: Str) {
+  command = "withdraw-readings {named.spelling} {time_text(first, zone)} {time_text(last)} {reason}"
+  site = find_site(named, stored => @has_held(stored)) else return expect_ambiguous(command)
   count =
     @withdraw(reason, item => item is :row(row) and row.site == site and first <= row.at <= last)
-  expect_withdrawal(command, count, "withdrew {counted(count else 0, "reading")} of {site.name}")
+  expect_withdrawal(
+    command,
+    count,
+    "withdrew {counted(count else 0, "reading")} of {site.spelling}",
+  )
 }
 
-fn Model.run_withdraw_visit(edit self, site: Site, at: Int, zone: Zone, reason: Str) {
+fn Model.run_withdraw_visit(edit self, named: Site, at: Int, zone: Zone, reason: Str) {
+  command = "withdraw-check {named.spelling} {time_text(at, zone)} {reason}"
+  site = find_site(named, stored => @has_held(stored)) else return expect_ambiguous(command)
   before = @table_of(@rows)
   count = @withdraw(reason, item => item is :visit(visit) and visit.site == site and visit.at == at)
   changed = @table_of(@rows).lines().count(line => not before.lines().has(line))
   expect_withdrawal(
-    "withdraw-check {site.name} {time_text(at, zone)} {reason}",
+    command,
     count,
-    "withdrew the check of {site.name} at {time_text(at)}, which changes {counted(changed, "reading")}",
+    "withdrew the check of {site.spelling} at {time_text(at)}, which changes {counted(changed, "reading")}",
   )
 }
 
@@ -1444,10 +1487,10 @@ fn Model.run_fix(edit self, fix: Fix, steps: Steps, palette: Palette, reason: St
   match fix {
     :withdraw_rows(site, one, other, zone) => {
       (first, last) = (palette.times[one], palette.times[other])
-      @run_withdraw_rows(site, min(first, last), max(first, last), zone, reason)
+      @run_withdraw_rows(palette.sites[site], min(first, last), max(first, last), zone, reason)
     }
     :withdraw_visit(site, time, zone) =>
-      @run_withdraw_visit(site, palette.times[time], zone, reason)
+      @run_withdraw_visit(palette.sites[site], palette.times[time], zone, reason)
     :withdraw_held(position) => {
       held = @visits.map(visit => Item.visit(visit))
         + @rows.map(row => Item.row(row))
@@ -1465,26 +1508,28 @@ fn Model.run_fix(edit self, fix: Fix, steps: Steps, palette: Palette, reason: St
   }
 }
 
-fn Model.compare_withdrawn(self, site: Site) {
-  own = @taken.filter(taken => taken.item.site() == site)
+fn Model.compare_withdrawn(self, named: Site) {
   if @rows.is_empty() and @visits.is_empty() and @taken.is_empty() {
     expect run_command("store withdrawn") == refusal("nothing has been stored in that folder")
     return
   }
 
   expect output_of("withdrawn") == withdrawn_table_of(@taken)
-  expect run_command("store withdrawn --electrode {site.name}")
-    == if @knows(site) or own.size > 0 {
+  command = "withdrawn --electrode {named.spelling}"
+  site = find_site(named, stored => @has_held(stored)) else return expect_ambiguous(command)
+  own = @taken.filter(taken => taken.item.site() == site)
+  expect run_command("store {command}")
+    == if @has_held(site) {
       CommandResult { stdout: withdrawn_table_of(own) }
     } else {
-      refusal("the store has no electrode named {site.name}")
+      refusal("the store has no electrode named {site.spelling}")
     }
 }
 
 type Day = Int where 1 <= it <= 6
-data Query { site: Site, first: Day, last: Day }
+data Query { site: SiteIndex, first: Day, last: Day }
 
-fn Model.compare_reports(self, query: Query) {
+fn Model.compare_reports(self, named: Site, query: Query) {
   if @rows.is_empty() and @visits.is_empty() {
     expect run_command("store list") == refusal("nothing has been stored in that folder")
     return
@@ -1501,22 +1546,26 @@ fn Model.compare_reports(self, query: Query) {
   expect output_of("corrections") == @summary_of(@visits)
   expect output_of("checks") == checks_table_of(@visits)
   for visit in @visits.filter(each_visit => each_visit.offset is not none) {
-    expect output_of("touched {visit.site.name} {time_text(visit.at, :west)}")
+    expect output_of("touched {visit.site.spelling} {time_text(visit.at, :west)}")
       == @table_of(@touched_by(visit))
   }
 
-  only = "--electrode {query.site.name}"
-  own_visits = @visits.filter(visit => visit.site == query.site)
-  if own_visits.is_empty() and not @rows.any(row => row.site == query.site) {
+  only = "--electrode {named.spelling}"
+  site = find_site(named, stored => @knows(stored)) else return expect_ambiguous("list {only}")
+  own_visits = @visits.filter(visit => visit.site == site)
+  if not @knows(site) {
     expect run_command("store list {only}")
-      == refusal("the store has no electrode named {query.site.name}")
+      == refusal("the store has no electrode named {named.spelling}")
     return
   }
 
-  expect output_of("list {only} {from} {to}")
-    == @table_of(in_range.filter(row => row.site == query.site))
+  expect output_of("list {only} {from} {to}") == @table_of(in_range.filter(row => row.site == site))
   expect output_of("corrections {only}") == @summary_of(own_visits)
   expect output_of("checks {only}") == checks_table_of(own_visits)
+  for visit in own_visits.filter(each_visit => each_visit.offset is not none) {
+    expect output_of("touched {named.spelling} {time_text(visit.at)}")
+      == @table_of(@touched_by(visit))
+  }
 }
 
 fn compare_with_model(palette: Palette, steps: Steps, query: Query, fixes: Fixes = []) {
@@ -1524,8 +1573,8 @@ fn compare_with_model(palette: Palette, steps: Steps, query: Query, fixes: Fixes
     var model = Model {}
     for step in steps { model.run_step(step, palette, reinstates: false) }
     for number, fix in fixes { model.run_fix(fix, steps, palette, "slip{number}") }
-    model.compare_reports(query)
-    model.compare_withdrawn(query.site)
+    model.compare_reports(palette.sites[query.site], query)
+    model.compare_withdrawn(palette.sites[query.site])
   })
 }
 
@@ -1566,6 +1615,20 @@ test "they agree when things are withdrawn, replaced and reinstated" (
 ) with scenarios {
   times = [0, 1, 2, 0, 1, 2].map(index => instants[index].micros())
   compare_with_model(Palette { times, values: [0, 0, 0, -1500, -1500] }, steps, query, fixes)
+}
+
+test "they agree when one name is imported and typed in several ways" (
+  steps: Steps,
+  fixes: Fixes,
+  query: Query,
+) with scenarios {
+  palette = Palette {
+    times: [1, 2, 1, 2, 1, 2].map(day => day * micros_per_day),
+    values: [0, 0, 0, 0, -1500],
+    sites: [:upper, :lower, :mixed, :a],
+  }
+
+  compare_with_model(palette, steps, query, fixes)
 }
 
 // These run on a store that `fill_store` has prepared.
@@ -1694,6 +1757,7 @@ test "a store from before withdrawals opens, and can be put right" with scenario
     expect output_of("withdrawn") == withdrawn_header
     _ = output_of(withdraw_pass)
     expect column_of("list", 4) == ["-862.500", "-864.000"]
+    expect column_of("list --electrode a", 0) == ["A", "A"]
   })
 }
 

@@ -115,6 +115,11 @@ expect_output(listing(NAMES, lambda at: "2024-05-30" <= at < "2024-06-03"))
 run("touched", "RE-007", FAILURE)
 expect_output(listing(["RE-007"], lambda at: is_corrected("RE-007", at)))
 
+run("check", "re-008", PASS, "passed")
+expect_output([f"already recorded: at {PASS}, RE-008 passed\n"])
+run("list", "--electrode", "Re-007")
+expect_output(listing(["RE-007"], lambda at: True))
+
 touched = [at for at in TIMES if is_corrected("RE-007", at)]
 run("corrections")
 expect_output([
