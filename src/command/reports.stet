@@ -3,7 +3,7 @@ import csv
 import error
 import io
 import rules/electrode { CorrectedReading, Correction, Entry, Period, Verdict }
-import rules/history { History }
+import rules/history { History, finds, spelling_among }
 import storage/journal
 import ./failure { Failure, ambiguous, no_store }
 import ./times
@@ -44,7 +44,7 @@ pub fn corrections(store: Path, only: Text?) {
 // Prints the readings that one failing check corrects.
 pub fn touched(store: Path, typed: Str, checked_at: Moment) {
   history = load_standing(store)
-  name = standing_name(history, typed)
+  name = stored_name(history.standing_names(), typed)
   electrode = history.electrodes[name]
   some(:failed(offset)) = electrode.checks.get(checked_at)
     else fail Failure.refused("{name} has no failing check at {times.text(checked_at)}")
@@ -75,7 +75,7 @@ pub fn checks(store: Path, only: Text?) {
 // Prints a row for each reading or check of each withdrawal, of one electrode or of all.
 pub fn withdrawn(store: Path, only: Text?) {
   history = load(store)
-  chosen = only.map(typed => held_name(history, typed))
+  chosen = only.map(typed => stored_name(history.held_names(), typed))
   statuses = history.statuses()
   print(add => {
     add(withdrawn_header)
@@ -130,12 +130,12 @@ fn text_cell(text: Str) -> Text {
 
 fn chosen_names(history: History, only: Text?) -> List<Text> {
   claim fails
-    == (only is some(typed) and not any name: Text { history.finds_standing(typed, name) })
+    == (only is some(typed) and not any name: Text { finds(history.standing_names(), typed, name) })
   claim if succeeds {
     every name: Text {
       result.has(name)
         == (history.electrodes.has(name)
-          and (only is not some(typed) or history.finds_standing(typed, name)))
+          and (only is not some(typed) or finds(history.standing_names(), typed, name)))
     }
   }
 
@@ -144,18 +144,17 @@ fn chosen_names(history: History, only: Text?) -> List<Text> {
   }
 
   typed = only else return history.electrodes.keys().sorted()
-  [standing_name(history, typed)]
+  [stored_name(history.standing_names(), typed)]
 }
 
-fn standing_name(history: History, typed: Str) -> Text fails Failure {
-  name = history.standing_spelling(typed) catch e { fail ambiguous(e) }
-  if not history.electrodes.has(name) { fail unknown_electrode(typed) }
-  name
-}
+fn stored_name(names: Set<Text>, typed: Str) -> Text fails Failure {
+  claim fails == not any name: Text { finds(names, typed, name) }
+  claim if succeeds {
+    every name: Text { finds(names, typed, name) == (name == result) }
+  }
 
-fn held_name(history: History, typed: Str) -> Text fails Failure {
-  name = history.held_spelling(typed) catch e { fail ambiguous(e) }
-  if not history.has_held(name) { fail unknown_electrode(typed) }
+  name = spelling_among(names, typed) catch e { fail ambiguous(e) }
+  if not names.has(name) { fail unknown_electrode(typed) }
   name
 }
 

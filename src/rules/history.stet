@@ -273,6 +273,8 @@ pub fn History.apply(edit self, change: Change) -> Int fails Conflict {
         or ((old self).stands(name, entry) and change.takes(name, entry)))
   }
 
+  claim @keeps_spellings(old self, change)
+
   // The count is exactly how much the history grew by.
   claim if succeeds { result == @size() - (old self).size() }
 
@@ -323,6 +325,10 @@ pub fn History.apply(edit self, change: Change) -> Int fails Conflict {
 // Returns how many of the readings were new.
 fn History.add_series(edit self, series: Series) -> Int {
   claim identical(@withdrawn, old @withdrawn)
+  claim every name: Text {
+    if (old @electrodes).has(name) { @electrodes.has(name) }
+  }
+
   claim every name: Text, at: Moment { @verdict(name, at) == (old self).verdict(name, at) }
   claim every name: Text, at: Moment {
     @raw(name, at) == (old self).raw(name, at)

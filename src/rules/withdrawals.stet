@@ -47,6 +47,7 @@ fn History.withdraw(edit self, withdrawal: Withdrawal) -> Int {
 
   claim if succeeds { result == @size() - (old self).size() }
   claim if fails or result == 0 { identical(self, old self) }
+  claim every name: Text { @has_held(name) == (old self).has_held(name) }
   claim if succeeds and result > 0 {
     @withdrawn.last() is some(taken)
       and @withdrawn == old @withdrawn + [taken]

@@ -10,7 +10,7 @@ import bytes
 import error
 import io
 import rules/electrode { Entry }
-import rules/history { Change, Conflict, History }
+import rules/history { Change, Conflict, History, is_alike }
 import server/wal
 import ./tally
 
@@ -218,7 +218,7 @@ pub fn commit(folder: Path, take change: Change, reinstates: Bool) -> Committed 
 
   claim before replay(found, _) { is_replayed(found) }
   claim before save(_, stored, given, asked) {
-    given == stored.respelled(change) and asked == reinstates and is_replayed(stored)
+    stored.is_respelling(given, change) and asked == reinstates and is_replayed(stored)
   }
 
   claim before save(_, stored, _, _) { has_lost_nothing(stored) }
@@ -326,6 +326,8 @@ fn save(
   change: Change,
   reinstates: Bool,
 ) -> Prepared {
+  proved require not history.gains_a_spelling(change)
+
   claim never uses files except [wal.BlockingLog.append]
 
   // A change that's refused, or that's stored already, appends nothing.
@@ -344,6 +346,10 @@ fn save(
 
   // The history gains and loses exactly what the change says, and the count says how much that was.
   claim if succeeds { history.follows(old history, change, reinstates) }
+  claim if succeeds and change is :checked(check) {
+    history.verdict(check.electrode, check.at) == check.verdict
+  }
+
   claim if succeeds and change is :imported(all) {
     every series in all {
       every reading in series.readings {
@@ -368,6 +374,16 @@ fn save(
   }
 
   claim if succeeds { history.withdrawn.starts_with((old history).withdrawn) }
+
+  // No spelling is lost, and only an import can add one to an electrode that the store has held.
+  claim if succeeds { history.keeps_spellings(old history, change) }
+  claim if succeeds and change is not :imported(_) {
+    every name: Text, held: Text {
+      if history.has_held(name) and (old history).has_held(held) and is_alike(held, name) {
+        (old history).has_held(name)
+      }
+    }
+  }
 
   // What's withdrawn never stands again unless that's asked for.
   claim if succeeds and not reinstates {
@@ -415,6 +431,10 @@ fn prepare(edit history: History, change: Change, reinstates: Bool) -> Prepared 
   }
 
   claim if succeeds and result.added == 0 { identical(history, old history) }
+  claim if succeeds { history.keeps_spellings(old history, change) }
+  claim if succeeds and change is :checked(check) {
+    history.verdict(check.electrode, check.at) == check.verdict
+  }
 
   held_back = if reinstates { 0 } else { history.count_withdrawn(change) }
   fresh = if held_back == 0 {
