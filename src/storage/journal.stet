@@ -283,7 +283,8 @@ pub fn commit(folder: Path, take change: Change, reinstates: Bool) -> Committed 
       or open_log failed _
       or wal.BlockingLog.repair returned false
       or History.respelled(_, change) failed _
-      or History.find_confusable_name(_, _) returned some(_)
+      or (last History.respelled(_, change) returned given
+        and History.find_confusable_name(_, given) returned some(_))
       or save failed _
   }
 
