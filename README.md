@@ -64,6 +64,22 @@ Every command replays the journal into memory. With ten years of hourly readings
 takes about 3 seconds, and a command needs 500 to 650 MB. A withdrawal takes about a second too. If
 every reading has been withdrawn, an import or `withdrawn` takes up to 5 seconds and 700 MB.
 
+## How names are matched
+On the command line, the case of the letters A to Z doesn't matter, so `re-1`, `Re-1` and `RE-1` all
+find RE-1. The command does just what it would for the stored spelling, and prints that one. Every
+other character is compared exactly, so `süd-1` finds Süd-1, and `SÜD-1` and `Süd 1` don't. If a
+name matches no electrode, `check` records it as typed, with a warning, and the other commands
+refuse it.
+
+`import` takes the names in a file as they're spelled, so a store can have both RE-1 and re-1, as
+two electrodes. An older build's `check` could do that too. Each is then found by its exact
+spelling, and any other, such as `Re-1`, is refused with a list of those that it could be.
+
+An electrode with everything withdrawn is still found by `check`, the two withdrawals and
+`withdrawn`. The other reports only look among the electrodes that have something standing. So if a
+check went to a stray re-1, withdraw it there and record it for RE-1, and keep typing `RE-1` exactly
+for that electrode's checks and withdrawals.
+
 ## Putting a mistake right
 A reading or a check *stands* from when it's stored until it's withdrawn, and only `withdrawn` shows
 those that don't. Say that the offset above had the wrong sign. Withdraw that check, with a reason,
@@ -97,18 +113,28 @@ Corrections:
   after it, unless a passing check comes first. Otherwise it's the raw value.
 - No correction reaches back past a passing check, and a check leaves other electrodes as they were.
 
+Names:
+- Looking a typed name up gives the electrode that's spelled just so, or else the only one that
+  differs just in the case of A to Z. It's refused as ambiguous exactly if there's no exact one and
+  several such. If there's none, the name stays as typed.
+- A check or a withdrawal is saved as it was typed, but for that spelling, which is looked up among
+  all the electrodes that the store has held. An import's names are left as they are.
+- No check or withdrawal brings in a new spelling of an electrode that the store has held, and no
+  change alters or loses a spelling.
+
 Imports, checks and withdrawals:
 - A file that doesn't end with a line ending never reaches the store.
 - An import has one reading for each row that the CSV reader gives after the header. That every line
   which isn't blank gives such a row, or refuses the file, is only tested.
 - The store takes an import or a check unless it would give an electrode two values for the same
   time, it's a withdrawn check without `--reinstate`, a new electrode's name fails the test for
-  look-alike spellings, or the files can't be used. It adds exactly the readings or the check that
-  it was given, apart from withdrawn readings without `--reinstate`, and changes or loses none. Its
-  count of what was new is exact, and so is its list of the electrodes that were new.
-- The store takes a withdrawal unless nothing of that kind was ever there, or the files can't be
-  used. It takes away exactly what stood there, counts it exactly, and keeps each value once, oldest
-  first, with the reason. It makes no folder, and starts no journal.
+  look-alike spellings, a check's name is ambiguous, or the files can't be used. It adds exactly the
+  readings or the check that it was given, apart from withdrawn readings without `--reinstate`, and
+  changes or loses none. Its count of what was new is exact, and so is its list of the electrodes
+  that were new.
+- The store takes a withdrawal unless nothing of that kind was ever there, its name is ambiguous, or
+  the files can't be used. It takes away exactly what stood there, counts it exactly, and keeps each
+  value once, oldest first, with the reason. It makes no folder, and starts no journal.
 - After any change, whatever stood or was withdrawn before either stands or is among the withdrawn,
   and the earlier withdrawals are as they were.
 - What's withdrawn never stands again, unless the change was told to reinstate it.
@@ -129,8 +155,9 @@ Reports:
   exactly its readings in that period.
 - An electrode's corrections are exactly its failing checks, and the readings that one is said to
   touch are exactly those that it corrects. All of these lists have each item once, oldest first.
-- The electrodes that are chosen for a report of what stands are all those that have something
-  standing, once each, or just the one named. The lists above go only by what stands.
+- The electrodes that are chosen for `list`, `corrections` and `checks` are all those that have
+  something standing, once each, or just the one of them that the typed name finds. The lists above
+  go only by what stands.
 - A withdrawn value's status is `reinstated` exactly if it stands, or was withdrawn again later.
 - The readings that a withdrawn check is said to change are exactly those whose correction differs
   without it. Finding that check again, for the confirmation, is only tested.
@@ -152,14 +179,16 @@ back its number. Most say nothing about a command that panics or runs out of mem
 - Which rows `checks` and `withdrawn` print, and that a store with nothing standing is refused.
 - That a store from before withdrawals opens.
 - Which spellings of a name count as look-alikes.
+- That `touched` and `withdrawn` look a name up among the right electrodes, and that reports and
+  confirmations print the stored spelling.
 - Reading CSV files and arguments, putting each report together from the lists above, printing, and
-  the exit codes. The commands are compared with a plain model of the spec, on generated times,
-  zones, values, options, withdrawals and reinstatements.
+  the exit codes. The commands are compared with a plain model of the spec, on generated names,
+  times, zones, values, options, withdrawals and reinstatements.
 
 The range of each number and the form of each name and reason are checked at run time, as they come
 in.
 
 ## The code
-src/rules has the rules for corrections and withdrawals and can't reach a file, src/storage has the
-journal, and src/command has the arguments, the CSV reader and the reports. NOTES.md has the other
-rules.
+src/rules has the rules for corrections, withdrawals and names and can't reach a file, src/storage
+has the journal, and src/command has the arguments, the CSV reader and the reports. NOTES.md has the
+other rules.
