@@ -114,24 +114,27 @@ Corrections:
 - No correction reaches back past a passing check, and a check leaves other electrodes as they were.
 
 Names:
-- Looking a typed name up gives the electrode that's spelled just so, or else the only one that
-  differs just in the case of A to Z. It's refused as ambiguous exactly if there's no exact one and
-  several such. If there's none, the name stays as typed.
-- A check or a withdrawal is saved as it was typed, but for that spelling, which is looked up among
-  all the electrodes that the store has held. An import's names are left as they are.
-- No check or withdrawal brings in a new spelling of an electrode that the store has held, and no
-  change alters or loses a spelling.
+- A typed name finds the electrode with exactly that spelling. Failing that, it finds the one that
+  differs only in the case of A to Z. If several do, it's refused as ambiguous, and if none does, it
+  stays as typed.
+- A check or a withdrawal is saved for the electrode that its name finds, among all that the store
+  has ever held. Nothing else about it is changed. An import's names are left as they are.
+- No check or withdrawal adds a name that differs only in the case of A to Z from one that the store
+  has held. An import can, and a check can still add any other misspelling, such as `RE 1`.
+- No change alters or loses a stored spelling.
 
 Imports, checks and withdrawals:
 - A file that doesn't end with a line ending never reaches the store.
-- An import has one reading for each row that the CSV reader gives after the header. That every line
-  which isn't blank gives such a row, or refuses the file, is only tested.
-- The store takes an import or a check unless it would give an electrode two values for the same
-  time, it's a withdrawn check without `--reinstate`, a new electrode's name fails the test for
-  look-alike spellings, a check's name is ambiguous, or the files can't be used. It adds exactly the
-  readings or the check that it was given, apart from withdrawn readings without `--reinstate`, and
-  changes or loses none. Its count of what was new is exact, and so is its list of the electrodes
-  that were new.
+- An import has as many readings as the CSV reader finds rows after the header. It's only tested
+  that the reader misses no row, and that each reading has its row's electrode, time and value.
+- The store takes an import or a check, unless:
+  - it would give an electrode two values for the same time
+  - it's a withdrawn check, without `--reinstate`
+  - a new name has an invisible character, a special space or a separate accent
+  - a check's name is ambiguous
+  - the store's files can't be used.
+- It adds exactly the readings or the check that it was given, but skips withdrawn readings unless
+  it's told to reinstate them. It reports exactly how many were new, and which electrodes were.
 - The store takes a withdrawal unless nothing of that kind was ever there, its name is ambiguous, or
   the files can't be used. It takes away exactly what stood there, counts it exactly, and keeps each
   value once, oldest first, with the reason. It makes no folder, and starts no journal.
@@ -145,8 +148,8 @@ Imports, checks and withdrawals:
 Replay:
 - The history that's loaded from a store, for a report or before a change, is exactly what the
   journal's records make, when they're applied in order. No record is skipped.
-- Every saved change adds to a count, which is kept in journal.count. A journal that has less than
-  that count is neither reported on nor added to, and isn't opened for writing.
+- Every saved change raises a count, which the command then tries to write to journal.count. A
+  journal that has less than that file says is neither reported on nor opened for writing.
 - After any series of changes, including refused and repeated ones, replaying all their records
   succeeds, and gives the same readings, checks, corrections and withdrawals.
 
@@ -155,17 +158,21 @@ Reports:
   exactly its readings in that period.
 - An electrode's corrections are exactly its failing checks, and the readings that one is said to
   touch are exactly those that it corrects. All of these lists have each item once, oldest first.
-- The electrodes that are chosen for `list`, `corrections` and `checks` are all those that have
-  something standing, once each, or just the one of them that the typed name finds. The lists above
-  go only by what stands.
+- `list`, `corrections` and `checks` choose each electrode that has something standing, once. With
+  `--electrode`, they choose the one of those that the name finds. The lists above go only by what
+  stands.
 - A withdrawn value's status is `reinstated` exactly if it stands, or was withdrawn again later.
 - The readings that a withdrawn check is said to change are exactly those whose correction differs
   without it. Finding that check again, for the confirmation, is only tested.
 
-The proofs start once an import's cells or a command's arguments have been read, and stop at
-the lists and counts that are handed back for printing. They also stop at the files: they don't show
-that the log, `server/wal`, gives back the records that were appended, or that journal.count gives
-back its number. Most say nothing about a command that panics or runs out of memory.
+The proofs start once a file or a command line has been turned into readings, a check or a
+withdrawal, with or without `--reinstate`. They stop at the lists and counts that are handed back
+for printing. Most say nothing about a command that panics or runs out of memory.
+
+They also stop at the files. They don't show that a sound store opens, that the journal gives back
+the records that were appended, or that journal.count is written and gives back its number. Nor do
+they show that a change is saved in the same journal that it was checked against. So don't restore
+or replace a store while a command is running, which can leave it unreadable (see REVIEWS.md).
 
 ## What's only tested
 - That a kill, a power loss or a failing disk leaves the old history or the new one, and that the
@@ -178,7 +185,7 @@ back its number. Most say nothing about a command that panics or runs out of mem
 - How many of an import's rows are said to equal a withdrawn reading.
 - Which rows `checks` and `withdrawn` print, and that a store with nothing standing is refused.
 - That a store from before withdrawals opens.
-- Which spellings of a name count as look-alikes.
+- Which characters a new name can't have. Other look-alikes, such as a Cyrillic Е for E, are taken.
 - That `touched` and `withdrawn` look a name up among the right electrodes, and that reports and
   confirmations print the stored spelling.
 - Reading CSV files and arguments, putting each report together from the lists above, printing, and
