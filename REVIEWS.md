@@ -20,7 +20,7 @@ from 2016 on for each of RE-0 to RE-49, so that a check takes about 0.4 s.
 check at that time, or it stops because the store changed, or it's saved in `old`. Either way both
 stores still open. NOTES.md refuses a second value for one time, and its rules 5 and 8 say that the
 journal replays and that a refused change adds nothing. README.md tells the crew to restore backups,
-and only asks that no command be running while they *make* one.
+and until this review it only asked that no command be running while they *make* one.
 
 **What it did:** it printed `recorded: at 2019-01-01T00:00:00Z, RE-2 passed`, with exit 0. After
 that, reports and changes on `store` exit 3 with `the journal is damaged`, even with journal.count
@@ -29,7 +29,8 @@ That happened for each of seven delays from 0.01 to 0.3 s, and with `cp -a copy/
 
 The changes needn't clash. If `store`'s extra change is an import of two readings, and the running
 check is of RE-3, it's confirmed too, and then `checks` exits 3 with a false `the journal has lost 1
-of its 3000003 readings and checks`. A copy with one change fewer was noticed, and nothing was saved.
+of its 3000003 readings and checks`. A copy with one change fewer was noticed, and nothing was
+saved.
 
 ### Gaps for the owner to decide
 Each was tried. README.md, NOTES.md or the ticket allows it, but it could hurt a user.
