@@ -303,6 +303,33 @@ test "a file that's cut anywhere but at the end of a line stores nothing" with s
   })
 }
 
+const zero_byte =
+  "there's a zero byte, so the file is damaged or isn't UTF-8 text. Nothing was imported"
+
+test "zero bytes in an ignored column can't join two rows, or be passed over" with scenarios {
+  (file, line) = each(
+    (
+      "electrode,time,logger,potential_mv\nRE-1,2026-03-10T08:00:00Z,CR{"\0".repeat(50)}SN20417,-811\n"
+        + "RE-1,2026-03-12T08:00:00Z,CR1000-SN20417,-812\n",
+      2,
+    ),
+    (
+      "electrode,time,potential_mv,note\nRE-1,2026-03-10T08:00:00Z,-810,dry\n"
+        + "RE-1,2026-03-11T08:00:00Z,-811,\"wet,\0cold\"\n",
+      3,
+    ),
+  )
+  with_tool(() => {
+    write_file("zeroed.csv", file)
+    expect run_command("store import zeroed.csv") == refusal("zeroed.csv, line {line}: {zero_byte}")
+    expect store_files().is_empty()
+
+    // Any other control character is still ignored there.
+    write_file("tabs.csv", file.replace("\0", "\t"))
+    expect output_of("import tabs.csv") == "imported 2 readings, and skipped 0 repeats\n"
+  })
+}
+
 test "two ignored columns may have the same name, but two that are read may not" with scenarios {
   with_tool(() => {
     write_file(
