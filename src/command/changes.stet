@@ -16,9 +16,10 @@ pub fn import_file(store: Path, file: cli.File, reinstates: Bool) {
       and journal.commit(store, :imported(all), reinstates) returned _
   }
 
-  // A file that's cut anywhere but at the end of a line never reaches the store.
+  // A file never reaches the store if it's cut anywhere but at the end of a line, or if any part of
+  // it has been zeroed.
   claim before journal.commit(_, _, _) {
-    last io.read(_) returned contents and contents.last() == '\n'
+    last io.read(_) returned contents and contents.last() == '\n' and not contents.has(0)
   }
 
   claim journal.commit.calls.size <= 1

@@ -13,6 +13,7 @@ data Header { size: Int, electrode: Int, time: Int, potential: Int }
 pub fn parse(contents: [u8]) -> List<Series> fails BadFile {
   // Only its line ending shows that the last line is whole.
   claim if succeeds { contents.last() == '\n' }
+  claim if succeeds { not contents.has(0) }
   claim if succeeds { last read_rows(_) returned all and all == result }
 
   // A character that was cut in two is left for the test of the last line.

@@ -98,3 +98,17 @@ test "a damaged file is read or refused, without a panic" (position: u16, new_by
   if each(false, true) { input.push('\n') }
   _ = parse(each(input, input.utf8_lossy().into_bytes())) catch bad { expect 1 <= bad.line <= 3 }
 }
+
+test "wherever a file is zeroed, it's refused by the line where that begins" (start: u8, size: u8) {
+  rows = [10, 11, 12].map(day => "A,2026-03-{day}T08:00:00Z,S\u{fc}d,-8{day},\"wet, cold\"\r\n")
+  var input = copy "electrode,time,logger,potential_mv,note\n{rows.join("")}".bytes
+  first = Int(start) % input.size
+  line = input[..first].split('\n').count()
+  for at in first..min(first + 1 + Int(size), input.size) { input[at] = 0 }
+  _ = parse(input) catch bad {
+    expect bad.line == line
+    return
+  }
+
+  expect false
+}
