@@ -29,7 +29,7 @@ those that stand.
 9. A report has each reading, check or correction that was asked for once, and no others.
 10. When an import is confirmed, every line after the header that isn't blank is in the store as a
     reading, which stands unless it was withdrawn.
-11. A file that's cut anywhere but at the end of a line stores nothing.
+11. A file that's cut anywhere but at the end of a line, or that holds a zero byte, stores nothing.
 12. A command that stops for damage or loss changes no file of the store, and adds none.
 13. `list`, `corrections`, `touched` and `checks` answer exactly as a store that was given only what
     stands would.

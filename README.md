@@ -53,7 +53,8 @@ two ditto marks with readings between them. A quoted cell may hold commas and do
 
 Its last line has to end with LF or CRLF, or the file is refused, since it may have been cut short.
 If it's whole, add the line ending. A file that was cut exactly at the end of a line can't be
-noticed.
+noticed. A file with a zero byte anywhere is refused by the line of the first, since a zeroed block
+can join two rows into one.
 
 The exit code is 1 if a request or its input is refused, 2 for a wrong command line, and 3 if a file
 can't be read or written. It's 101 if a change was saved but its confirmation couldn't be printed,
@@ -124,7 +125,7 @@ Names:
 - No change alters or loses a stored spelling.
 
 Imports, checks and withdrawals:
-- A file that doesn't end with a line ending never reaches the store.
+- A file that doesn't end with a line ending, or that holds a zero byte, never reaches the store.
 - An import has as many readings as the CSV reader finds rows after the header. It's only tested
   that the reader misses no row, and that each reading has its row's electrode, time and value.
 - The store takes an import or a check, unless:

@@ -16,6 +16,9 @@ pub fn parse(contents: [u8]) -> List<Series> fails BadFile {
   claim if succeeds { not contents.has(0) }
   claim if succeeds { last read_rows(_) returned all and all == result }
 
+  // A zeroed block can join the start of one row to the end of another, and leave valid CSV.
+  if contents.find(0) is some(at) { fail zero_byte(contents[..at]) }
+
   // A character that was cut in two is left for the test of the last line.
   text = contents.trim_partial_char().utf8() else fail not_utf8(contents)
   if contents.is_empty() { fail missing_column("electrode", 1) }
@@ -107,6 +110,13 @@ fn reading_in(rows: csv.LineReader, columns: Header) -> Reading {
 }
 
 fn parse_potential(text: Str) -> Measured? { Measured.of(try Millivolts.read(text)) }
+
+fn zero_byte(before: [u8]) -> BadFile {
+  BadFile {
+    line: last_line(before),
+    problem: "there's a zero byte, so the file is damaged or isn't UTF-8 text",
+  }
+}
 
 fn not_utf8(contents: [u8]) -> BadFile {
   at = contents.find_invalid_utf8() else panic("the contents aren't UTF-8")
