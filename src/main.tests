@@ -1174,6 +1174,32 @@ test "of two spellings, a change takes the exact one and doesn't guess" with sce
   })
 }
 
+const stray_refusal = "re-1 has no readings, but RE-1 has. Type the name exactly as it's stored with the readings. Nothing was changed"
+
+test "a new check doesn't go to a spelling without readings, once another has some" with scenarios {
+  with_tool(() => {
+    early_pass = "check re-1 2026-02-15T10:00:00Z passed"
+    expect output_of(early_pass) == "recorded: at 2026-02-15T10:00:00Z, re-1 passed\n"
+    import_names(["RE-1"])
+    expect run_command("store check re-1 2026-03-15T10:00:00Z passed") == refusal(stray_refusal)
+    expect output_of(early_pass) == "already recorded: at 2026-02-15T10:00:00Z, re-1 passed\n"
+
+    expect output_of("withdraw-check re-1 2026-02-15T10:00:00Z 'wrong capitals'")
+      == "withdrew the check of re-1 at 2026-02-15T10:00:00Z, which changes 0 readings\n"
+    journal = journal_records()
+    for check in ["2026-05-15T10:00:00Z failed -12.5", "2026-02-15T10:00:00Z failed 0"] {
+      for ending in ["", " --reinstate"] {
+        expect run_command("store check re-1 {check}{ending}") == refusal(stray_refusal)
+      }
+    }
+
+    expect journal_records() == journal
+    expect run_command("store {early_pass}").stderr.contains("Add --reinstate to bring it back")
+    expect output_of("{early_pass} --reinstate").starts_with("recorded: ")
+    expect output_of("check RE-1 2026-03-15T10:00:00Z passed").starts_with("recorded: ")
+  })
+}
+
 test "a check finds a spelling that another command is bringing in at the same time"
     with scenarios {
   with_tool(() => {
