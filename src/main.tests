@@ -1466,6 +1466,15 @@ fn Model.run_check(edit self, pick: VisitPick, palette: Palette, reinstates: Boo
   site = find_site(named, stored => @has_held(stored)) else return expect_ambiguous(command)
 
   visit = Visit { site, at, offset }
+  is_new = not @visits.has(visit) and not @is_withdrawn(:visit(visit))
+  with_rows = @rows.map(row => row.site).filter(other => other.family == site.family)
+  if is_new and not with_rows.is_empty() and not with_rows.has(site) {
+    refused = run_change(command, none)
+    expect refused.stdout == ""
+    for one in with_rows + [site] { expect refused.stderr.contains(" {one.spelling} ") }
+    return
+  }
+
   is_held_back = not reinstates and @is_withdrawn(:visit(visit))
   added = @add_visit(visit, reinstates)
   var told = "passed"

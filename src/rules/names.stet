@@ -144,3 +144,17 @@ pub spec fn History.gains_a_spelling(self, change: Change) -> Bool {
     and not @has_held(check.electrode)
     and any name: Text { @has_held(name) and is_alike(name, check.electrode) }
 }
+
+pub fn History.has_readings(self, name: Str) -> Bool {
+  claim result == any at: Moment { @raw(name, at) is not none }
+
+  @electrodes.get(name) is some(electrode) and not electrode.readings.is_empty()
+}
+
+// The store has never held this check, and its electrode's readings are under another spelling.
+pub spec fn History.is_stray(self, check: Check) -> Bool {
+  not @stands(check.electrode, check.entry())
+    and not @was_taken(check.electrode, check.entry())
+    and not @has_readings(check.electrode)
+    and any name: Text { is_alike(name, check.electrode) and @has_readings(name) }
+}

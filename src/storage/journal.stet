@@ -329,6 +329,9 @@ fn save(
 ) -> Prepared {
   proved require not history.gains_a_spelling(change)
 
+  // No new check goes to a spelling without readings while another spelling of it has some.
+  proved require change is not :checked(check) or not history.is_stray(check)
+
   claim never uses files except [wal.BlockingLog.append]
 
   // A change that's refused, or that's stored already, appends nothing.
