@@ -1,14 +1,7 @@
 # Notes
 
 ## Open questions about the spec
-- **Which electrode is meant if a store has both `RE-1` and `re-1`?** An import can bring in both,
-  and so could `check` before it ignored case. The ticket doesn't say. For now they stay two
-  electrodes, and each is found by its exact spelling. Any other, such as `Re-1`, is refused with
-  exit 1, since a guess could correct or withdraw the wrong electrode's readings.
-- **Should a stray `re-1` stop counting once all of it is withdrawn?** For now it only does in
-  `list`, `corrections`, `touched` and `checks`, by rule 13. The other commands still find it, so
-  that it can be audited and reinstated, and a repeated withdrawal can't fall on `RE-1`. So in that
-  store `check re-1` still goes to `re-1`, with the warning that it has no readings.
+None.
 
 ## Rules that must always hold
 A reading or a check *stands* from when it's stored until it's withdrawn. Rules 1 to 3 are about
@@ -37,6 +30,7 @@ those that stand.
 15. A name typed on the command line never brings in a new spelling of an electrode that the store
     has, even one with everything withdrawn.
 16. An electrode's stored spelling never changes.
+17. No new check goes to a spelling without readings while another spelling of it has some.
 
 ## Other rules that a user would notice
 - Of two failing checks in a row, each covers only the readings since the check before it, so
@@ -74,9 +68,11 @@ those that stand.
 - An imported file is UTF-8. Its columns may come in any order, other columns are ignored, and so
   are spaces around a cell. But all of it has to be valid CSV, and its header can't have
   `electrode`, `time` or `potential_mv` twice.
-- A check of an electrode that has no readings yet is recorded, with a warning. A report on an
-  electrode or a store with nothing standing is refused, as if it had never held anything. Only
-  `withdrawn` tells the two apart.
+- A check of an electrode that has no readings yet is recorded with a warning, unless rule 17
+  refuses it. There a check is new unless the same one, with the same verdict and offset, stands or
+  was withdrawn.
+- A report on an electrode or a store with nothing standing is refused, as if it had never held
+  anything. Only `withdrawn` tells the two apart.
 - A command waits while another is saving a change to the same store.
 - Only the user who created a store can read its journal, until its permissions are widened. To
   share a store, widen those of the folder and all its files.

@@ -77,9 +77,12 @@ two electrodes. An older build's `check` could do that too. Each is then found b
 spelling, and any other, such as `Re-1`, is refused with a list of those that it could be.
 
 An electrode with everything withdrawn is still found by `check`, the two withdrawals and
-`withdrawn`. The other reports only look among the electrodes that have something standing. So if a
-check went to a stray re-1, withdraw it there and record it for RE-1, and keep typing `RE-1` exactly
-for that electrode's checks and withdrawals.
+`withdrawn`. The other reports only look among the electrodes that have something standing.
+
+A new check of re-1 is refused if re-1 has no readings standing and RE-1 has some, even with
+`--reinstate`. One that stands can still be repeated, and a withdrawn one reinstated. So if a check
+went to a stray re-1 before RE-1's first import, withdraw it there and record it for RE-1, and keep
+typing `RE-1` exactly for that electrode's checks and withdrawals.
 
 ## Putting a mistake right
 A reading or a check *stands* from when it's stored until it's withdrawn, and only `withdrawn` shows
@@ -122,6 +125,7 @@ Names:
   has ever held. Nothing else about it is changed. An import's names are left as they are.
 - No check or withdrawal adds a name that differs only in the case of A to Z from one that the store
   has held. An import can, and a check can still add any other misspelling, such as `RE 1`.
+- No new check is saved for a spelling with no readings standing, while another has some.
 - No change alters or loses a stored spelling.
 
 Imports, checks and withdrawals:
@@ -133,6 +137,7 @@ Imports, checks and withdrawals:
   - it's a withdrawn check, without `--reinstate`
   - a new name has an invisible character, a special space or a separate accent
   - a check's name is ambiguous
+  - it's a new check, and only other spellings of its electrode have readings standing
   - the store's files can't be used.
 - It adds exactly the readings or the check that it was given, but skips withdrawn readings unless
   it's told to reinstate them. It reports exactly how many were new, and which electrodes were.

@@ -3,7 +3,7 @@ import cli
 import error
 import io
 import rules/electrode { Correction, Entry, Verdict }
-import rules/history { AmbiguousName, Change, Check, Conflict, History, Withdrawal }
+import rules/history { AmbiguousName, Change, Check, Conflict, History, StrayCheck, Withdrawal }
 import storage/journal
 import ./failure { Failure, ambiguous, no_store }
 import ./logger_file
@@ -107,6 +107,7 @@ fn commit(store: Path, take change: Change, reinstates: Bool) -> journal.Committ
     fail match e {
       Conflict(conflict) => Failure.refused("{describe_conflict(conflict)}. Nothing was changed")
       AmbiguousName(name) => ambiguous(name)
+      StrayCheck(stray) => Failure.refused("{describe_stray(stray)}. Nothing was changed")
       journal.ConfusableName(confusable) =>
         Failure.refused("{describe_confusable(confusable.name)}. Nothing was changed")
       journal.NoStore(_) => no_store()
@@ -126,6 +127,12 @@ fn describe_journal_error(problem: error.Error) -> Text {
   }
 
   "the change {outcome}: {problem.operator_message()}"
+}
+
+fn describe_stray(stray: StrayCheck) -> Text {
+  verb = if stray.spellings.size == 1 { "has" } else { "have" }
+  "{stray.electrode} has no readings, but {stray.spellings.join(" and ")} {verb}. "
+    + "Type the name exactly as it's stored with the readings"
 }
 
 fn describe_confusable(name: Str) -> Text {

@@ -6,6 +6,9 @@ part of history
 // Several electrodes differ from the typed name only in case, and none is spelled just so.
 pub data AmbiguousName { typed: Text, spellings: List<Text> }
 
+// A new check's electrode has no readings, and these other spellings of it have.
+pub data StrayCheck { electrode: Text, spellings: List<Text> }
+
 // They're the same, but that one may have a letter from A to Z where the other has its small form.
 pub spec fn is_alike(one: Str, other: Str) -> Bool {
   one.size == other.size and every i in 0..one.size {
@@ -157,4 +160,27 @@ pub spec fn History.is_stray(self, check: Check) -> Bool {
     and not @was_taken(check.electrode, check.entry())
     and not @has_readings(check.electrode)
     and any name: Text { is_alike(name, check.electrode) and @has_readings(name) }
+}
+
+// Such a check would miss the readings that it was meant for. This isn't one of `apply`'s rules,
+// since a journal may already hold some.
+pub fn History.refuse_stray(self, check: Check) fails StrayCheck {
+  claim fails == @is_stray(check)
+
+  name = check.electrode
+  if @has_readings(name) or @stands(name, check.entry()) or @is_withdrawn(name, check.entry()) {
+    return
+  }
+
+  spellings = @electrodes.keys().filter(other => {
+    other.bytes.equals_no_case_ascii(name) and @has_readings(other)
+  })
+
+  prove every other: Text {
+    spellings.has(other) == (is_alike(other, name) and @has_readings(other))
+  }
+
+  if not spellings.is_empty() {
+    fail StrayCheck { electrode: name, spellings: spellings.sorted() }
+  }
 }

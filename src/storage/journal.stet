@@ -241,6 +241,11 @@ pub fn commit(folder: Path, take change: Change, reinstates: Bool) -> Committed 
       and identical(updated, result.history)
   }
 
+  // A check is only called stray by the stored history, and under the spelling that it would get.
+  claim before History.refuse_stray(stored, check) {
+    is_replayed(stored) and stored.is_respelling(:checked(check), change)
+  }
+
   // Which electrodes are new is decided by the history from before the change.
   claim before save(_, stored, given, _) {
     last History.new_names(asked, about) returned _ and identical(asked, stored) and about == given
@@ -285,6 +290,7 @@ pub fn commit(folder: Path, take change: Change, reinstates: Bool) -> Committed 
       or History.respelled(_, change) failed _
       or (last History.respelled(_, change) returned given
         and History.find_confusable_name(_, given) returned some(_))
+      or History.refuse_stray failed _
       or save failed _
   }
 
@@ -306,6 +312,7 @@ pub fn commit(folder: Path, take change: Change, reinstates: Bool) -> Committed 
   // The record has the stored one, so replaying it never has to look a name up.
   respelled = history.respelled(change)
   if history.find_confusable_name(respelled) is some(name) { fail ConfusableName { name } }
+  if respelled is :checked(check) { history.refuse_stray(check) }
 
   unknown = history.new_names(respelled)
   Prepared { added, held_back, .. } = save(edit log, edit history, respelled, reinstates)
