@@ -1924,6 +1924,45 @@ test "once the count is removed, the store goes on with the changes that are lef
   })
 }
 
+// Copies those of a store's files that it has, over any that are there.
+fn copy_files(from: Str, to: Str, names: [Str] = ["journal.0", "journal.1", "journal.count"]) {
+  for name in names {
+    if read_file_bytes("{from}/{name}") is some(contents) { write_file("{to}/{name}", contents) }
+  }
+}
+
+fn expect_stopped_for_loss() {
+  before = store_files()
+  for command in [
+    "list",
+    "corrections",
+    "touched A 2026-05-15T10:00:00Z",
+    "checks",
+    "withdrawn",
+    "import spring.csv",
+    march_pass,
+    withdraw_failure,
+    withdraw_april,
+  ] {
+    outcome = run_command("store {command}")
+    expect outcome.exit_code == 3 and outcome.stdout == "" and store_files() == before
+    expect outcome.stderr.contains("the journal has lost")
+      and outcome.stderr.contains(backup_advice)
+  }
+}
+
+test "another copy's journal can't hide a lost check, even if it's longer" with scenarios {
+  with_tool(() => {
+    _ = output_of("import spring.csv")
+    copy_files("store", "copy")
+    _ = output_of(may_failure)
+    expect run_command("copy {march_pass}").exit_code == 0
+    if each(false, true) { expect run_command("copy {withdraw_b}").exit_code == 0 }
+    copy_files("copy", "store", ["journal.0"])
+    expect_stopped_for_loss()
+  })
+}
+
 test "a count that a crash left behind is caught up by the next change, even a repeat"
     with scenarios {
   with_tool(() => {
