@@ -36,11 +36,11 @@ fn journal_bytes() -> List<u8> {
 }
 
 // The bytes can change while the records don't, since the log may copy itself to its other file.
-fn journal_records() -> List<List<u8>> {
+fn journal_records(store: Str = "store") -> List<List<u8>> {
   var records = List<List<u8>>()
-  if read_file_bytes("store/journal.0") is none { return records }
+  if read_file_bytes("{store}/journal.0") is none { return records }
   scenarios.main_host().run_function(() => {
-    wal.read("store", "journal", record => {
+    wal.read("./{store}", "journal", record => {
       records.push(copy record)
       true
     }) catch e {
@@ -1960,6 +1960,62 @@ test "another copy's journal can't hide a lost check, even if it's longer" with 
     if each(false, true) { expect run_command("copy {withdraw_b}").exit_code == 0 }
     copy_files("copy", "store", ["journal.0"])
     expect_stopped_for_loss()
+  })
+}
+
+// Several of these add the same amount to a store, in records of the same size.
+table Extra | arguments: Str {
+  pass      | "check A 2026-05-15T10:00:00Z passed"
+  failure   | "check A 2026-05-15T10:00:00Z failed 5"
+  other     | "check A 2026-05-15T10:00:00Z failed 6"
+  of_b      | "check B 2026-05-15T10:00:00Z failed 5"
+  summer    | "import summer.csv"
+  clash     | "import clash.csv"
+  cut       | "withdraw-check A 2026-03-15T10:00:00Z cut"
+  dug       | "withdraw-check A 2026-03-15T10:00:00Z dug"
+  back      | "check A 2026-03-15T10:00:00Z passed --reinstate"
+}
+
+type Extras = List<Extra> where it.size <= 3
+
+// Some of the changes may be refused. Returns the records that the store then has.
+fn make_changes(store: Str, extras: [Extra]) -> List<List<u8>> {
+  for extra in extras {
+    expect run_command("{store} {extra.arguments}").exit_code is 0 | 1
+  }
+
+  journal_records(store)
+}
+
+fn audit_of(store: Str) -> List<CommandResult> {
+  ["list", "checks", "withdrawn"].map(report => run_command("{store} {report}"))
+}
+
+test "a journal from another copy only opens if it has every confirmed change" (
+  ours: Extras,
+  theirs: Extras,
+  both: Extra?,
+) with scenarios {
+  with_tool(() => {
+    fill_store()
+    copy_files("store", "copy")
+
+    // The journals may end in the same record, and still differ before it.
+    ending: List<Extra> = if both is some(extra) { [extra] } else { [] }
+    confirmed = make_changes("store", ours + ending)
+    found = make_changes("copy", theirs + ending)
+    copy_files("copy", "store", ["journal.0", "journal.1"])
+    if not found.starts_with(confirmed) {
+      expect_stopped_for_loss()
+      if each(false, true) {
+        remove_file("store/journal.count")
+      } else {
+        copy_files("copy", "store")
+      }
+    }
+
+    expect audit_of("store") == audit_of("copy")
+    run_all([withdraw_b, "list"])
   })
 }
 
