@@ -14,7 +14,8 @@ those that stand.
 4. Recording the same check twice changes nothing the second time.
 5. Replaying the journal gives the same corrected values as the original session.
 6. An import, a check or a withdrawal is saved whole or not at all, also with `--reinstate`. Once
-   it's confirmed, no crash loses it, and a journal that has lost it stops every command.
+   it's confirmed, no crash loses it. While journal.count is up to date, a journal that lacks it
+   stops every command, whatever it holds instead.
 7. Nothing is erased or rewritten. Every reading and check that was ever confirmed either stands, or
    is shown by `withdrawn` with its value and the reason.
 8. The store holds only what an import or a check gave it. A change that's refused or repeated adds
@@ -76,8 +77,9 @@ those that stand.
 - A command waits while another is saving a change to the same store.
 - Only the user who created a store can read its journal, until its permissions are widened. To
   share a store, widen those of the folder and all its files.
-- A damaged journal stops every command. So does one that has less than journal.count says was
-  confirmed. That counts a reading or a check each time it's stored, withdrawn or reinstated.
+- A damaged journal stops every command. So does one that doesn't start with the very changes that
+  journal.count says were confirmed, in the same order. One that only has more after them opens.
+- The message on a loss counts a reading or a check each time it's stored, withdrawn or reinstated.
   Removing journal.count accepts the loss, and what a lost withdrawal took then stands. The next
   change moves up to 256 KB of a damaged end to journal.torn, and drops the rest.
 - If journal.0 or journal.1 is missing, reports stop. A change goes on if the other file has
@@ -85,3 +87,5 @@ those that stand.
   a crash just then can leave that empty file.
 - journal.count is written after each change is saved. If that fails, the change is confirmed with a
   warning. Until the next change writes it, losing that change wouldn't be noticed.
+- An earlier build's journal.count only has a number, so only a smaller journal is noticed. The next
+  change adds the fingerprint, even if it's a repeat.

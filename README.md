@@ -44,8 +44,13 @@ The last command prints:
 
 A time needs its zone, as above. The first import or check creates the store. If a command was
 interrupted, run it again. To back up, copy the whole folder while no command is running. If the
-journal is damaged or has lost its end, every command stops and says so, and leaves the store's
-files as they were. Keep them, and restore a backup.
+journal is damaged or lacks a confirmed change, every command stops and says so, and leaves the
+store's files as they were. Keep them, and restore a backup's whole folder.
+
+journal.count has the size and a fingerprint of all that was confirmed, so another copy's journal
+can't hide a loss. Earlier builds wrote only the size. Their stores open as they are, and get the
+fingerprint with their next change. Those builds then take journal.count for a damaged one, so
+update every copy of the program that uses the store.
 
 An imported file has one row on each line. It's refused if any cell holds a line break (LF or CR),
 even in the header or in a column that's ignored, since a note of several lines can't be told from
@@ -155,7 +160,8 @@ Replay:
 - The history that's loaded from a store, for a report or before a change, is exactly what the
   journal's records make, when they're applied in order. No record is skipped.
 - Every saved change raises a count, which the command then tries to write to journal.count. A
-  journal that has less than that file says is neither reported on nor opened for writing.
+  journal is neither reported on nor opened for writing if it has less than that file says, or if
+  the file's fingerprint isn't among those worked out for it. Working them out is only tested.
 - After any series of changes, including refused and repeated ones, replaying all their records
   succeeds, and gives the same readings, checks, corrections and withdrawals.
 
@@ -187,6 +193,8 @@ or replace a store while a command is running, which can leave it unreadable (se
 - That damage is reported, by flipping a bit in each byte of a small journal, and by cutting,
   zeroing and removing its files. A lost end goes unnoticed if journal.count is lost with it, or is
   as old.
+- That another copy's journal only opens if it starts with every confirmed change. The fingerprint is
+  a 64-bit hash, which is meant for accidents, and not for a journal that was forged to match.
 - That a command which stops for damage leaves every file as it was, and what its message says.
 - How many of an import's rows are said to equal a withdrawn reading.
 - Which rows `checks` and `withdrawn` print, and that a store with nothing standing is refused.

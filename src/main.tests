@@ -1823,6 +1823,22 @@ test "a store from before withdrawals opens, and can be put right" with scenario
   })
 }
 
+test "a store with only a number in its count is covered from its next change" with scenarios {
+  with_tool(() => {
+    write_file("store/journal.0", codec.from_hex(earlier_journal) else panic("that's hex"))
+    write_file("store/journal.1", "\n{"-".repeat(62)}\n")
+    write_file("store/journal.count", "4\n")
+    copy_files("store", "copy")
+    _ = output_of(withdraw_pass)
+
+    // Later builds have to work out the same fingerprint, or they would stop at this store.
+    expect read_file("store/journal.count") == "5 7745636345397901361\n"
+    expect run_command("copy {withdraw_failure}").exit_code == 0
+    copy_files("copy", "store", ["journal.0"])
+    expect_stopped_for_loss()
+  })
+}
+
 test "a damaged journal is reported, and is neither read nor added to" with scenarios {
   with_tool(() => {
     fill_store()
@@ -1914,13 +1930,14 @@ test "once the count is removed, the store goes on with the changes that are lef
     _ = output_of("import spring.csv")
     (journal, listing) = (journal_bytes(), output_of("list"))
     _ = output_of(may_failure)
+    count = read_file("store/journal.count")
     write_file("store/journal.0", journal)
     expect run_command("store {march_pass}").exit_code == 3
 
     remove_file("store/journal.count")
     expect output_of("list") == listing
     expect output_of(may_failure).starts_with("recorded: ")
-    expect read_file("store/journal.count") == "5\n"
+    expect read_file("store/journal.count") == count
   })
 }
 
@@ -2023,19 +2040,22 @@ test "a count that a crash left behind is caught up by the next change, even a r
     with scenarios {
   with_tool(() => {
     _ = output_of("import spring.csv")
+    behind = read_file("store/journal.count") else panic("the import was counted")
     _ = output_of(may_failure)
-    listing = output_of("list")
-    write_file("store/journal.count", "4\n")
+    (listing, count) = (output_of("list"), read_file("store/journal.count"))
+
+    // Earlier builds wrote only the number.
+    write_file("store/journal.count", each(behind, "4\n", "5\n"))
     expect output_of("list") == listing
     expect output_of(may_failure).starts_with("already recorded: ")
-    expect read_file("store/journal.count") == "5\n"
+    expect read_file("store/journal.count") == count
   })
 }
 
 test "a damaged count isn't taken for no count" with scenarios {
   with_tool(() => {
     _ = output_of("import spring.csv")
-    write_file("store/journal.count", each("", "\0\0", "-1\n", "x\n"))
+    write_file("store/journal.count", each("", "\0\0", "-1\n", "x\n", "4 x\n", "4 -1\n", "4 1 2\n"))
     for command in ["list", may_failure] {
       outcome = run_command("store {command}")
       expect outcome.exit_code == 3 and outcome.stderr.contains("journal.count is damaged")

@@ -12,7 +12,7 @@ import io
 import rules/electrode { Entry }
 import rules/history { Change, Conflict, History, is_alike }
 import server/wal
-import ./tally
+import ./tally { Tally }
 
 const log_name = "journal"
 
@@ -40,9 +40,12 @@ spec fn is_replayed(history: History) -> Bool {
     or (last replay(left, _) returned _ and identical(left, history))
 }
 
-// The history is at least as large as the store's count of what it has confirmed.
+// The history is at least as large as the store's tally of what it has confirmed, and the tally's
+// fingerprint was among those of its records.
 spec fn has_lost_nothing(history: History) -> Bool {
-  last tally.read(_) returned confirmed and confirmed <= history.size()
+  last tally.read(_) returned confirmed
+    and last tally.refuse_loss(_, _, fingerprints) returned _
+    and confirmed.is_kept_by(history.size(), fingerprints)
 }
 
 // Replays the journal, and changes no file. It waits while another command is saving a change.
@@ -67,7 +70,7 @@ pub fn load(folder: Path) -> History {
 
   confirmed = tally.read(folder)
   history = read_whole(folder, confirmed).history catch error.Error { cause: :missing, .. } {
-    if confirmed > 0 or has_written_file(folder) {
+    if confirmed.count > 0 or has_written_file(folder) {
       fail error.other("journal.0 or journal.1 is missing from the store. {tally.backup_advice}")
     }
 
@@ -78,35 +81,40 @@ pub fn load(folder: Path) -> History {
   history
 }
 
-// A history, and how many of the journal's records it was made from.
-data Replayed { history: History, records: Int }
+// A history, and the fingerprint of each record that it was made from.
+data Replayed { history: History, fingerprints: List<u64> }
 
-// Replays the journal, and fails if it's damaged or has fewer readings and checks than `confirmed`.
-fn read_whole(folder: Path, confirmed: Int) -> Replayed {
+spec fn Replayed.was_held_to(self, confirmed: Tally) -> Bool {
+  last tally.refuse_loss(given, _, fingerprints) returned _
+    and (given == confirmed and fingerprints == @fingerprints)
+    and confirmed.is_kept_by(@history.size(), @fingerprints)
+}
+
+// Replays the journal, and fails if it's damaged or lacks a change that was confirmed.
+fn read_whole(folder: Path, confirmed: Tally) -> Replayed {
   claim never uses files except [files.read]
   claim if succeeds { wal.read(folder, log_name) returned _ }
   claim if succeeds { replay never returned false }
   claim before replay(found, _) { is_replayed(found) }
   claim if succeeds { is_replayed(result.history) }
-  claim if succeeds { tally.refuse_loss(confirmed, _) returned _ }
-  claim if succeeds { confirmed <= result.history.size() }
+  claim if succeeds { result.was_held_to(confirmed) }
 
   // A journal that could be read is only turned down if it has lost something.
   claim succeeds or wal.read never returned _ or tally.refuse_loss failed _
   claim succeeds or wal.read failed _ or tally.refuse_loss failed _
 
-  var history = History.new(), records = 0
+  var history = History.new(), fingerprints = List<u64>()
   wal.read(folder, log_name, record => {
     claim last replay(_, record) returned was_taken and result == was_taken
 
-    records += 1
+    tally.add_fingerprint(edit fingerprints, record)
     replay(edit history, record)
   }) catch error.Error { cause: :damaged, .. } {
     fail damaged()
   }
 
-  tally.refuse_loss(confirmed, history.count())
-  Replayed { history, records }
+  tally.refuse_loss(confirmed, history.count(), fingerprints)
+  Replayed { history, fingerprints }
 }
 
 fn damaged() -> error.Error { error.other("the journal is damaged. {tally.backup_advice}") }
@@ -119,15 +127,14 @@ fn has_written_file(folder: Path) -> Bool {
 }
 
 // Replays what opening the log would find, and leaves the store's files as they were.
-fn preview(folder: Path, confirmed: Int) -> Replayed {
+fn preview(folder: Path, confirmed: Tally) -> Replayed {
   // It writes to no file, and removes exactly the one that it made.
   claim never uses files except [files.read, io.create_new, io.remove]
   claim before io.remove(path, _) { io.create_new(path, _) returned _ }
   claim after io.create_new(path, _) returned _ { io.remove(path, _) called }
 
   claim if succeeds { replay never returned false and is_replayed(result.history) }
-  claim if succeeds { tally.refuse_loss(confirmed, _) returned _ }
-  claim if succeeds { confirmed <= result.history.size() }
+  claim if succeeds { result.was_held_to(confirmed) }
 
   // It has no reason of its own to turn a journal down.
   claim if fails {
@@ -140,8 +147,8 @@ fn preview(folder: Path, confirmed: Int) -> Replayed {
   }
 
   if not has_written_file(folder) {
-    tally.refuse_loss(confirmed, 0)
-    return Replayed { history: History.new(), records: 0 }
+    tally.refuse_loss(confirmed, 0, [])
+    return Replayed { history: History.new(), fingerprints: [] }
   }
 
   missing = [0, 1].find_where(number => not io.exists(log_file(folder, number)))
@@ -204,7 +211,7 @@ pub fn commit(folder: Path, take change: Change, reinstates: Bool) -> Committed 
 
   // Opening the log may trim or copy it, so that waits until nothing is known to be lost.
   claim before wal.open_blocking(_, _, _) {
-    last tally.read(folder) returned confirmed and tally.refuse_loss(confirmed, _) returned _
+    last tally.read(folder) returned confirmed and tally.refuse_loss(confirmed, _, _) returned _
   }
 
   // The change is judged against the whole journal, and only `save` adds to that.
@@ -260,14 +267,17 @@ pub fn commit(folder: Path, take change: Change, reinstates: Bool) -> Committed 
   claim before save(_, _, _, _) { last wal.BlockingLog.repair returned true }
 
   // Only what's synced is counted, so a crash can't be mistaken for a loss.
-  claim before tally.write(_, written) {
+  claim before tally.write(_, written, _) {
     last save(_, updated, _, _) returned _ and written == updated.size()
   }
 
-  // A change isn't confirmed while the count is behind, without a try at writing it.
+  // A change isn't confirmed while the count is behind or has no fingerprint, without a try at
+  // writing it.
   claim fails
-    or tally.write(folder, _) called
-    or (last tally.read(folder) returned counted and counted == result.history.size())
+    or tally.write(folder, _, _) called
+    or (last tally.read(folder) returned counted
+      and counted.count == result.history.size()
+      and (counted.count == 0 or counted.fingerprint is not none))
 
   // A withdrawal creates no store.
   claim if change is :withdrew(_) { io.make_folders never called }
@@ -305,7 +315,8 @@ pub fn commit(folder: Path, take change: Change, reinstates: Bool) -> Committed 
   replayed = preview(folder, confirmed)
   if needs_store and replayed.history.is_empty() { fail NoStore {} }
 
-  var log = open_log(folder, replayed.records), history = take replayed.history
+  var history = take replayed.history, fingerprints = take replayed.fingerprints
+  var log = open_log(folder, fingerprints.size)
   if not log.repair() { fail NeedsRoom {} }
 
   // The name is looked up under the lock, or two commands at once could each bring in a spelling.
@@ -315,14 +326,19 @@ pub fn commit(folder: Path, take change: Change, reinstates: Bool) -> Committed 
   if respelled is :checked(check) { history.refuse_stray(check) }
 
   unknown = history.new_names(respelled)
-  Prepared { added, held_back, .. } = save(edit log, edit history, respelled, reinstates)
+  Prepared { added, held_back, record } = save(edit log, edit history, respelled, reinstates)
+  if record is some(saved) { tally.add_fingerprint(edit fingerprints, saved) }
 
   // An electrode stays unknown if all of its readings were held back.
   new_names = unknown.filter(name => history.electrodes.has(name))
 
-  // A repeat writes the count too, if the first try was interrupted just before this.
+  // A repeat writes the tally too, if it's an earlier build's or the first try was interrupted just
+  // before this.
   count = history.count()
-  if count > confirmed { tally.write(folder, count) }
+  if count > 0 and (count > confirmed.count or confirmed.fingerprint is none) {
+    tally.write(folder, count, fingerprints.last() else panic("a history is made of records"))
+  }
+
   Committed { change: respelled, history, added, held_back, new_names }
 }
 
