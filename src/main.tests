@@ -2279,6 +2279,46 @@ test "a report keeps changes out for as long as it's reading the journal" with s
   })
 }
 
+// Starts a command, and lets it get as far as it can, which isn't to its end.
+fn start_held_up(command: Str) -> scenarios.HostProcess {
+  process = start_command(command)
+  expect process.wait_for_exit(1s) is none
+  process
+}
+
+// Starts reports, and suspends them while they read the journal, as if that took a long time.
+fn start_slow(reports: [Str]) -> List<scenarios.HostProcess> {
+  // The stall would stop a report before its lock, so it's only set once that's being waited for.
+  readers = scenarios.main_host().run_function(() => {
+    _lock = io.lock("store/")
+    waiting = reports.map(report => start_held_up(report))
+    set_disk_fault(:stalled("store/journal.1"))
+    waiting
+  })
+
+  for reader in readers {
+    expect reader.wait_for_exit(1s) is none
+    reader.signal(:stop)
+  }
+
+  set_disk_fault(:ok)
+  readers
+}
+
+test "a change doesn't wait for a report that started after it" with scenarios {
+  with_tool(() => {
+    _ = output_of("import spring.csv")
+    earlier = start_slow(["store checks"])[0]
+    writer = start_held_up("store {march_pass}")
+    later = start_command("store checks")
+    _ = later.wait_for_exit(1s)
+    earlier.signal(:cont)
+    for process in [earlier, writer, later] { expect process.wait_for_exit(5s) == 0 }
+    expect earlier.stdout() == checks_header
+    expect later.stdout() == "{checks_header}A,2026-03-15T10:00:00Z,passed,\n"
+  })
+}
+
 test "a change that a full disk refuses says that it wasn't saved" with scenarios {
   with_tool(() => {
     _ = output_of("import spring.csv")
