@@ -2319,6 +2319,41 @@ test "a change doesn't wait for a report that started after it" with scenarios {
   })
 }
 
+table Report  | arguments: Str {
+  list        | "store list --electrode A"
+  corrections | "store corrections"
+  touched     | "store touched A 2026-06-15T10:00:00Z"
+  checks      | "store checks"
+  withdrawn   | "store withdrawn"
+}
+
+type Reports = List<Report> where 1 <= it.size <= 3
+
+test "any change goes after the reports that are running, and before all that come later" (
+  earlier: Reports,
+  change: Mend,
+  later: Reports,
+  has_count: Bool,
+) with scenarios {
+  with_tool(() => {
+    fill_store_with_withdrawals()
+    if not has_count { remove_file("store/journal.count") }
+    files = store_files()
+    before = earlier.map(report => run_command(report.arguments).stdout)
+    expect store_files() == files
+
+    running = start_slow(earlier.map(report => report.arguments))
+    writer = start_held_up(change.arguments)
+    waiting = later.map(report => start_command(report.arguments))
+    for report in waiting { _ = report.wait_for_exit(1s) }
+    for report in running { report.signal(:cont) }
+    for process in running + [writer] + waiting { expect process.wait_for_exit(5s) == 0 }
+    expect running.map(report => report.stdout()) == before
+    expect waiting.map(report => report.stdout())
+      == later.map(report => run_command(report.arguments).stdout)
+  })
+}
+
 test "a change that a full disk refuses says that it wasn't saved" with scenarios {
   with_tool(() => {
     _ = output_of("import spring.csv")

@@ -9,6 +9,7 @@ import os
 import shutil
 import subprocess
 import sys
+import threading
 import time
 from datetime import datetime, timedelta
 from pathlib import Path
@@ -142,6 +143,33 @@ if os.path.exists("/dev/full"):
     assert lost.returncode == 3 and b"the output is incomplete" in lost.stderr, lost
 
 print(f"the journal has {journal_size()} bytes")
+
+# Reports that overlap without a gap can't keep a change waiting. They stop once it's through.
+is_done = threading.Event()
+report_codes = []
+
+
+def report_until_done():
+    while not is_done.is_set():
+        report = [PROGRAM, "store", "list", "--electrode", "RE-001"]
+        report_codes.append(subprocess.run(report, stdout=subprocess.DEVNULL).returncode)
+
+
+loops = [threading.Thread(target=report_until_done) for _ in range(8)]
+try:
+    for loop in loops:
+        loop.start()
+        time.sleep(0.03)
+    before = len(report_codes)
+    check = [PROGRAM, "store", "check", "RE-010", PASS, "passed"]
+    subprocess.run(check, stdout=subprocess.DEVNULL, check=True, timeout=30)
+    # These are counted and not timed, so that a slow machine gives the same answer.
+    ended = len(report_codes) - before
+finally:
+    is_done.set()
+    for loop in loops:
+        loop.join()
+assert ended <= 3 * len(loops) and set(report_codes) == {0}, (ended, report_codes)
 
 # Some electrodes lose all of their readings, which are then reinstated. The store is put back after.
 shutil.copytree("store", "original")
