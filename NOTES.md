@@ -74,7 +74,8 @@ those that stand.
   was withdrawn.
 - A report on an electrode or a store with nothing standing is refused, as if it had never held
   anything. Only `withdrawn` tells the two apart.
-- A command waits while another is saving a change to the same store.
+- A command waits while another is saving a change to the same store. A change also waits for the
+  reports that are already reading the journal, and those that start meanwhile wait for it.
 - Only the user who created a store can read its journal, until its permissions are widened. To
   share a store, widen those of the folder and all its files.
 - A damaged journal stops every command. So does one that doesn't start with the very changes that

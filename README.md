@@ -189,7 +189,8 @@ or replace a store while a command is running, which can leave it unreadable (se
 ## What's only tested
 - That a kill, a power loss or a failing disk leaves the old history or the new one, and that the
   journal's records come back in order. These are simulated, and one script kills a real import.
-- That commands which run at once take turns.
+- That commands which run at once take turns, and that a change goes ahead of the reports that start
+  while it waits.
 - That damage is reported, by flipping a bit in each byte of a small journal, and by cutting,
   zeroing and removing its files. A lost end goes unnoticed if journal.count is lost with it, or is
   as old.

@@ -2258,24 +2258,12 @@ test "a report waits for a change that's being saved, and then shows it" with sc
 test "a report keeps changes out for as long as it's reading the journal" with scenarios {
   with_tool(() => {
     _ = output_of("import spring.csv")
-
-    // The stall would stop the report before its lock, so it's only set once that's being waited
-    // for.
-    reader = scenarios.main_host().run_function(() => {
-      _lock = io.lock("store/")
-      waiting = start_command("store list")
-      expect waiting.wait_for_exit(1s) is none
-      set_disk_fault(:stalled("store/journal.0"))
-      waiting
-    })
-
-    expect reader.wait_for_exit(1s) is none
-    scenarios.main_host().run_function(() => {
-      expect io.lock("store/", wait: 1s) fails io.Error { reason: :busy, .. }
-    })
-
-    set_disk_fault(:ok)
-    expect reader.wait_for_exit(1m) == 0
+    reader = start_slow(["store list"])[0]
+    before = store_files()
+    writer = start_command("store {may_failure}")
+    expect writer.wait_for_exit(1m) is none and store_files() == before
+    reader.signal(:cont)
+    expect reader.wait_for_exit(1m) == 0 and writer.wait_for_exit(1m) == 0
   })
 }
 

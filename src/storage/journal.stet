@@ -4,7 +4,7 @@
 // in a history is ever erased, so a checkpoint would save nothing, and none is made.
 pub module
 
-part sessions
+part sessions, turns
 
 import bytes
 import error
@@ -50,7 +50,7 @@ spec fn has_lost_nothing(history: History) -> Bool {
 
 // Replays the journal, and changes no file. It waits while another command is saving a change.
 pub fn load(folder: Path) -> History {
-  claim never uses files except [files.read, io.lock]
+  claim never uses files except [files.read, io.lock, io.File.lock]
   claim if succeeds { wal.read(folder, log_name) returned _ }
   claim if succeeds { replay never returned false }
   claim before replay(found, _) { is_replayed(found) }
@@ -64,21 +64,22 @@ pub fn load(folder: Path) -> History {
     or replay never called
     or (last replay(left, _) returned _ and left.is_empty())
 
-  _lock = io.lock("{folder}/", shared: true) catch io.Error { reason: :missing, .. } {
-    fail NoStore {}
-  }
-
+  _turn = start_reading(folder)
   confirmed = tally.read(folder)
   history = read_whole(folder, confirmed).history catch error.Error { cause: :missing, .. } {
-    if confirmed.count > 0 or has_written_file(folder) {
-      fail error.other("journal.0 or journal.1 is missing from the store. {tally.backup_advice}")
-    }
-
+    refuse_partial_store(folder, confirmed)
     fail NoStore {}
   }
 
   if history.is_empty() { fail NoStore {} }
   history
+}
+
+// With one of the log's files missing, the rest shows whether there ever was a store.
+fn refuse_partial_store(folder: Path, confirmed: Tally) {
+  if confirmed.count > 0 or has_written_file(folder) {
+    fail error.other("journal.0 or journal.1 is missing from the store. {tally.backup_advice}")
+  }
 }
 
 // A history, and the fingerprint of each record that it was made from.
@@ -233,6 +234,7 @@ pub fn commit(folder: Path, take change: Change, reinstates: Bool) -> Committed 
   claim never uses files except [
     io.make_folders,
     io.lock,
+    io.exists,
     tally.read,
     tally.write,
     preview,
@@ -292,6 +294,7 @@ pub fn commit(folder: Path, take change: Change, reinstates: Bool) -> Committed 
   claim if fails {
     io.make_folders failed _
       or io.lock failed _
+      or wait_for_reports failed _
       or tally.read failed _
       or preview failed _
       or (change is :withdrew(_) and last preview returned found and found.history.is_empty())
@@ -311,6 +314,7 @@ pub fn commit(folder: Path, take change: Change, reinstates: Bool) -> Committed 
     fail e
   }
 
+  wait_for_reports(folder)
   confirmed = tally.read(folder)
   replayed = preview(folder, confirmed)
   if needs_store and replayed.history.is_empty() { fail NoStore {} }
