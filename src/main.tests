@@ -1,6 +1,7 @@
 // These tests run the real main on a simulated machine.
 import codec
 import file_details
+import sim
 import server/scenarios {
   CommandResult, check_all_or_nothing, check_concurrent, read_file, read_file_bytes, remove_file,
   run_command, set_disk_fault, start_command, write_file,
@@ -2230,6 +2231,44 @@ test "a store that has lost one of its files isn't taken for an empty one" with 
       _ = output_of(may_failure)
       expect column_of("list", 4) == ["-850.000", "-864.000", "-865.500", "-900.000"]
     }
+  })
+}
+
+// Runs a command, and does something else just before its file operation with this number.
+// Returns none if it has fewer than that.
+fn run_interrupted(command: Str, operation: Int, meanwhile: concurrent fn()) -> CommandResult? {
+  (outcome, interruption) =
+    sim.pause_at_file_operation(operation, 1m, () => run_command(command), _ => meanwhile())
+  if interruption is none { none } else { outcome }
+}
+
+fn move_folder(from: Str, to: Str) {
+  scenarios.main_host().run_function(() => {
+    io.rename("./{from}", "./{to}") catch e { panic("{e}") }
+  })
+}
+
+test "a check isn't saved in a store that takes the place of the one it was checked against"
+    with scenarios {
+  with_tool(() => {
+    for operation in 1..1000 {
+      (store, other, moved) = ("store{operation}", "copy{operation}", "old{operation}")
+      expect run_command("{store} import spring.csv").exit_code == 0
+      copy_files(store, other)
+      expect run_command("{store} {march_pass}").exit_code == 0
+      expect run_command("{other} check B 2026-05-15T10:00:00Z failed 5").exit_code == 0
+      before = audit_of(other)
+      outcome = run_interrupted("{store} check B 2026-05-15T10:00:00Z passed", operation, () => {
+        move_folder(store, moved)
+        move_folder(other, store)
+      }) else return
+
+      expect audit_of(store) == before
+      is_saved = run_command("{moved} checks").stdout.contains("B,2026-05-15T10:00:00Z,passed")
+      expect is_saved == (outcome.exit_code == 0)
+    }
+
+    expect false
   })
 }
 
