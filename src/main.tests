@@ -2272,6 +2272,136 @@ test "a check isn't saved in a store that takes the place of the one it was chec
   })
 }
 
+// A copy that has only begun has written part of journal.0, and goes on once the change has ended.
+type Replacement = moved | copied | copy_begun
+
+// Each of these has a change do something else to the store's files.
+type Condition = sound | crashed | without_spare | with_earlier_count
+
+fn put_in_condition(store: Str, condition: Condition) {
+  match condition {
+    :sound => {}
+    :crashed => damage_file("{store}/journal.0", :cut(8))
+    :without_spare => remove_file("{store}/journal.1")
+    :with_earlier_count => write_file("{store}/journal.count", "7\n")
+  }
+}
+
+// What a change did, and the records that it left in the original and in the replacement.
+data Aftermath { exit_code: Int, stdout: Text, ours: List<List<u8>>, theirs: List<List<u8>> }
+
+fn records_if_it_opens(store: Str) -> List<List<u8>> {
+  expect run_command("{store} checks").exit_code == 0
+  journal_records(store)
+}
+
+// Returns a new store with the same files.
+fn duplicate(store: Str, name: Str) -> Text {
+  copy_files(store, name)
+  name
+}
+
+fn count_writes() -> Int { scenarios.main_host().edit_disk(disk => disk.changes_tried) }
+
+// How many writes a change has made before each of its file operations, and then in all.
+fn writes_before_each_operation(change: Extra) -> List<Int> {
+  var counts = List<Int>()
+  loop {
+    store = duplicate("store", "counted{counts.size}")
+    start = count_writes()
+    (_, paused) = sim.pause_at_file_operation(
+      counts.size + 1,
+      1m,
+      () => run_command("{store} {change.arguments}"),
+      _ => count_writes(),
+    )
+    counts.push((paused else count_writes()) - start)
+    if paused is none { return counts }
+  }
+}
+
+fn replace_during(change: Extra, operation: Int, replacement: Replacement) -> Aftermath {
+  (store, moved) = (duplicate("store", "store{operation}"), "old{operation}")
+  other = duplicate("copy", "copy{operation}")
+  begun = (read_file_bytes("copy/journal.0") else panic("it has a journal"))[..100]
+  outcome = run_interrupted("{store} {change.arguments}", operation, () => {
+    if replacement is :moved { move_folder(store, moved) } else { copy_files(store, moved) }
+    match replacement {
+      :moved => move_folder(other, store)
+      :copied => copy_files(other, store)
+      :copy_begun => write_file("{store}/journal.0", begun)
+    }
+  }) else panic("its operations were counted")
+
+  if replacement is :copy_begun {
+    expect read_file_bytes("{store}/journal.0") == copy begun
+    copy_files(other, store)
+  }
+
+  // Reports need the spare file, which the original may never have had.
+  if read_file_bytes("store/journal.1") is none and read_file_bytes("{moved}/journal.1") is none {
+    write_file("{moved}/journal.1", "")
+  }
+
+  Aftermath {
+    exit_code: outcome.exit_code,
+    stdout: outcome.stdout,
+    ours: records_if_it_opens(moved),
+    theirs: records_if_it_opens(store),
+  }
+}
+
+test "whenever a store is replaced, a change is saved where it was checked, or adds nothing"
+    with scenarios {
+  set_time_limit(120s)
+  (replacement, condition) = (each(Replacement.all), each(Condition.all))
+  (change, their_change) = each((Extra.pass, Extra.failure), (:summer, :clash), (:cut, :dug))
+  with_tool(() => {
+    fill_store()
+    copy_files("store", "copy")
+    (ours, theirs) = (make_changes("store", [:of_b]), make_changes("copy", [their_change]))
+    put_in_condition("store", condition)
+
+    stopped = Aftermath { exit_code: 3, stdout: "", ours, theirs }
+    first = run_command("{duplicate("store", "first")} {change.arguments}")
+    second = run_command("{duplicate("copy", "second")} {change.arguments}")
+    right = [
+      stopped,
+      Aftermath { exit_code: 0, stdout: first.stdout, ours: journal_records("first"), theirs },
+      Aftermath {
+        exit_code: second.exit_code,
+        stdout: second.stdout,
+        ours,
+        theirs: journal_records("second"),
+      },
+    ]
+
+    writes = writes_before_each_operation(change)
+    for done in 0..writes.size - 1 {
+      // This is README.md's limit. Copying can't be noticed between a write and the look at the
+      // store's three files that comes before or after it.
+      is_writing = writes[max(done - 3, 0)] < writes[min(done + 3, writes.size - 1)]
+      if replacement is not :moved and is_writing { continue }
+      expect right.has(replace_during(change, done + 1, replacement))
+    }
+  })
+}
+
+// A replacement takes two moves, and the second would put its store inside any folder it found.
+test "a change doesn't make its store's folder again once that has been moved" with scenarios {
+  with_tool(() => {
+    fill_store()
+    for operation in 1..writes_before_each_operation(:cut).size {
+      store = duplicate("store", "store{operation}")
+      _ = run_interrupted("{store} {Extra.cut.arguments}", operation, () => {
+        move_folder(store, "old{operation}")
+      })
+
+      expect not scenarios.main_host().edit_disk(disk => disk.is_folder(store))
+    }
+  })
+}
+
 // Starts a change on a slow disk, and returns once its record is written but not yet synced.
 fn start_unsynced(command: Str) -> scenarios.HostProcess {
   before = journal_bytes()
