@@ -32,6 +32,7 @@ those that stand.
     has, even one with everything withdrawn.
 16. An electrode's stored spelling never changes.
 17. No new check goes to a spelling without readings while another spelling of it has some.
+18. A change is saved in the store that it was checked against, or in none. README.md has the limit.
 
 ## Other rules that a user would notice
 - Of two failing checks in a row, each covers only the readings since the check before it, so
@@ -86,7 +87,10 @@ those that stand.
 - If journal.0 or journal.1 is missing, reports stop. A change goes on if the other file has
   everything. To find out, it puts an empty file in the missing one's place and then removes it, so
   a crash just then can leave that empty file.
-- journal.count is written after each change is saved. If that fails, the change is confirmed with a
-  warning. Until the next change writes it, losing that change wouldn't be noticed.
+- journal.count is written after each change is saved. If that fails, or the store has just been
+  replaced, the change is confirmed with a warning. Until the next change writes it, losing that
+  change wouldn't be noticed.
+- A store counts as replaced if another program moves or writes to journal.0, journal.1 or
+  journal.count during a change. So even `touch` can stop that change, which is safe to repeat.
 - An earlier build's journal.count only has a number, so only a smaller journal is noticed. The next
   change adds the fingerprint, even if it's a repeat.

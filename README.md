@@ -52,6 +52,13 @@ can't hide a loss. Earlier builds wrote only the size. Their stores open as they
 fingerprint with their next change. Those builds then take journal.count for a damaged one, so
 update every copy of the program that uses the store.
 
+If a store is moved, replaced or copied over during a change, the change stops with exit 3 and adds
+nothing, unless it was saved already. Then it's in the store that was replaced, and goes with it.
+There's one limit. The program looks at the files' identities, sizes and times just before each
+write, so a copy that lands in the very moment of a write, or that alters none of those, can go
+unnoticed and damage the store. So keep the copy's source until the store has opened. And an import
+or a check that finds no folder, as between two `mv`s, starts a new store there.
+
 An imported file has one row on each line. It's refused if any cell holds a line break (LF or CR),
 even in the header or in a column that's ignored, since a note of several lines can't be told from
 two ditto marks with readings between them. A quoted cell may hold commas and doubled quotes.
@@ -183,14 +190,15 @@ for printing. Most say nothing about a command that panics or runs out of memory
 
 They also stop at the files. They don't show that a sound store opens, that the journal gives back
 the records that were appended, or that journal.count is written and gives back its number. Nor do
-they show that a change is saved in the same journal that it was checked against. So don't restore
-or replace a store while a command is running, which can leave it unreadable (see REVIEWS.md).
+they show that a change is saved in the same journal that it was checked against.
 
 ## What's only tested
 - That a kill, a power loss or a failing disk leaves the old history or the new one, and that the
   journal's records come back in order. These are simulated, and one script kills a real import.
 - That commands which run at once take turns, and that a change goes ahead of the reports that start
   while it waits.
+- That a change adds nothing to a store that has taken its own one's place, by moving and copying one
+  there before each of its file operations, apart from copies in the moment of a write.
 - That damage is reported, by flipping a bit in each byte of a small journal, and by cutting,
   zeroing and removing its files. A lost end goes unnoticed if journal.count is lost with it, or is
   as old.

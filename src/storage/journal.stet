@@ -9,10 +9,12 @@ part sessions, turns
 import bytes
 import error
 import io
+import system { Disk, Fs }
 import rules/electrode { Entry }
 import rules/history { Change, Conflict, History, is_alike }
 import server/wal
 import ./tally { Tally }
+import ./watch { Watch }
 
 const log_name = "journal"
 
@@ -129,10 +131,15 @@ fn has_written_file(folder: Path) -> Bool {
 
 // Replays what opening the log would find, and leaves the store's files as they were.
 fn preview(folder: Path, confirmed: Tally) -> Replayed {
-  // It writes to no file, and removes exactly the one that it made.
-  claim never uses files except [files.read, io.create_new, io.remove]
-  claim before io.remove(path, _) { io.create_new(path, _) returned _ }
-  claim after io.create_new(path, _) returned _ { io.remove(path, _) called }
+  // It writes to no file, and removes exactly the one that it made, unless that has been filled.
+  claim never uses files except [
+    files.read,
+    io.Folder.open_to_edit,
+    io.Folder.create_new,
+    io.Folder.remove,
+  ]
+  claim before io.Folder.remove(_, name, _) { io.Folder.create_new(_, name) returned _ }
+  claim after io.Folder.create_new(_, name) returned _ { remove_stand_in(_, name) called }
 
   claim if succeeds { replay never returned false and is_replayed(result.history) }
   claim if succeeds { result.was_held_to(confirmed) }
@@ -141,8 +148,9 @@ fn preview(folder: Path, confirmed: Tally) -> Replayed {
   claim if fails {
     io.stat failed _
       or io.exists failed _
-      or io.create_new failed _
-      or io.remove failed _
+      or io.Folder.open_to_edit failed _
+      or io.Folder.create_new failed _
+      or remove_stand_in failed _
       or wal.read failed _
       or tally.refuse_loss failed _
   }
@@ -157,28 +165,35 @@ fn preview(folder: Path, confirmed: Tally) -> Replayed {
 
   // One of the two files is a spare, which the log can do without. But it can only be read with
   // both, so an empty file stands in for the missing one meanwhile.
-  stand_in = log_file(folder, missing)
-  _ = io.create_new(stand_in, replacing: log_file(folder, 1 - missing))
+  // The folder is held open, so that if it's replaced, the other store doesn't lose that file.
+  held = io.Folder.open_to_edit(folder)
+  stand_in = "{log_name}.{missing}"
+  _ = held.create_new(stand_in, replacing: "{log_name}.{1 - missing}")
   replayed = read_whole(folder, confirmed) catch e {
-    io.remove(stand_in)
+    remove_stand_in(held, stand_in)
     fail e
   }
 
-  io.remove(stand_in)
+  remove_stand_in(held, stand_in)
   replayed
 }
 
-// Opens the log for writing, which may trim its end or copy it. It has to have this many records.
-fn open_log(folder: Path, records: Int) -> wal.BlockingLog {
-  var found = 0
-  log = wal.open_blocking(folder, log_name, _ => {
-    found += 1
+// It's only filled if another store has been copied over this one.
+fn remove_stand_in(folder: io.Folder, name: Str) {
+  if folder.stat(name)?.size == 0 { folder.remove(name) }
+}
+
+// Opens the log for writing, which may trim its end or copy it. It has to have these very records.
+fn open_log(folder: Path, fingerprints: [u64]) -> wal.BlockingLog {
+  var found = List<u64>()
+  log = wal.open_blocking(folder, log_name, record => {
+    tally.add_fingerprint(edit found, record)
     true
   }) catch error.Error { cause: :damaged, .. } {
     fail damaged()
   }
 
-  if found != records {
+  if found != fingerprints {
     fail error.other("the journal changed while it was being read")
   }
 
@@ -234,7 +249,7 @@ pub fn commit(folder: Path, take change: Change, reinstates: Bool) -> Committed 
   claim never uses files except [
     io.make_folders,
     io.lock,
-    io.exists,
+    files.read,
     tally.read,
     tally.write,
     preview,
@@ -295,6 +310,8 @@ pub fn commit(folder: Path, take change: Change, reinstates: Bool) -> Committed 
     io.make_folders failed _
       or io.lock failed _
       or wait_for_reports failed _
+      or Watch.new failed _
+      or Watch.refuse_replacement failed _
       or tally.read failed _
       or preview failed _
       or (change is :withdrew(_) and last preview returned found and found.history.is_empty())
@@ -315,35 +332,48 @@ pub fn commit(folder: Path, take change: Change, reinstates: Bool) -> Committed 
   }
 
   wait_for_reports(folder)
+  var watch = Watch.new(folder)
   confirmed = tally.read(folder)
-  replayed = preview(folder, confirmed)
+
+  // A store that's being replaced can look damaged, or be missing.
+  replayed = preview(folder, confirmed) catch e {
+    watch.refuse_replacement()
+    fail e
+  }
+
+  watch.refuse_replacement()
   if needs_store and replayed.history.is_empty() { fail NoStore {} }
 
   var history = take replayed.history, fingerprints = take replayed.fingerprints
-  var log = open_log(folder, fingerprints.size)
-  if not log.repair() { fail NeedsRoom {} }
+  with Disk, Fs = edit watch {
+    var log = open_log(folder, fingerprints)
+    if not log.repair() { fail NeedsRoom {} }
 
-  // The name is looked up under the lock, or two commands at once could each bring in a spelling.
-  // The record has the stored one, so replaying it never has to look a name up.
-  respelled = history.respelled(change)
-  if history.find_confusable_name(respelled) is some(name) { fail ConfusableName { name } }
-  if respelled is :checked(check) { history.refuse_stray(check) }
+    // The name is looked up under the lock, or two commands at once could each bring in a spelling.
+    // The record has the stored one, so replaying it never has to look a name up.
+    respelled = history.respelled(change)
+    if history.find_confusable_name(respelled) is some(name) { fail ConfusableName { name } }
+    if respelled is :checked(check) { history.refuse_stray(check) }
 
-  unknown = history.new_names(respelled)
-  Prepared { added, held_back, record } = save(edit log, edit history, respelled, reinstates)
-  if record is some(saved) { tally.add_fingerprint(edit fingerprints, saved) }
+    unknown = history.new_names(respelled)
+    Prepared { added, held_back, record } = save(edit log, edit history, respelled, reinstates)
+    if record is some(saved) { tally.add_fingerprint(edit fingerprints, saved) }
 
-  // An electrode stays unknown if all of its readings were held back.
-  new_names = unknown.filter(name => history.electrodes.has(name))
+    // An electrode stays unknown if all of its readings were held back.
+    new_names = unknown.filter(name => history.electrodes.has(name))
 
-  // A repeat writes the tally too, if it's an earlier build's or the first try was interrupted just
-  // before this.
-  count = history.count()
-  if count > 0 and (count > confirmed.count or confirmed.fingerprint is none) {
-    tally.write(folder, count, fingerprints.last() else panic("a history is made of records"))
+    // A repeat writes the tally too, if it's an earlier build's or the first try was interrupted
+    // just before this.
+    count = history.count()
+    if count > 0 and (count > confirmed.count or confirmed.fingerprint is none) {
+      tally.write(folder, count, fingerprints.last() else panic("a history is made of records"))
+    }
+
+    Committed { change: respelled, history, added, held_back, new_names }
+  } catch e {
+    watch.refuse_replacement()
+    fail e
   }
-
-  Committed { change: respelled, history, added, held_back, new_names }
 }
 
 // Applies a change to the log's history and appends what's new in it.

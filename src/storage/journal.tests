@@ -17,8 +17,14 @@ test "a record that's no change, or contradicts an earlier one, is turned down" 
 
 test "a log isn't added to unless it opens with the records that were replayed"
     with Fs, Disk, FileInfo, FileControl = FakeDisk.new() {
-  var log = open_log("store", 0)
+  var log = open_log("store", [])
   log.append(record_of(:passed))
   wal.ended(log)
-  expect open_log("store", each(0, 2)) fails error.Error { cause: :other, .. }
+
+  var replayed = List<u64>()
+  for verdict in each<List<Verdict>>([], [:passed, :passed], [:failed(0)]) {
+    tally.add_fingerprint(edit replayed, record_of(verdict))
+  }
+
+  expect open_log("store", replayed) fails error.Error { cause: :other, .. }
 }

@@ -1,0 +1,121 @@
+// Keeps a change from writing to a store that has been replaced since it was read.
+//
+// No lock stops mv or cp. The log writes as it opens, too, and would trim a half-copied journal as
+// if it were torn. So this stands between the log and the disk, and looks just before each write.
+import error
+import io
+import system { At, Disk, FolderAccess, Fs, FsError, OpenFile }
+
+// How the store's files looked when the change began, or after its own latest write.
+internal type Watch {
+  folder: Path,
+  logs: List<io.Stat?>,
+  count: io.Stat?,
+  was_replaced: Bool = false,
+}
+
+internal fn Watch.new(folder: Path) -> Watch {
+  Watch { folder, count: look_at(folder, "journal.count"), logs: look_at_logs(folder) }
+}
+
+// An empty file is as good as none, since a change may create one.
+fn look_at(folder: Path, name: Str) -> io.Stat? {
+  stat = try io.stat("{folder}/{name}")
+  if stat.size > 0 { stat } else { none }
+}
+
+fn look_at_logs(folder: Path) -> List<io.Stat?> {
+  [look_at(folder, "journal.0"), look_at(folder, "journal.1")]
+}
+
+fn Watch.is_replaced(edit self) -> Bool {
+  // This is remembered, so that one refused write can't be followed by others.
+  @was_replaced =
+    @was_replaced or look_at(@folder, "journal.count") != @count or look_at_logs(@folder) != @logs
+  @was_replaced
+}
+
+internal fn Watch.refuse_replacement(edit self) {
+  if @is_replaced() {
+    fail error.other("the store was replaced or written over while this command ran. Run it again")
+  }
+}
+
+fn Watch.refusal(edit self) -> FsError? {
+  is_replaced = @is_replaced() catch e { return e.reason }
+  if is_replaced { :changed } else { none }
+}
+
+fn Watch.note_own_write(edit self) {
+  // If they can't be looked at, the next write finds that they differ, and is refused.
+  @logs = look_at_logs(@folder) catch _ { return }
+}
+
+pub Watch is Disk {
+  fn write_at(edit self, file: OpenFile, at: Int, data: [u8]) -> Disk.write_at {
+    if @refusal() is some(reason) { return :failed(reason) }
+    outcome = Disk.write_at(file, at, data)
+    @note_own_write()
+    outcome
+  }
+
+  fn resize(edit self, file: OpenFile, size: Int) -> Disk.resize {
+    if @refusal() is some(reason) { return :failed(reason) }
+    outcome = Disk.resize(file, size)
+    @note_own_write()
+    outcome
+  }
+
+  fn truncate_and_reopen(edit self, file: OpenFile, size: Int) -> Disk.truncate_and_reopen {
+    if @refusal() is some(reason) { return :failed(reason) }
+    outcome = Disk.truncate_and_reopen(file, size)
+    @note_own_write()
+    outcome
+  }
+
+  fn reserve(edit self, file: OpenFile, at: Int, count: Int) -> Disk.reserve {
+    if @refusal() is some(reason) { return :failed(reason) }
+    outcome = Disk.reserve(file, at, count)
+    @note_own_write()
+    outcome
+  }
+
+  fn copy_range(
+    edit self,
+    from: OpenFile,
+    at: Int,
+    to: OpenFile,
+    to_at: Int,
+    count: Int,
+  ) -> Disk.copy_range {
+    if @refusal() is some(reason) { return :failed(reason) }
+    outcome = Disk.copy_range(from, at, to, to_at, count)
+    @note_own_write()
+    outcome
+  }
+
+  // This is the last step of saving journal.count.
+  fn publish(edit self, draft: OpenFile, even_if_canceled: Bool, stays_open: Bool) -> Disk.publish {
+    if @refusal() is some(reason) { return :failed(reason) }
+    Disk.publish(draft, even_if_canceled, stays_open)
+  }
+
+  forward open, open_like, open_to_change, open_above, save_target, draft, draft_in_turn, draft_like
+  forward create_to_replace, read_at, read_at_yielding, sync, sync_yielding, size, stat_file, lock
+  forward is_locked, sync_parent, unlink, keep_open, free_space, close, real_path
+}
+
+// The log would make the folder again if it had just been moved, in the way of its replacement.
+pub Watch is Fs {
+  fn mkdir(edit self, at: At, access: FolderAccess) -> Fs.mkdir {
+    if @refusal() is some(reason) { return :failed(reason) }
+    Fs.mkdir(at, access)
+  }
+
+  fn mkdir_above(edit self, at: At, end: Int, access: FolderAccess) -> Fs.mkdir_above {
+    if @refusal() is some(reason) { return :failed(reason) }
+    Fs.mkdir_above(at, end, access)
+  }
+
+  forward begin, read, write, list, list_with_stat, stat_path, prefetch, rename, remove
+}
