@@ -344,6 +344,22 @@ pub fn commit(folder: Path, take change: Change, reinstates: Bool) -> Committed 
   watch.refuse_replacement()
   if needs_store and replayed.history.is_empty() { fail NoStore {} }
 
+  add_change(edit watch, folder, confirmed, replayed, change, reinstates) catch e {
+    watch.refuse_replacement()
+    fail e
+  }
+}
+
+// The part of `commit` that writes, and so runs under the watch. With this `with` in `commit`
+// itself, the prover can't use what `read_whole` claims.
+fn add_change(
+  edit watch: Watch,
+  folder: Path,
+  confirmed: Tally,
+  take replayed: Replayed,
+  take change: Change,
+  reinstates: Bool,
+) -> Committed {
   var history = take replayed.history, fingerprints = take replayed.fingerprints
   with Disk, Fs = edit watch {
     var log = open_log(folder, fingerprints)
@@ -365,14 +381,11 @@ pub fn commit(folder: Path, take change: Change, reinstates: Bool) -> Committed 
     // A repeat writes the tally too, if it's an earlier build's or the first try was interrupted
     // just before this.
     count = history.count()
-    if count > 0 and (count > confirmed.count or confirmed.fingerprint is none) {
+    if count != confirmed.count or (count != 0 and confirmed.fingerprint is none) {
       tally.write(folder, count, fingerprints.last() else panic("a history is made of records"))
     }
 
     Committed { change: respelled, history, added, held_back, new_names }
-  } catch e {
-    watch.refuse_replacement()
-    fail e
   }
 }
 
