@@ -180,6 +180,11 @@ fn preview(folder: Path, confirmed: Tally) -> Replayed {
 
 // It's only filled if another store has been copied over this one.
 fn remove_stand_in(folder: io.Folder, name: Str) {
+  claim if succeeds {
+    last io.Folder.stat(_, name) returned found
+      and (io.Folder.remove(_, name) returned _) == (found is some(file) and file.size == 0)
+  }
+
   if folder.stat(name)?.size == 0 { folder.remove(name) }
 }
 
