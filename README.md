@@ -197,13 +197,13 @@ they show that a change is saved in the same journal that it was checked against
   journal's records come back in order. These are simulated, and one script kills a real import.
 - That commands which run at once take turns, and that a change goes ahead of the reports that start
   while it waits.
-- That a change adds nothing to a store that has taken its own one's place, by moving and copying one
-  there before each of its file operations, apart from copies in the moment of a write.
+- That a change adds nothing to a store that replaces the one it was checked against. One is moved
+  or copied there before each of the change's file operations, but not copied right next to a write.
 - That damage is reported, by flipping a bit in each byte of a small journal, and by cutting,
   zeroing and removing its files. A lost end goes unnoticed if journal.count is lost with it, or is
   as old.
-- That another copy's journal only opens if it starts with every confirmed change. The fingerprint is
-  a 64-bit hash, which is meant for accidents, and not for a journal that was forged to match.
+- That another copy's journal only opens if it starts with every confirmed change. The fingerprint
+  is a 64-bit hash, which is meant for accidents, and not for a journal that was forged to match.
 - That a command which stops for damage leaves every file as it was, and what its message says.
 - How many of an import's rows are said to equal a withdrawn reading.
 - Which rows `checks` and `withdrawn` print, and that a store with nothing standing is refused.

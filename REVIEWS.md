@@ -1,4 +1,6 @@
 # Reviews
+The three bugs below, and gap 12, have since been fixed. Of gap 1, a new check no longer goes to the
+stray once RE-1 has readings. The other gaps stay as they are.
 
 ## 2027-01-07, at 381865d
 One bug, which needs unlucky timing. No wrong corrected value or lost reading was found otherwise.
