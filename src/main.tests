@@ -649,6 +649,60 @@ test "a check needs a name, a whole time, a verdict and an exact offset" with sc
   })
 }
 
+test "wrong operands are reported one at a time, in a fixed order" with scenarios {
+  name = "ELECTRODE can't be empty, start or end with a space, or hold a control character"
+  reason = "REASON can't be empty, start or end with a space, or hold a control character"
+  offset = "OFFSET has to be a number with at most 3 decimal places, and 15 digits before its point"
+  ending = "a check has to end in `passed` or `failed OFFSET`, and then any --reinstate"
+  (march, may) = ("2026-03-15T10:00:00Z", "2026-05-15T10:00:00Z")
+  cases: List<(Text, Text)> = [
+    ("check '' {may} failed x y", name),
+    ("check A {may} failed x y", offset),
+    ("check A {may} failed --reinstate", offset),
+    ("check A {may} failed --reinstate 3", offset),
+    ("check A {may} failed 3 y", ending),
+    ("check A {may} failed", ending),
+    ("check A {may} passed x", ending),
+    ("withdraw-check '' {may} ''", name),
+    ("withdraw-check A {may} ''", reason),
+    ("withdraw-readings '' {may} {march} ''", name),
+
+    // A time that can't be read comes before all of those, and the order of two times after them.
+    ("check '' noon passed", "TIME has to be a time with its zone, such as 2026-03-01T08:00:00Z"),
+    ("withdraw-readings A {may} {march} ''", reason),
+    ("withdraw-readings A {may} {march} x", "FIRST is after LAST"),
+  ]
+  with_tool(() => {
+    for (command, message) in cases {
+      expect run_command("store {command}")
+        == CommandResult { exit_code: 2, stderr: "electrodes: {message} (see --help)\n" }
+    }
+
+    expect store_files().is_empty()
+  })
+}
+
+test "the help lists every command" with scenarios {
+  with_tool(() => {
+    expect run_command("--help").stdout == """
+      usage: electrodes STORE COMMAND
+      Keeps reference electrodes' readings in the folder STORE, and corrects them when a check fails.
+        import FILE                                        add the readings in a CSV file (electrode,time,potential_mv)
+        check ELECTRODE TIME OUTCOME [OFFSET] [REINSTATE]  record `passed`, or `failed OFFSET` to add OFFSET mV to the readings since the previous check.
+                                                           End with --reinstate to record a check that was withdrawn
+        withdraw-check ELECTRODE TIME REASON               withdraw the check at TIME, so that the next one decides its readings
+        withdraw-readings ELECTRODE FIRST LAST REASON      withdraw the readings from time FIRST to time LAST, both included
+        list                                               print corrected readings
+        corrections                                        print each failing check, and the span of readings that it corrects
+        touched ELECTRODE TIME                             print the readings that the failing check at TIME corrects
+        checks                                             print every check that stands, whether it passed or failed
+        withdrawn                                          print each reading and check that has been withdrawn, with the reason
+        -h, --help
+
+      """
+  })
+}
+
 const corrections_header = "electrode,failed_check,offset_mv,readings,first_reading,last_reading\n"
 
 test "each correction shows the readings that it touched" with scenarios {
@@ -1114,6 +1168,61 @@ test "a technician's capitals needn't match the logger's" with scenarios {
       """
     expect run_command("store list --electrode S\u{dc}D-1")
       == refusal("the store has no electrode named S\u{dc}D-1")
+  })
+}
+
+test "a season with two failures in a row is corrected, whatever its zones" with scenarios {
+  with_tool(() => {
+    write_file(
+      "season.csv",
+      """
+        potential_mv,electrode,time
+        -866,RE-1,2026-06-01T08:00:00Z
+        -850,RE-1,2026-02-01T08:00:00Z
+        -851.5,RE-1,2026-03-01T08:00:00Z
+        -853,RE-1,2026-03-31T19:30:00-05:00
+        -854,RE-1,2026-04-30T23:59:59.5Z
+        -900.25,"Tank 4, north",2026-04-15T08:00:00Z
+        -901,"Tank 4, north",2026-04-30T19:00:00-05:00
+        -850.000,RE-1,2026-02-01T09:00:00+01:00
+
+        """,
+    )
+    imported = run_command("store import season.csv")
+    expect imported.exit_code == 0
+    expect imported.stdout == "imported 7 readings, and skipped 1 repeat\n"
+    expect imported.stderr.contains("Tank 4, north is new to the store")
+    expect output_of("check RE-1 2026-03-01T08:00:00Z failed 5")
+      == "recorded: at 2026-03-01T08:00:00Z, RE-1 failed with an offset of 5.000 mV, which corrects 1 reading\n"
+
+    too_fine = run_command("store check RE-1 2026-05-15T10:00:00Z failed -12.5001")
+    expect too_fine.exit_code == 2 and too_fine.stdout == ""
+    expect too_fine.stderr.contains("OFFSET has to be a number with at most 3 decimal places")
+    expect output_of("check RE-1 2026-05-15T10:00:00Z failed -12.5")
+      == "recorded: at 2026-05-15T10:00:00Z, RE-1 failed with an offset of -12.500 mV, which corrects 3 readings\n"
+
+    expect output_of("corrections") == corrections_header + """
+      RE-1,2026-03-01T08:00:00Z,5.000,1,2026-02-01T08:00:00Z,2026-02-01T08:00:00Z
+      RE-1,2026-05-15T10:00:00Z,-12.500,3,2026-03-01T08:00:00Z,2026-04-30T23:59:59.500Z
+
+      """
+    expect output_of("touched re-1 2026-05-15T05:00:00-05:00") == list_header + """
+      RE-1,2026-03-01T08:00:00Z,-851.500,-12.500,-864.000,2026-05-15T10:00:00Z
+      RE-1,2026-04-01T00:30:00Z,-853.000,-12.500,-865.500,2026-05-15T10:00:00Z
+      RE-1,2026-04-30T23:59:59.500Z,-854.000,-12.500,-866.500,2026-05-15T10:00:00Z
+
+      """
+    expect output_of("list --from 2026-04-01 --to 2026-04-30") == list_header + """
+      RE-1,2026-04-01T00:30:00Z,-853.000,-12.500,-865.500,2026-05-15T10:00:00Z
+      RE-1,2026-04-30T23:59:59.500Z,-854.000,-12.500,-866.500,2026-05-15T10:00:00Z
+      "Tank 4, north",2026-04-15T08:00:00Z,-900.250,,-900.250,
+
+      """
+    expect output_of("checks") == checks_header + """
+      RE-1,2026-03-01T08:00:00Z,failed,5.000
+      RE-1,2026-05-15T10:00:00Z,failed,-12.500
+
+      """
   })
 }
 
