@@ -30,8 +30,8 @@ fn output_of(command: Str) -> Text {
 }
 
 // Leaves out the zeros that the log keeps after its records, since their number varies.
-fn journal_bytes() -> List<u8> {
-  var journal = read_file_bytes("store/journal.0") else panic("the store has a journal")
+fn journal_bytes(path: Str = "store/journal.0") -> List<u8> {
+  var journal = read_file_bytes(path) else panic("the store has a journal")
   while journal.last() == 0 { _ = journal.pop() }
   journal
 }
@@ -62,6 +62,15 @@ fn store_files() -> Map<Text, List<u8>> {
 
     files
   })
+}
+
+// Between them, these show all that a store holds. Each can also be given an --electrode.
+const whole_reports: List<Text> = ["list", "corrections", "checks", "withdrawn"]
+
+fn report_commands(store: Str) -> List<Text> { whole_reports.map(report => "{store} {report}") }
+
+fn run_reports(store: Str) -> List<CommandResult> {
+  report_commands(store).map(command => run_command(command))
 }
 
 fn refusal(message: Str) -> CommandResult {
@@ -460,7 +469,7 @@ test "the order in which readings and checks are entered doesn't matter" with sc
   if each(false, true) { commands.reverse() }
   commands.insert(each(0..3), "import spring.csv")
   with_tool(() => {
-    for command in commands { _ = output_of(command) }
+    run_all(commands)
     expect column_of("list", 4) == ["-850.000", "-864.000", "-865.500", "-900.000"]
   })
 }
@@ -510,8 +519,7 @@ test "a check of an electrode with no readings is kept, with a warning" with sce
 test "any electrode that can be imported can be checked" with scenarios {
   name = each("-A", "--north", "--reinstate", "-5", "passed", "help", "Tank 4")
   with_tool(() => {
-    write_file("odd.csv", "{readings_header}{name},2026-03-01T08:00:00Z,-850\n")
-    _ = output_of("import odd.csv")
+    import_names([name])
     _ = output_of("check '{name}' 2026-05-15T10:00:00Z failed -12.5")
     expect column_of("touched '{name}' 2026-05-15T10:00:00Z", 4) == ["-862.500"]
     expect column_of("list '--electrode={name}'", 4) == ["-862.500"]
@@ -520,8 +528,7 @@ test "any electrode that can be imported can be checked" with scenarios {
 
 test "an electrode that's named -- can be checked" with scenarios {
   with_tool(() => {
-    write_file("odd.csv", "{readings_header}--,2026-03-01T08:00:00Z,-850\n")
-    _ = output_of("import odd.csv")
+    import_names(["--"])
     _ = output_of("check -- -- 2026-05-15T10:00:00Z failed -12.5")
     expect column_of("list", 4) == ["-862.500"]
   })
@@ -544,8 +551,7 @@ type Pieces = List<Piece> where 1 <= it.size <= 3
 test "after --, any name can be checked, whatever it looks like" (pieces: Pieces) with scenarios {
   name = pieces.map(piece => piece.text).join("")
   with_tool(() => {
-    write_file("odd.csv", "{readings_header}{name},2026-03-01T08:00:00Z,-850\n")
-    _ = output_of("import odd.csv")
+    import_names([name])
     _ = output_of("check -- {name} 2026-05-15T10:00:00Z failed -12.5")
     expect column_of("touched -- {name} 2026-05-15T10:00:00Z", 4) == ["-862.500"]
     _ = output_of("check -- {name} 2026-04-15T10:00:00Z passed")
@@ -707,15 +713,7 @@ const corrections_header = "electrode,failed_check,offset_mv,readings,first_read
 
 test "each correction shows the readings that it touched" with scenarios {
   with_tool(() => {
-    for command in [
-      "import spring.csv",
-      march_pass,
-      may_failure,
-      "check B 2026-01-01T00:00:00Z failed 2",
-    ] {
-      _ = output_of(command)
-    }
-
+    run_all(["import spring.csv", march_pass, may_failure, "check B 2026-01-01T00:00:00Z failed 2"])
     b_row = "B,2026-01-01T00:00:00Z,2.000,0,,\n"
     expect output_of("corrections")
       == corrections_header
@@ -761,10 +759,7 @@ test "passing and failing checks are listed by electrode and then by time" with 
     expect run_command("store checks") == refusal("nothing has been stored in that folder")
     _ = output_of("import spring.csv")
     expect output_of("checks") == checks_header
-    for command in ["check B 2026-01-01T01:00:00+01:00 failed 0", may_failure, march_pass] {
-      _ = output_of(command)
-    }
-
+    run_all(["check B 2026-01-01T01:00:00+01:00 failed 0", may_failure, march_pass])
     a_rows = "A,2026-03-15T10:00:00Z,passed,\nA,2026-05-15T10:00:00Z,failed,-12.500\n"
     expect output_of("checks") == checks_header + a_rows + "B,2026-01-01T00:00:00Z,failed,0.000\n"
     expect output_of("checks --electrode A") == checks_header + a_rows
@@ -1064,12 +1059,10 @@ test "a cut cable and an offset with the wrong sign are put right" with scenario
   })
 }
 
-const reports_of_one: List<Text> = ["list", "corrections", "checks", "withdrawn"]
-
 test "a report finds an electrode in any capitals, and prints its stored spelling" with scenarios {
   with_tool(() => {
     run_all(["import spring.csv", march_pass, may_failure, withdraw_pass])
-    for report in reports_of_one {
+    for report in whole_reports {
       stored = run_command("store {report} --electrode A")
       expect stored.stdout.lines()[1].starts_with("A,")
       expect run_command("store {report} --electrode a") == stored
@@ -1108,7 +1101,7 @@ test "of two spellings, a report takes the exact one and doesn't guess" with sce
   with_tool(() => {
     import_names(["re-1", "RE-1"])
     for name in ["re-1", "RE-1"] { expect column_of("list --electrode {name}", 0) == [name] }
-    for report in reports_of_one {
+    for report in whole_reports {
       expect run_command("store {report} --electrode Re-1") == refusal(which_one)
     }
 
@@ -1318,7 +1311,7 @@ test "a check finds a spelling that another command is bringing in at the same t
     check_concurrent(
       "store check RE-1 2026-03-15T10:00:00Z passed",
       each("store check re-1 2026-05-15T10:00:00Z passed", "store import other.csv"),
-      reads: audit,
+      reads: report_commands("store"),
     )
   })
 }
@@ -1822,39 +1815,48 @@ fn fill_store() {
   write_file("clash.csv", "{readings_header}C,2026-07-01T08:00:00Z,-701\n")
 }
 
-const reads: List<Text> = ["store list", "store corrections"]
-
 test "whatever fails, an import or a check is saved whole or not at all" with scenarios {
   command = each(Use.summer, :failure, :pass).arguments
   with_tool(() => {
     fill_store()
-    check_all_or_nothing(command, reads: reads)
+    check_all_or_nothing(command, reads: report_commands("store"))
   })
+}
+
+// Writes long.csv, whose 900 readings fill many disk blocks. The electrodes have them in turn.
+fn write_long_file(names: [Str]) {
+  rows = List.filled_by(900, i => "{names[i % names.size]},{1100 + i}-01-01T00:00:00Z,{i}\n")
+  write_file("long.csv", readings_header + rows.join(""))
 }
 
 test "an import that spans many disk blocks is saved whole or not at all" with scenarios {
   with_tool(() => {
     fill_store()
-    rows = List.filled_by(900, i => "E{i % 3},{1100 + i}-01-01T00:00:00Z,{i}\n")
-    write_file("long.csv", readings_header + rows.join(""))
-    check_all_or_nothing("store import long.csv", reads: reads)
+    write_long_file(["E0", "E1", "E2"])
+    check_all_or_nothing("store import long.csv", reads: report_commands("store"))
   })
 }
 
 test "a crash while the store is being created leaves no part of the import" with scenarios {
-  with_tool(() => check_all_or_nothing("store import spring.csv", reads: reads))
+  with_tool(() => check_all_or_nothing("store import spring.csv", reads: report_commands("store")))
 }
 
 test "two commands at once act as if one ran after the other" (first: Use, second: Use)
     with scenarios {
   with_tool(() => {
     fill_store()
-    check_concurrent(first.arguments, second.arguments, reads: reads)
+    check_concurrent(first.arguments, second.arguments, reads: report_commands("store"))
   })
 }
 
 test "two commands can create the store at once" with scenarios {
-  with_tool(() => check_concurrent("store import spring.csv", "store {may_failure}", reads: reads))
+  with_tool(
+    () => check_concurrent(
+      "store import spring.csv",
+      "store {may_failure}",
+      reads: report_commands("store"),
+    )
+  )
 }
 
 // These run on a store that `fill_store_with_withdrawals` has prepared.
@@ -1871,13 +1873,11 @@ fn fill_store_with_withdrawals() {
   run_all([may_failure, withdraw_failure, withdraw_april])
 }
 
-const audit: List<Text> = ["store list", "store checks", "store withdrawn"]
-
 test "whatever fails, withdrawing or reinstating is saved whole or not at all" with scenarios {
   command = each(Mend.pass, :readings, :rows, :failure).arguments
   with_tool(() => {
     fill_store_with_withdrawals()
-    check_all_or_nothing(command, reads: audit)
+    check_all_or_nothing(command, reads: report_commands("store"))
   })
 }
 
@@ -1887,14 +1887,14 @@ test "withdrawing and reinstating at once act as if one ran after the other" (
 ) with scenarios {
   with_tool(() => {
     fill_store_with_withdrawals()
-    check_concurrent(first.arguments, second.arguments, reads: audit)
+    check_concurrent(first.arguments, second.arguments, reads: report_commands("store"))
   })
 }
 
 test "a withdrawal can run while the store is being created" with scenarios {
   var commands = ["store import spring.csv", "store {withdraw_b}"]
   if each(false, true) { commands.reverse() }
-  with_tool(() => check_concurrent(commands[0], commands[1], reads: audit))
+  with_tool(() => check_concurrent(commands[0], commands[1], reads: report_commands("store")))
 }
 
 test "a journal that has lost a withdrawal or a reinstatement stops every command" with scenarios {
@@ -1904,12 +1904,7 @@ test "a journal that has lost a withdrawal or a reinstatement stops every comman
     journal = journal_bytes()
     expect run_command(lost.arguments).exit_code == 0
     write_file("store/journal.0", journal)
-    before = store_files()
-    for command in audit + Mend.all.map(mend => Text(mend.arguments)) {
-      outcome = run_command(command)
-      expect outcome.exit_code == 3 and outcome.stdout == ""
-      expect outcome.stderr.contains("the journal has lost") and store_files() == before
-    }
+    expect_stopped_for_loss(also: Mend.all.map(mend => mend.arguments.trim_prefix("store ")))
   })
 }
 
@@ -1920,11 +1915,15 @@ const earlier_journal =
     + "d76f83ad42d68b95f01e00084f2a0d4d06c0a5e641410a0a333234383036363332302031313120c1d76f83ad"
     + "42d68b95f01e00e8a046d85106c1182f39d33041410a0a34313733313530313338203d3135340a"
 
+fn write_earlier_store() {
+  write_file("store/journal.0", codec.from_hex(earlier_journal) else panic("that's hex"))
+  write_file("store/journal.1", "\n{"-".repeat(62)}\n")
+  write_file("store/journal.count", "4\n")
+}
+
 test "a store from before withdrawals opens, and can be put right" with scenarios {
   with_tool(() => {
-    write_file("store/journal.0", codec.from_hex(earlier_journal) else panic("that's hex"))
-    write_file("store/journal.1", "\n{"-".repeat(62)}\n")
-    write_file("store/journal.count", "4\n")
+    write_earlier_store()
     expect column_of("list", 4) == ["-850.000", "-864.000"]
     expect output_of("withdrawn") == withdrawn_header
     _ = output_of(withdraw_pass)
@@ -1935,9 +1934,7 @@ test "a store from before withdrawals opens, and can be put right" with scenario
 
 test "a store with only a number in its count is covered from its next change" with scenarios {
   with_tool(() => {
-    write_file("store/journal.0", codec.from_hex(earlier_journal) else panic("that's hex"))
-    write_file("store/journal.1", "\n{"-".repeat(62)}\n")
-    write_file("store/journal.count", "4\n")
+    write_earlier_store()
     copy_files("store", "copy")
     _ = output_of(withdraw_pass)
 
@@ -2058,19 +2055,15 @@ fn copy_files(from: Str, to: Str, names: [Str] = ["journal.0", "journal.1", "jou
   }
 }
 
-fn expect_stopped_for_loss() {
+// Expects every kind of command to stop, and to leave the store's files as they are.
+fn expect_stopped_for_loss(also: [Str] = []) {
+  var commands = whole_reports.map(report => report[..])
+  commands.push("touched A 2026-05-15T10:00:00Z")
+  commands.extend(["import spring.csv", march_pass, withdraw_failure, withdraw_april])
+  commands.extend(also)
+
   before = store_files()
-  for command in [
-    "list",
-    "corrections",
-    "touched A 2026-05-15T10:00:00Z",
-    "checks",
-    "withdrawn",
-    "import spring.csv",
-    march_pass,
-    withdraw_failure,
-    withdraw_april,
-  ] {
+  for command in commands {
     outcome = run_command("store {command}")
     expect outcome.exit_code == 3 and outcome.stdout == "" and store_files() == before
     expect outcome.stderr.contains("the journal has lost")
@@ -2114,10 +2107,6 @@ fn make_changes(store: Str, extras: [Extra]) -> List<List<u8>> {
   journal_records(store)
 }
 
-fn audit_of(store: Str) -> List<CommandResult> {
-  ["list", "checks", "withdrawn"].map(report => run_command("{store} {report}"))
-}
-
 test "a journal from another copy only opens if it has every confirmed change" (
   ours: Extras,
   theirs: Extras,
@@ -2141,7 +2130,7 @@ test "a journal from another copy only opens if it has every confirmed change" (
       }
     }
 
-    expect audit_of("store") == audit_of("copy")
+    expect run_reports("store") == run_reports("copy")
     run_all([withdraw_b, "list"])
   })
 }
@@ -2194,8 +2183,8 @@ type Bit = Int where 0 <= it < 8
 type Damage = cut(Span) | zeroed(back: Span, size: Span) | flipped(back: Span, bit: Bit) | removed
 
 fn damage_file(path: Str, damage: Damage) {
-  var contents = read_file_bytes(path) else return
-  while contents.last() == 0 { _ = contents.pop() }
+  if read_file_bytes(path) is none { return }
+  var contents = journal_bytes(path)
   end = contents.size
   match damage {
     :cut(back) => contents.truncate(max(end - back, 0))
@@ -2207,6 +2196,13 @@ fn damage_file(path: Str, damage: Damage) {
   }
 
   write_file(path, contents)
+}
+
+// Takes what to do to each of the log's two files.
+fn damage_journal(damages: [Damage?]) {
+  for number, damage in damages {
+    if damage is some(done) { damage_file("store/journal.{number}", done) }
+  }
 }
 
 // Each name's length moves the ends of the records, and some make the log change to its other file.
@@ -2232,10 +2228,7 @@ test "after any damage to the journal, a command has every confirmed change or s
   with_tool(() => {
     fill_store_for_damage(name_sizes)
     (listing, summary) = (output_of("list"), output_of("corrections"))
-    for number, damage in damages {
-      if damage is some(done) { damage_file("store/journal.{number}", done) }
-    }
-
+    damage_journal(damages)
     expect_right_or_stopped("list", listing)
     expect_right_or_stopped("corrections", summary)
 
@@ -2258,10 +2251,7 @@ test "whatever the damage, a command that stops changes no file, and says what t
 ) with scenarios {
   with_tool(() => {
     fill_store_for_damage(name_sizes)
-    for number, damage in damages {
-      if damage is some(done) { damage_file("store/journal.{number}", done) }
-    }
-
+    damage_journal(damages)
     match count {
       :kept => {}
       :removed => remove_file("store/journal.count")
@@ -2282,8 +2272,7 @@ test "whatever the damage, a command that stops changes no file, and says what t
 test "a check that stops for a damaged end leaves what's left of the store alone" with scenarios {
   with_tool(() => {
     _ = output_of(march_pass)
-    rows = List.filled_by(900, i => "A,{1100 + i}-01-01T00:00:00Z,{i}\n")
-    write_file("long.csv", readings_header + rows.join(""))
+    write_long_file(["A"])
     _ = output_of("import long.csv")
     damage_file("store/journal.0", :zeroed(298, 298))
     before = store_files()
@@ -2366,13 +2355,13 @@ test "a check isn't saved in a store that takes the place of the one it was chec
       copy_files(store, other)
       expect run_command("{store} {march_pass}").exit_code == 0
       expect run_command("{other} check B 2026-05-15T10:00:00Z failed 5").exit_code == 0
-      before = audit_of(other)
+      before = run_reports(other)
       outcome = run_interrupted("{store} check B 2026-05-15T10:00:00Z passed", operation, () => {
         move_folder(store, moved)
         move_folder(other, store)
       }) else return
 
-      expect audit_of(store) == before
+      expect run_reports(store) == before
       is_saved = run_command("{moved} checks").stdout.contains("B,2026-05-15T10:00:00Z,passed")
       expect is_saved == (outcome.exit_code == 0)
     }
@@ -2404,19 +2393,14 @@ fn records_if_it_opens(store: Str) -> List<List<u8>> {
   journal_records(store)
 }
 
-// Returns a new store with the same files.
-fn duplicate(store: Str, name: Str) -> Text {
-  copy_files(store, name)
-  name
-}
-
 fn count_writes() -> Int { scenarios.main_host().edit_disk(disk => disk.changes_tried) }
 
 // How many writes a change has made before each of its file operations, and then in all.
 fn writes_before_each_operation(change: Extra) -> List<Int> {
   var counts = List<Int>()
   loop {
-    store = duplicate("store", "counted{counts.size}")
+    store = "counted{counts.size}"
+    copy_files("store", store)
     start = count_writes()
     (_, paused) = sim.pause_at_file_operation(
       counts.size + 1,
@@ -2430,8 +2414,9 @@ fn writes_before_each_operation(change: Extra) -> List<Int> {
 }
 
 fn replace_during(change: Extra, operation: Int, replacement: Replacement) -> Aftermath {
-  (store, moved) = (duplicate("store", "store{operation}"), "old{operation}")
-  other = duplicate("copy", "copy{operation}")
+  (store, other, moved) = ("store{operation}", "copy{operation}", "old{operation}")
+  copy_files("store", store)
+  copy_files("copy", other)
   begun = (read_file_bytes("copy/journal.0") else panic("it has a journal"))[..100]
   outcome = run_interrupted("{store} {change.arguments}", operation, () => {
     if replacement is :moved { move_folder(store, moved) } else { copy_files(store, moved) }
@@ -2471,9 +2456,11 @@ test "whenever a store is replaced, a change is saved where it was checked, or a
     (ours, theirs) = (make_changes("store", [:of_b]), make_changes("copy", [their_change]))
     put_in_condition("store", condition)
 
+    copy_files("store", "first")
+    copy_files("copy", "second")
     stopped = Aftermath { exit_code: 3, stdout: "", ours, theirs }
-    first = run_command("{duplicate("store", "first")} {change.arguments}")
-    second = run_command("{duplicate("copy", "second")} {change.arguments}")
+    first = run_command("first {change.arguments}")
+    second = run_command("second {change.arguments}")
     right = [
       stopped,
       Aftermath { exit_code: 0, stdout: first.stdout, ours: journal_records("first"), theirs },
@@ -2501,7 +2488,8 @@ test "a change doesn't make its store's folder again once that has been moved" w
   with_tool(() => {
     fill_store()
     for operation in 1..writes_before_each_operation(:cut).size {
-      store = duplicate("store", "store{operation}")
+      store = "store{operation}"
+      copy_files("store", store)
       _ = run_interrupted("{store} {Extra.cut.arguments}", operation, () => {
         move_folder(store, "old{operation}")
       })
@@ -2624,8 +2612,7 @@ test "a change that a full disk refuses says that it wasn't saved" with scenario
   with_tool(() => {
     _ = output_of("import spring.csv")
     listing = output_of("list")
-    rows = List.filled_by(900, i => "A,{1100 + i}-01-01T00:00:00Z,{i}\n")
-    write_file("long.csv", readings_header + rows.join(""))
+    write_long_file(["A"])
     set_disk_fault(:full)
     outcome = run_command("store import long.csv")
     expect outcome.exit_code == 3 and outcome.stdout == ""
