@@ -1308,10 +1308,9 @@ test "a check finds a spelling that another command is bringing in at the same t
   with_tool(() => {
     if each(false, true) { _ = output_of("import spring.csv") }
     write_file("other.csv", "{readings_header}re-1,2026-03-01T08:00:00Z,-850\n")
-    check_concurrent(
-      "store check RE-1 2026-03-15T10:00:00Z passed",
-      each("store check re-1 2026-05-15T10:00:00Z passed", "store import other.csv"),
-      reads: report_commands("store"),
+    expect_turns_taken(
+      "check RE-1 2026-03-15T10:00:00Z passed",
+      each("check re-1 2026-05-15T10:00:00Z passed", "import other.csv"),
     )
   })
 }
@@ -1797,12 +1796,12 @@ test "they agree when one name is imported and typed in several ways" (
 }
 
 // These run on a store that `fill_store` has prepared.
-table Use | arguments: Str {
-  summer  | "store import summer.csv"
-  clash   | "store import clash.csv"
-  failure | "store check A 2026-05-15T10:00:00Z failed -12.5"
-  pass    | "store check A 2026-05-15T10:00:00Z passed"
-  listing | "store list"
+table EverydayCommand | command: Str {
+  summer              | "import summer.csv"
+  clash               | "import clash.csv"
+  failure             | may_failure
+  pass                | "check A 2026-05-15T10:00:00Z passed"
+  listing             | "list"
 }
 
 fn fill_store() {
@@ -1815,11 +1814,20 @@ fn fill_store() {
   write_file("clash.csv", "{readings_header}C,2026-07-01T08:00:00Z,-701\n")
 }
 
+// Tries a kill, a power loss and a failing disk at each of the command's file operations.
+fn expect_all_or_nothing(command: Str) {
+  check_all_or_nothing("store {command}", reads: report_commands("store"))
+}
+
+fn expect_turns_taken(first: Str, second: Str) {
+  check_concurrent("store {first}", "store {second}", reads: report_commands("store"))
+}
+
 test "whatever fails, an import or a check is saved whole or not at all" with scenarios {
-  command = each(Use.summer, :failure, :pass).arguments
+  command = each(EverydayCommand.summer, :failure, :pass).command
   with_tool(() => {
     fill_store()
-    check_all_or_nothing(command, reads: report_commands("store"))
+    expect_all_or_nothing(command)
   })
 }
 
@@ -1833,39 +1841,35 @@ test "an import that spans many disk blocks is saved whole or not at all" with s
   with_tool(() => {
     fill_store()
     write_long_file(["E0", "E1", "E2"])
-    check_all_or_nothing("store import long.csv", reads: report_commands("store"))
+    expect_all_or_nothing("import long.csv")
   })
 }
 
 test "a crash while the store is being created leaves no part of the import" with scenarios {
-  with_tool(() => check_all_or_nothing("store import spring.csv", reads: report_commands("store")))
+  with_tool(() => expect_all_or_nothing("import spring.csv"))
 }
 
-test "two commands at once act as if one ran after the other" (first: Use, second: Use)
-    with scenarios {
+test "two commands at once act as if one ran after the other" (
+  first: EverydayCommand,
+  second: EverydayCommand,
+) with scenarios {
   with_tool(() => {
     fill_store()
-    check_concurrent(first.arguments, second.arguments, reads: report_commands("store"))
+    expect_turns_taken(first.command, second.command)
   })
 }
 
 test "two commands can create the store at once" with scenarios {
-  with_tool(
-    () => check_concurrent(
-      "store import spring.csv",
-      "store {may_failure}",
-      reads: report_commands("store"),
-    )
-  )
+  with_tool(() => expect_turns_taken("import spring.csv", may_failure))
 }
 
 // These run on a store that `fill_store_with_withdrawals` has prepared.
-table Mend | arguments: Str {
-  pass     | "store withdraw-check A 2026-03-15T10:00:00Z misdated"
-  readings | "store withdraw-readings A 2026-01-01T00:00:00Z 2026-05-10T00:00:00Z dug"
-  overlap  | "store import summer.csv"
-  rows     | "store import spring.csv --reinstate"
-  failure  | "store check A 2026-05-15T10:00:00Z failed -12.5 --reinstate"
+table ChangeAfterWithdrawals | command: Str {
+  withdraw_pass              | "withdraw-check A 2026-03-15T10:00:00Z misdated"
+  withdraw_readings          | "withdraw-readings A 2026-01-01T00:00:00Z 2026-05-10T00:00:00Z dug"
+  import_overlap             | "import summer.csv"
+  reinstate_readings         | "import spring.csv --reinstate"
+  reinstate_failure          | "check A 2026-05-15T10:00:00Z failed -12.5 --reinstate"
 }
 
 fn fill_store_with_withdrawals() {
@@ -1874,37 +1878,40 @@ fn fill_store_with_withdrawals() {
 }
 
 test "whatever fails, withdrawing or reinstating is saved whole or not at all" with scenarios {
-  command = each(Mend.pass, :readings, :rows, :failure).arguments
+  command = each(
+    ChangeAfterWithdrawals.withdraw_pass, :withdraw_readings, :reinstate_readings,
+    :reinstate_failure,
+  ).command
   with_tool(() => {
     fill_store_with_withdrawals()
-    check_all_or_nothing(command, reads: report_commands("store"))
+    expect_all_or_nothing(command)
   })
 }
 
 test "withdrawing and reinstating at once act as if one ran after the other" (
-  first: Mend,
-  second: Mend,
+  first: ChangeAfterWithdrawals,
+  second: ChangeAfterWithdrawals,
 ) with scenarios {
   with_tool(() => {
     fill_store_with_withdrawals()
-    check_concurrent(first.arguments, second.arguments, reads: report_commands("store"))
+    expect_turns_taken(first.command, second.command)
   })
 }
 
 test "a withdrawal can run while the store is being created" with scenarios {
-  var commands = ["store import spring.csv", "store {withdraw_b}"]
+  var commands = ["import spring.csv", withdraw_b]
   if each(false, true) { commands.reverse() }
-  with_tool(() => check_concurrent(commands[0], commands[1], reads: report_commands("store")))
+  with_tool(() => expect_turns_taken(commands[0], commands[1]))
 }
 
 test "a journal that has lost a withdrawal or a reinstatement stops every command" with scenarios {
-  lost = each(Mend.all)
+  lost = each(ChangeAfterWithdrawals.all)
   with_tool(() => {
     fill_store_with_withdrawals()
     journal = journal_bytes()
-    expect run_command(lost.arguments).exit_code == 0
+    expect run_command("store {lost.command}").exit_code == 0
     write_file("store/journal.0", journal)
-    expect_stopped_for_loss(also: Mend.all.map(mend => mend.arguments.trim_prefix("store ")))
+    expect_stopped_for_loss(also: ChangeAfterWithdrawals.all.map(change => change.command))
   })
 }
 
@@ -2084,40 +2091,40 @@ test "another copy's journal can't hide a lost check, even if it's longer" with 
 }
 
 // Several of these add the same amount to a store, in records of the same size.
-table Extra | arguments: Str {
-  pass      | "check A 2026-05-15T10:00:00Z passed"
-  failure   | "check A 2026-05-15T10:00:00Z failed 5"
-  other     | "check A 2026-05-15T10:00:00Z failed 6"
-  of_b      | "check B 2026-05-15T10:00:00Z failed 5"
-  summer    | "import summer.csv"
-  clash     | "import clash.csv"
-  cut       | "withdraw-check A 2026-03-15T10:00:00Z cut"
-  dug       | "withdraw-check A 2026-03-15T10:00:00Z dug"
-  back      | "check A 2026-03-15T10:00:00Z passed --reinstate"
+table LookalikeChange | command: Str {
+  pass                | "check A 2026-05-15T10:00:00Z passed"
+  failure             | "check A 2026-05-15T10:00:00Z failed 5"
+  other               | "check A 2026-05-15T10:00:00Z failed 6"
+  of_b                | "check B 2026-05-15T10:00:00Z failed 5"
+  summer              | "import summer.csv"
+  clash               | "import clash.csv"
+  cut                 | "withdraw-check A 2026-03-15T10:00:00Z cut"
+  dug                 | "withdraw-check A 2026-03-15T10:00:00Z dug"
+  back                | "check A 2026-03-15T10:00:00Z passed --reinstate"
 }
 
-type Extras = List<Extra> where it.size <= 3
+type LookalikeChanges = List<LookalikeChange> where it.size <= 3
 
 // Some of the changes may be refused. Returns the records that the store then has.
-fn make_changes(store: Str, extras: [Extra]) -> List<List<u8>> {
-  for extra in extras {
-    expect run_command("{store} {extra.arguments}").exit_code is 0 | 1
+fn make_changes(store: Str, changes: [LookalikeChange]) -> List<List<u8>> {
+  for change in changes {
+    expect run_command("{store} {change.command}").exit_code is 0 | 1
   }
 
   journal_records(store)
 }
 
 test "a journal from another copy only opens if it has every confirmed change" (
-  ours: Extras,
-  theirs: Extras,
-  both: Extra?,
+  ours: LookalikeChanges,
+  theirs: LookalikeChanges,
+  both: LookalikeChange?,
 ) with scenarios {
   with_tool(() => {
     fill_store()
     copy_files("store", "copy")
 
     // The journals may end in the same record, and still differ before it.
-    ending: List<Extra> = if both is some(extra) { [extra] } else { [] }
+    ending: List<LookalikeChange> = if both is some(change) { [change] } else { [] }
     confirmed = make_changes("store", ours + ending)
     found = make_changes("copy", theirs + ending)
     copy_files("copy", "store", ["journal.0", "journal.1"])
@@ -2396,7 +2403,7 @@ fn records_if_it_opens(store: Str) -> List<List<u8>> {
 fn count_writes() -> Int { scenarios.main_host().edit_disk(disk => disk.changes_tried) }
 
 // How many writes a change has made before each of its file operations, and then in all.
-fn writes_before_each_operation(change: Extra) -> List<Int> {
+fn writes_before_each_operation(change: LookalikeChange) -> List<Int> {
   var counts = List<Int>()
   loop {
     store = "counted{counts.size}"
@@ -2405,7 +2412,7 @@ fn writes_before_each_operation(change: Extra) -> List<Int> {
     (_, paused) = sim.pause_at_file_operation(
       counts.size + 1,
       1m,
-      () => run_command("{store} {change.arguments}"),
+      () => run_command("{store} {change.command}"),
       _ => count_writes(),
     )
     counts.push((paused else count_writes()) - start)
@@ -2413,12 +2420,12 @@ fn writes_before_each_operation(change: Extra) -> List<Int> {
   }
 }
 
-fn replace_during(change: Extra, operation: Int, replacement: Replacement) -> Aftermath {
+fn replace_during(change: LookalikeChange, operation: Int, replacement: Replacement) -> Aftermath {
   (store, other, moved) = ("store{operation}", "copy{operation}", "old{operation}")
   copy_files("store", store)
   copy_files("copy", other)
   begun = (read_file_bytes("copy/journal.0") else panic("it has a journal"))[..100]
-  outcome = run_interrupted("{store} {change.arguments}", operation, () => {
+  outcome = run_interrupted("{store} {change.command}", operation, () => {
     if replacement is :moved { move_folder(store, moved) } else { copy_files(store, moved) }
     match replacement {
       :moved => move_folder(other, store)
@@ -2449,7 +2456,8 @@ test "whenever a store is replaced, a change is saved where it was checked, or a
     with scenarios {
   set_time_limit(120s)
   (replacement, condition) = (each(Replacement.all), each(Condition.all))
-  (change, their_change) = each((Extra.pass, Extra.failure), (:summer, :clash), (:cut, :dug))
+  (change, their_change) =
+    each((LookalikeChange.pass, LookalikeChange.failure), (:summer, :clash), (:cut, :dug))
   with_tool(() => {
     fill_store()
     copy_files("store", "copy")
@@ -2459,8 +2467,8 @@ test "whenever a store is replaced, a change is saved where it was checked, or a
     copy_files("store", "first")
     copy_files("copy", "second")
     stopped = Aftermath { exit_code: 3, stdout: "", ours, theirs }
-    first = run_command("first {change.arguments}")
-    second = run_command("second {change.arguments}")
+    first = run_command("first {change.command}")
+    second = run_command("second {change.command}")
     right = [
       stopped,
       Aftermath { exit_code: 0, stdout: first.stdout, ours: journal_records("first"), theirs },
@@ -2490,7 +2498,7 @@ test "a change doesn't make its store's folder again once that has been moved" w
     for operation in 1..writes_before_each_operation(:cut).size {
       store = "store{operation}"
       copy_files("store", store)
-      _ = run_interrupted("{store} {Extra.cut.arguments}", operation, () => {
+      _ = run_interrupted("{store} {LookalikeChange.cut.command}", operation, () => {
         move_folder(store, "old{operation}")
       })
 
@@ -2524,7 +2532,7 @@ test "a report waits for a change that's being saved, and then shows it" with sc
 test "a report keeps changes out for as long as it's reading the journal" with scenarios {
   with_tool(() => {
     _ = output_of("import spring.csv")
-    reader = start_slow(["store list"])[0]
+    reader = start_slow(["list"])[0]
     before = store_files()
     writer = start_command("store {may_failure}")
     expect writer.wait_for_exit(1m) is none and store_files() == before
@@ -2535,7 +2543,7 @@ test "a report keeps changes out for as long as it's reading the journal" with s
 
 // Starts a command, and lets it get as far as it can, which isn't to its end.
 fn start_held_up(command: Str) -> scenarios.HostProcess {
-  process = start_command(command)
+  process = start_command("store {command}")
   expect process.wait_for_exit(1s) is none
   process
 }
@@ -2562,8 +2570,8 @@ fn start_slow(reports: [Str]) -> List<scenarios.HostProcess> {
 test "a change doesn't wait for a report that started after it" with scenarios {
   with_tool(() => {
     _ = output_of("import spring.csv")
-    earlier = start_slow(["store checks"])[0]
-    writer = start_held_up("store {march_pass}")
+    earlier = start_slow(["checks"])[0]
+    writer = start_held_up(march_pass)
     later = start_command("store checks")
     _ = later.wait_for_exit(1s)
     earlier.signal(:cont)
@@ -2573,19 +2581,19 @@ test "a change doesn't wait for a report that started after it" with scenarios {
   })
 }
 
-table Report  | arguments: Str {
-  list        | "store list --electrode A"
-  corrections | "store corrections"
-  touched     | "store touched A 2026-06-15T10:00:00Z"
-  checks      | "store checks"
-  withdrawn   | "store withdrawn"
+table Report  | command: Str {
+  list        | "list --electrode A"
+  corrections | "corrections"
+  touched     | "touched A 2026-06-15T10:00:00Z"
+  checks      | "checks"
+  withdrawn   | "withdrawn"
 }
 
 type Reports = List<Report> where 1 <= it.size <= 3
 
 test "any change goes after the reports that are running, and before all that come later" (
   earlier: Reports,
-  change: Mend,
+  change: ChangeAfterWithdrawals,
   later: Reports,
   has_count: Bool,
 ) with scenarios {
@@ -2593,18 +2601,18 @@ test "any change goes after the reports that are running, and before all that co
     fill_store_with_withdrawals()
     if not has_count { remove_file("store/journal.count") }
     files = store_files()
-    before = earlier.map(report => run_command(report.arguments).stdout)
+    before = earlier.map(report => run_command("store {report.command}").stdout)
     expect store_files() == files
 
-    running = start_slow(earlier.map(report => report.arguments))
-    writer = start_held_up(change.arguments)
-    waiting = later.map(report => start_command(report.arguments))
+    running = start_slow(earlier.map(report => report.command))
+    writer = start_held_up(change.command)
+    waiting = later.map(report => start_command("store {report.command}"))
     for report in waiting { _ = report.wait_for_exit(1s) }
     for report in running { report.signal(:cont) }
     for process in running + [writer] + waiting { expect process.wait_for_exit(5s) == 0 }
     expect running.map(report => report.stdout()) == before
     expect waiting.map(report => report.stdout())
-      == later.map(report => run_command(report.arguments).stdout)
+      == later.map(report => run_command("store {report.command}").stdout)
   })
 }
 
