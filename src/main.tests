@@ -1,80 +1,30 @@
 // These tests run the real main on a simulated machine.
 import codec
 import file_details
+import io
 import sim
 import server/scenarios {
-  CommandResult, check_all_or_nothing, check_concurrent, read_file, read_file_bytes, remove_file,
-  run_command, set_disk_fault, start_command, write_file,
+  CommandResult, read_file, read_file_bytes, remove_file, run_command, set_disk_fault,
+  start_command, write_file,
 }
-import server/wal
+import ./tests/commands {
+  column_of, expect_all_or_nothing, expect_turns_taken, import_names, news_in, output_of, refusal,
+  run_all, run_reports, whole_reports,
+}
+import ./tests/samples {
+  backup_advice, checks_header, corrections_header, date_text, list_header, march_pass, may_failure,
+  readings_header, spring, withdraw_april, withdraw_b, withdraw_failure, withdraw_pass,
+  withdrawn_header, write_long_file,
+}
+import ./tests/stores {
+  ChangeAfterWithdrawals, Damage, EverydayCommand, LookalikeChange, Span, copy_files, damage_file,
+  expect_stopped_for_loss, fill_store, fill_store_with_withdrawals, journal_bytes, journal_records,
+  make_changes, store_files,
+}
 
-const readings_header = "electrode,time,potential_mv\n"
-
-const spring = readings_header + """
-  A,2026-03-01T08:00:00Z,-850
-  A,2026-04-01T08:00:00Z,-851.5
-  A,2026-05-01T08:00:00Z,-853
-  B,2026-04-01T08:00:00Z,-900
-
-  """
-
-fn with_tool(scene: fn()) {
+// Runs a scene on a machine that has spring.csv and no store.
+pub fn with_tool(scene: fn()) {
   scenarios.run(main, autostart: false, files: [("spring.csv", spring)], scene)
-}
-
-// Runs a command on the store, expects it to succeed, and returns what it printed.
-fn output_of(command: Str) -> Text {
-  outcome = run_command("store {command}")
-  expect outcome.exit_code == 0
-  outcome.stdout
-}
-
-// Leaves out the zeros that the log keeps after its records, since their number varies.
-fn journal_bytes(path: Str = "store/journal.0") -> List<u8> {
-  var journal = read_file_bytes(path) else panic("the store has a journal")
-  while journal.last() == 0 { _ = journal.pop() }
-  journal
-}
-
-// The bytes can change while the records don't, since the log may copy itself to its other file.
-fn journal_records(store: Str = "store") -> List<List<u8>> {
-  var records = List<List<u8>>()
-  if read_file_bytes("{store}/journal.0") is none { return records }
-  scenarios.main_host().run_function(() => {
-    wal.read("./{store}", "journal", record => {
-      records.push(copy record)
-      true
-    }) catch e {
-      panic("the journal can't be read: {e}")
-    }
-  })
-
-  records
-}
-
-// Every file in the store's folder, by its path.
-fn store_files() -> Map<Text, List<u8>> {
-  scenarios.main_host().edit_disk(disk => {
-    var files = Map<Text, List<u8>>()
-    for path, contents in disk.files {
-      if path.starts_with("store/") { files[path] = contents }
-    }
-
-    files
-  })
-}
-
-// Between them, these show all that a store holds. Each can also be given an --electrode.
-const whole_reports: List<Text> = ["list", "corrections", "checks", "withdrawn"]
-
-fn report_commands(store: Str) -> List<Text> { whole_reports.map(report => "{store} {report}") }
-
-fn run_reports(store: Str) -> List<CommandResult> {
-  report_commands(store).map(command => run_command(command))
-}
-
-fn refusal(message: Str) -> CommandResult {
-  CommandResult { exit_code: 1, stderr: "electrodes: {message}\n" }
 }
 
 test "an import is kept, and its readings are skipped when they come again" with scenarios {
@@ -90,11 +40,6 @@ test "an import is kept, and its readings are skipped when they come again" with
     )
     expect output_of("import more.csv") == "imported 1 reading, and skipped 5 repeats\n"
   })
-}
-
-// The lines about new electrodes, without what the log says as it creates a store.
-fn news_in(outcome: CommandResult) -> List<Text> {
-  outcome.stderr.lines().filter(line => line.contains("new to the store")).map(line => Text(line))
 }
 
 test "a name in another case starts a new electrode, and the import says so" with scenarios {
@@ -372,13 +317,6 @@ test "a missing file and a wrong command line have their own exit codes" with sc
   })
 }
 
-const list_header = "electrode,time,raw_mv,offset_mv,corrected_mv,failed_check\n"
-
-// Returns one column of a table that a command prints.
-fn column_of(command: Str, column: Int) -> List<Text> {
-  output_of(command).lines()[1..].map(line => Text(line.split(',').list()[column]))
-}
-
 test "readings are listed by electrode and then by time, in UTC" with scenarios {
   with_tool(() => {
     write_file(
@@ -443,9 +381,6 @@ test "a mistyped store or electrode isn't taken for an empty one" with scenarios
     expect run_command("store list --electrode c") == refusal("the store has no electrode named c")
   })
 }
-
-const march_pass = "check A 2026-03-15T10:00:00Z passed"
-const may_failure = "check A 2026-05-15T10:00:00Z failed -12.5"
 
 test "a failing check corrects its electrode's readings since the last pass" with scenarios {
   with_tool(() => {
@@ -709,8 +644,6 @@ test "the help lists every command" with scenarios {
   })
 }
 
-const corrections_header = "electrode,failed_check,offset_mv,readings,first_reading,last_reading\n"
-
 test "each correction shows the readings that it touched" with scenarios {
   with_tool(() => {
     run_all(["import spring.csv", march_pass, may_failure, "check B 2026-01-01T00:00:00Z failed 2"])
@@ -752,8 +685,6 @@ test "only a failing check has touched readings" with scenarios {
   })
 }
 
-const checks_header = "electrode,time,outcome,offset_mv\n"
-
 test "passing and failing checks are listed by electrode and then by time" with scenarios {
   with_tool(() => {
     expect run_command("store checks") == refusal("nothing has been stored in that folder")
@@ -766,15 +697,6 @@ test "passing and failing checks are listed by electrode and then by time" with 
     expect run_command("store checks --electrode C")
       == refusal("the store has no electrode named C")
   })
-}
-
-const withdraw_pass = "withdraw-check A 2026-03-15T10:00:00Z misdated"
-const withdraw_failure = "withdraw-check A 2026-05-15T10:00:00Z 'wrong sign'"
-const withdraw_april = "withdraw-readings A 2026-04-01T08:00:00Z 2026-05-01T08:00:00Z 'cut cable'"
-const withdraw_b = "withdraw-readings B 0000-01-01T00:00:00Z 9999-12-31T23:59:59Z dug"
-
-fn run_all(commands: [Str]) {
-  for command in commands { _ = output_of(command) }
 }
 
 test "withdrawing a pass extends the next correction, and a failure takes it away" with scenarios {
@@ -887,8 +809,6 @@ test "a withdrawal needs a name, whole times in order and a reason" with scenari
     expect store_files() == before
   })
 }
-
-const withdrawn_header = "electrode,time,kind,potential_mv,offset_mv,status,reason\n"
 
 test "what's withdrawn is shown in the order of the withdrawals, with the reasons" with scenarios {
   with_tool(() => {
@@ -1072,13 +992,6 @@ test "a report finds an electrode in any capitals, and prints its stored spellin
     expect run_command("store touched b 2026-05-15T10:00:00Z")
       == refusal("B has no failing check at 2026-05-15T10:00:00Z")
   })
-}
-
-// Gives each of these electrodes one reading.
-fn import_names(names: [Str]) {
-  rows = names.map(name => "{name},2026-03-01T08:00:00Z,-850\n")
-  write_file("names.csv", readings_header + rows.join(""))
-  _ = output_of("import names.csv")
 }
 
 test "only the letters A to Z are matched with a to z" with scenarios {
@@ -1315,9 +1228,6 @@ test "a check finds a spelling that another command is bringing in at the same t
   })
 }
 
-// A model, written from the spec's words. It counts times in microseconds from the start of January
-// 2026, and potentials in microvolts, and shares no parsing or printing with the program.
-//
 // The sites are in the order of a listing. Those of one family differ only in their capitals.
 table Site | spelling: Str | family: Int {
   upper    | "RE"          | 1
@@ -1422,8 +1332,6 @@ table Zone | suffix: Str | minutes: Int {
   west     | "-06:00"    | -360
   east     | "+13:45"    | 825
 }
-
-fn date_text(day: Int) -> Text { "2026-01-{(day + 1).zero_pad(2)}" }
 
 fn time_text(at: Int, zone: Zone = :utc) -> Text {
   local = at + zone.minutes * 60_000_000
@@ -1795,46 +1703,12 @@ test "they agree when one name is imported and typed in several ways" (
   compare_with_model(palette, steps, query, fixes)
 }
 
-// These run on a store that `fill_store` has prepared.
-table EverydayCommand | command: Str {
-  summer              | "import summer.csv"
-  clash               | "import clash.csv"
-  failure             | may_failure
-  pass                | "check A 2026-05-15T10:00:00Z passed"
-  listing             | "list"
-}
-
-fn fill_store() {
-  _ = output_of("import spring.csv")
-  _ = output_of(march_pass)
-
-  // A pass only shows in a listing if it takes readings back from a later failure.
-  _ = output_of("check A 2026-06-15T10:00:00Z failed 4")
-  write_file("summer.csv", "{spring}A,2026-05-02T08:00:00Z,-855\nC,2026-07-01T08:00:00Z,-700\n")
-  write_file("clash.csv", "{readings_header}C,2026-07-01T08:00:00Z,-701\n")
-}
-
-// Tries a kill, a power loss and a failing disk at each of the command's file operations.
-fn expect_all_or_nothing(command: Str) {
-  check_all_or_nothing("store {command}", reads: report_commands("store"))
-}
-
-fn expect_turns_taken(first: Str, second: Str) {
-  check_concurrent("store {first}", "store {second}", reads: report_commands("store"))
-}
-
 test "whatever fails, an import or a check is saved whole or not at all" with scenarios {
   command = each(EverydayCommand.summer, :failure, :pass).command
   with_tool(() => {
     fill_store()
     expect_all_or_nothing(command)
   })
-}
-
-// Writes long.csv, whose 900 readings fill many disk blocks. The electrodes have them in turn.
-fn write_long_file(names: [Str]) {
-  rows = List.filled_by(900, i => "{names[i % names.size]},{1100 + i}-01-01T00:00:00Z,{i}\n")
-  write_file("long.csv", readings_header + rows.join(""))
 }
 
 test "an import that spans many disk blocks is saved whole or not at all" with scenarios {
@@ -1863,25 +1737,8 @@ test "two commands can create the store at once" with scenarios {
   with_tool(() => expect_turns_taken("import spring.csv", may_failure))
 }
 
-// These run on a store that `fill_store_with_withdrawals` has prepared.
-table ChangeAfterWithdrawals | command: Str {
-  withdraw_pass              | "withdraw-check A 2026-03-15T10:00:00Z misdated"
-  withdraw_readings          | "withdraw-readings A 2026-01-01T00:00:00Z 2026-05-10T00:00:00Z dug"
-  import_overlap             | "import summer.csv"
-  reinstate_readings         | "import spring.csv --reinstate"
-  reinstate_failure          | "check A 2026-05-15T10:00:00Z failed -12.5 --reinstate"
-}
-
-fn fill_store_with_withdrawals() {
-  fill_store()
-  run_all([may_failure, withdraw_failure, withdraw_april])
-}
-
 test "whatever fails, withdrawing or reinstating is saved whole or not at all" with scenarios {
-  command = each(
-    ChangeAfterWithdrawals.withdraw_pass, :withdraw_readings, :reinstate_readings,
-    :reinstate_failure,
-  ).command
+  command = each(ChangeAfterWithdrawals.pass, :readings, :readings_back, :failure_back).command
   with_tool(() => {
     fill_store_with_withdrawals()
     expect_all_or_nothing(command)
@@ -2055,29 +1912,6 @@ test "once the count is removed, the store goes on with the changes that are lef
   })
 }
 
-// Copies those of a store's files that it has, over any that are there.
-fn copy_files(from: Str, to: Str, names: [Str] = ["journal.0", "journal.1", "journal.count"]) {
-  for name in names {
-    if read_file_bytes("{from}/{name}") is some(contents) { write_file("{to}/{name}", contents) }
-  }
-}
-
-// Expects every kind of command to stop, and to leave the store's files as they are.
-fn expect_stopped_for_loss(also: [Str] = []) {
-  var commands = whole_reports.map(report => report[..])
-  commands.push("touched A 2026-05-15T10:00:00Z")
-  commands.extend(["import spring.csv", march_pass, withdraw_failure, withdraw_april])
-  commands.extend(also)
-
-  before = store_files()
-  for command in commands {
-    outcome = run_command("store {command}")
-    expect outcome.exit_code == 3 and outcome.stdout == "" and store_files() == before
-    expect outcome.stderr.contains("the journal has lost")
-      and outcome.stderr.contains(backup_advice)
-  }
-}
-
 test "another copy's journal can't hide a lost check, even if it's longer" with scenarios {
   with_tool(() => {
     _ = output_of("import spring.csv")
@@ -2090,29 +1924,7 @@ test "another copy's journal can't hide a lost check, even if it's longer" with 
   })
 }
 
-// Several of these add the same amount to a store, in records of the same size.
-table LookalikeChange | command: Str {
-  pass                | "check A 2026-05-15T10:00:00Z passed"
-  failure             | "check A 2026-05-15T10:00:00Z failed 5"
-  other               | "check A 2026-05-15T10:00:00Z failed 6"
-  of_b                | "check B 2026-05-15T10:00:00Z failed 5"
-  summer              | "import summer.csv"
-  clash               | "import clash.csv"
-  cut                 | "withdraw-check A 2026-03-15T10:00:00Z cut"
-  dug                 | "withdraw-check A 2026-03-15T10:00:00Z dug"
-  back                | "check A 2026-03-15T10:00:00Z passed --reinstate"
-}
-
 type LookalikeChanges = List<LookalikeChange> where it.size <= 3
-
-// Some of the changes may be refused. Returns the records that the store then has.
-fn make_changes(store: Str, changes: [LookalikeChange]) -> List<List<u8>> {
-  for change in changes {
-    expect run_command("{store} {change.command}").exit_code is 0 | 1
-  }
-
-  journal_records(store)
-}
 
 test "a journal from another copy only opens if it has every confirmed change" (
   ours: LookalikeChanges,
@@ -2183,28 +1995,6 @@ test "a change whose count can't be written is still confirmed, with a warning" 
   })
 }
 
-type Span = Int where 1 <= it <= 600
-type Bit = Int where 0 <= it < 8
-
-// Places are counted back from the end of a file, where damage looks most like a crash.
-type Damage = cut(Span) | zeroed(back: Span, size: Span) | flipped(back: Span, bit: Bit) | removed
-
-fn damage_file(path: Str, damage: Damage) {
-  if read_file_bytes(path) is none { return }
-  var contents = journal_bytes(path)
-  end = contents.size
-  match damage {
-    :cut(back) => contents.truncate(max(end - back, 0))
-    :zeroed(back, size) => for at in max(end - back, 0)..min(end - back + size, end) {
-      contents[at] = 0
-    }
-    :flipped(back, bit) => contents[max(end - back, 0)] ^= 1 << bit
-    :removed => return remove_file(path)
-  }
-
-  write_file(path, contents)
-}
-
 // Takes what to do to each of the log's two files.
 fn damage_journal(damages: [Damage?]) {
   for number, damage in damages {
@@ -2219,8 +2009,6 @@ fn fill_store_for_damage(name_sizes: [Span]) {
     _ = output_of("check {"N".repeat(size)} {date_text(day)}T00:00:00Z failed 1")
   }
 }
-
-const backup_advice = "Keep the store's files as they are, and restore a backup"
 
 fn expect_right_or_stopped(command: Str, right: Str) {
   outcome = run_command("store {command}")
