@@ -2,14 +2,11 @@
 import codec
 import file_details
 import io
-import sim
 import server/scenarios {
-  CommandResult, read_file, read_file_bytes, remove_file, run_command, set_disk_fault,
-  start_command, write_file,
+  CommandResult, read_file, read_file_bytes, remove_file, run_command, write_file,
 }
 import ./tests/commands {
-  column_of, expect_all_or_nothing, expect_turns_taken, import_names, news_in, output_of, refusal,
-  run_all, run_reports, whole_reports,
+  column_of, import_names, news_in, output_of, refusal, run_all, run_reports, whole_reports,
 }
 import ./tests/samples {
   backup_advice, checks_header, corrections_header, date_text, list_header, march_pass, may_failure,
@@ -17,7 +14,7 @@ import ./tests/samples {
   withdrawn_header, write_long_file,
 }
 import ./tests/stores {
-  ChangeAfterWithdrawals, Damage, EverydayCommand, LookalikeChange, Span, copy_files, damage_file,
+  ChangeAfterWithdrawals, Damage, LookalikeChange, Span, copy_files, damage_file,
   expect_stopped_for_loss, fill_store, fill_store_with_withdrawals, journal_bytes, journal_records,
   make_changes, store_files,
 }
@@ -1216,76 +1213,6 @@ test "a new check doesn't go to a spelling without readings, once another has so
   })
 }
 
-test "a check finds a spelling that another command is bringing in at the same time"
-    with scenarios {
-  with_tool(() => {
-    if each(false, true) { _ = output_of("import spring.csv") }
-    write_file("other.csv", "{readings_header}re-1,2026-03-01T08:00:00Z,-850\n")
-    expect_turns_taken(
-      "check RE-1 2026-03-15T10:00:00Z passed",
-      each("check re-1 2026-05-15T10:00:00Z passed", "import other.csv"),
-    )
-  })
-}
-
-test "whatever fails, an import or a check is saved whole or not at all" with scenarios {
-  command = each(EverydayCommand.summer, :failure, :pass).command
-  with_tool(() => {
-    fill_store()
-    expect_all_or_nothing(command)
-  })
-}
-
-test "an import that spans many disk blocks is saved whole or not at all" with scenarios {
-  with_tool(() => {
-    fill_store()
-    write_long_file(["E0", "E1", "E2"])
-    expect_all_or_nothing("import long.csv")
-  })
-}
-
-test "a crash while the store is being created leaves no part of the import" with scenarios {
-  with_tool(() => expect_all_or_nothing("import spring.csv"))
-}
-
-test "two commands at once act as if one ran after the other" (
-  first: EverydayCommand,
-  second: EverydayCommand,
-) with scenarios {
-  with_tool(() => {
-    fill_store()
-    expect_turns_taken(first.command, second.command)
-  })
-}
-
-test "two commands can create the store at once" with scenarios {
-  with_tool(() => expect_turns_taken("import spring.csv", may_failure))
-}
-
-test "whatever fails, withdrawing or reinstating is saved whole or not at all" with scenarios {
-  command = each(ChangeAfterWithdrawals.pass, :readings, :readings_back, :failure_back).command
-  with_tool(() => {
-    fill_store_with_withdrawals()
-    expect_all_or_nothing(command)
-  })
-}
-
-test "withdrawing and reinstating at once act as if one ran after the other" (
-  first: ChangeAfterWithdrawals,
-  second: ChangeAfterWithdrawals,
-) with scenarios {
-  with_tool(() => {
-    fill_store_with_withdrawals()
-    expect_turns_taken(first.command, second.command)
-  })
-}
-
-test "a withdrawal can run while the store is being created" with scenarios {
-  var commands = ["import spring.csv", withdraw_b]
-  if each(false, true) { commands.reverse() }
-  with_tool(() => expect_turns_taken(commands[0], commands[1]))
-}
-
 test "a journal that has lost a withdrawal or a reinstatement stops every command" with scenarios {
   lost = each(ChangeAfterWithdrawals.all)
   with_tool(() => {
@@ -1649,322 +1576,5 @@ test "a store that has lost one of its files isn't taken for an empty one" with 
       _ = output_of(may_failure)
       expect column_of("list", 4) == ["-850.000", "-864.000", "-865.500", "-900.000"]
     }
-  })
-}
-
-// Runs a command, and does something else just before its file operation with this number.
-// Returns none if it has fewer than that.
-fn run_interrupted(command: Str, operation: Int, meanwhile: concurrent fn()) -> CommandResult? {
-  (outcome, interruption) =
-    sim.pause_at_file_operation(operation, 1m, () => run_command(command), _ => meanwhile())
-  if interruption is none { none } else { outcome }
-}
-
-fn move_folder(from: Str, to: Str) {
-  scenarios.main_host().run_function(() => {
-    io.rename("./{from}", "./{to}") catch e { panic("{e}") }
-  })
-}
-
-test "a check isn't saved in a store that takes the place of the one it was checked against"
-    with scenarios {
-  with_tool(() => {
-    for operation in 1..1000 {
-      (store, other, moved) = ("store{operation}", "copy{operation}", "old{operation}")
-      expect run_command("{store} import spring.csv").exit_code == 0
-      copy_files(store, other)
-      expect run_command("{store} {march_pass}").exit_code == 0
-      expect run_command("{other} check B 2026-05-15T10:00:00Z failed 5").exit_code == 0
-      before = run_reports(other)
-      outcome = run_interrupted("{store} check B 2026-05-15T10:00:00Z passed", operation, () => {
-        move_folder(store, moved)
-        move_folder(other, store)
-      }) else return
-
-      expect run_reports(store) == before
-      is_saved = run_command("{moved} checks").stdout.contains("B,2026-05-15T10:00:00Z,passed")
-      expect is_saved == (outcome.exit_code == 0)
-    }
-
-    expect false
-  })
-}
-
-// A copy that has only begun has written part of journal.0, and goes on once the change has ended.
-type Replacement = moved | copied | copy_begun
-
-// Each of these has a change do something else to the store's files.
-type Condition = sound | crashed | without_spare | with_earlier_count
-
-fn put_in_condition(store: Str, condition: Condition) {
-  match condition {
-    :sound => {}
-    :crashed => damage_file("{store}/journal.0", :cut(8))
-    :without_spare => remove_file("{store}/journal.1")
-    :with_earlier_count => write_file("{store}/journal.count", "7\n")
-  }
-}
-
-// What a change did, and the records that it left in the original and in the replacement.
-data Aftermath { exit_code: Int, stdout: Text, ours: List<List<u8>>, theirs: List<List<u8>> }
-
-fn records_if_it_opens(store: Str) -> List<List<u8>> {
-  expect run_command("{store} checks").exit_code == 0
-  journal_records(store)
-}
-
-fn count_writes() -> Int { scenarios.main_host().edit_disk(disk => disk.changes_tried) }
-
-// How many writes a change has made before each of its file operations, and then in all.
-fn writes_before_each_operation(change: LookalikeChange) -> List<Int> {
-  var counts = List<Int>()
-  loop {
-    store = "counted{counts.size}"
-    copy_files("store", store)
-    start = count_writes()
-    (_, paused) = sim.pause_at_file_operation(
-      counts.size + 1,
-      1m,
-      () => run_command("{store} {change.command}"),
-      _ => count_writes(),
-    )
-    counts.push((paused else count_writes()) - start)
-    if paused is none { return counts }
-  }
-}
-
-fn replace_during(change: LookalikeChange, operation: Int, replacement: Replacement) -> Aftermath {
-  (store, other, moved) = ("store{operation}", "copy{operation}", "old{operation}")
-  copy_files("store", store)
-  copy_files("copy", other)
-  begun = (read_file_bytes("copy/journal.0") else panic("it has a journal"))[..100]
-  outcome = run_interrupted("{store} {change.command}", operation, () => {
-    if replacement is :moved { move_folder(store, moved) } else { copy_files(store, moved) }
-    match replacement {
-      :moved => move_folder(other, store)
-      :copied => copy_files(other, store)
-      :copy_begun => write_file("{store}/journal.0", begun)
-    }
-  }) else panic("its operations were counted")
-
-  if replacement is :copy_begun {
-    expect read_file_bytes("{store}/journal.0") == copy begun
-    copy_files(other, store)
-  }
-
-  // Reports need the spare file, which the original may never have had.
-  if read_file_bytes("store/journal.1") is none and read_file_bytes("{moved}/journal.1") is none {
-    write_file("{moved}/journal.1", "")
-  }
-
-  Aftermath {
-    exit_code: outcome.exit_code,
-    stdout: outcome.stdout,
-    ours: records_if_it_opens(moved),
-    theirs: records_if_it_opens(store),
-  }
-}
-
-test "whenever a store is replaced, a change is saved where it was checked, or adds nothing"
-    with scenarios {
-  set_time_limit(120s)
-  (replacement, condition) = (each(Replacement.all), each(Condition.all))
-  (change, their_change) =
-    each((LookalikeChange.pass, LookalikeChange.failure), (:summer, :clash), (:cut, :dug))
-  with_tool(() => {
-    fill_store()
-    copy_files("store", "copy")
-    (ours, theirs) = (make_changes("store", [:of_b]), make_changes("copy", [their_change]))
-    put_in_condition("store", condition)
-
-    copy_files("store", "first")
-    copy_files("copy", "second")
-    stopped = Aftermath { exit_code: 3, stdout: "", ours, theirs }
-    first = run_command("first {change.command}")
-    second = run_command("second {change.command}")
-    right = [
-      stopped,
-      Aftermath { exit_code: 0, stdout: first.stdout, ours: journal_records("first"), theirs },
-      Aftermath {
-        exit_code: second.exit_code,
-        stdout: second.stdout,
-        ours,
-        theirs: journal_records("second"),
-      },
-    ]
-
-    writes = writes_before_each_operation(change)
-    for done in 0..writes.size - 1 {
-      // This is README.md's limit. Copying can't be noticed between a write and the look at the
-      // store's three files that comes before or after it.
-      is_writing = writes[max(done - 3, 0)] < writes[min(done + 3, writes.size - 1)]
-      if replacement is not :moved and is_writing { continue }
-      expect right.has(replace_during(change, done + 1, replacement))
-    }
-  })
-}
-
-// A replacement takes two moves, and the second would put its store inside any folder it found.
-test "a change doesn't make its store's folder again once that has been moved" with scenarios {
-  with_tool(() => {
-    fill_store()
-    for operation in 1..writes_before_each_operation(:cut).size {
-      store = "store{operation}"
-      copy_files("store", store)
-      _ = run_interrupted("{store} {LookalikeChange.cut.command}", operation, () => {
-        move_folder(store, "old{operation}")
-      })
-
-      expect not scenarios.main_host().edit_disk(disk => disk.is_folder(store))
-    }
-  })
-}
-
-// Starts a change on a slow disk, and returns once its record is written but not yet synced.
-fn start_unsynced(command: Str) -> scenarios.HostProcess {
-  before = journal_bytes()
-  set_disk_fault(:slow(10s))
-  writer = start_command("store {command}")
-  scenarios.wait_for(5m, () => journal_bytes() != before)
-  writer
-}
-
-test "a report waits for a change that's being saved, and then shows it" with scenarios {
-  with_tool(() => {
-    _ = output_of("import spring.csv")
-    writer = start_unsynced(may_failure)
-    reader = start_command("store corrections")
-    expect reader.wait_for_exit(5s) is none and writer.exit_code() is none
-    expect writer.wait_for_exit(5m) == 0 and reader.wait_for_exit(5m) == 0
-    expect reader.stdout()
-      == corrections_header
-        + "A,2026-05-15T10:00:00Z,-12.500,3,2026-03-01T08:00:00Z,2026-05-01T08:00:00Z\n"
-  })
-}
-
-test "a report keeps changes out for as long as it's reading the journal" with scenarios {
-  with_tool(() => {
-    _ = output_of("import spring.csv")
-    reader = start_slow(["list"])[0]
-    before = store_files()
-    writer = start_command("store {may_failure}")
-    expect writer.wait_for_exit(1m) is none and store_files() == before
-    reader.signal(:cont)
-    expect reader.wait_for_exit(1m) == 0 and writer.wait_for_exit(1m) == 0
-  })
-}
-
-// Starts a command, and lets it get as far as it can, which isn't to its end.
-fn start_held_up(command: Str) -> scenarios.HostProcess {
-  process = start_command("store {command}")
-  expect process.wait_for_exit(1s) is none
-  process
-}
-
-// Starts reports, and suspends them while they read the journal, as if that took a long time.
-fn start_slow(reports: [Str]) -> List<scenarios.HostProcess> {
-  // The stall would stop a report before its lock, so it's only set once that's being waited for.
-  readers = scenarios.main_host().run_function(() => {
-    _lock = io.lock("store/")
-    waiting = reports.map(report => start_held_up(report))
-    set_disk_fault(:stalled("store/journal.1"))
-    waiting
-  })
-
-  for reader in readers {
-    expect reader.wait_for_exit(1s) is none
-    reader.signal(:stop)
-  }
-
-  set_disk_fault(:ok)
-  readers
-}
-
-test "a change doesn't wait for a report that started after it" with scenarios {
-  with_tool(() => {
-    _ = output_of("import spring.csv")
-    earlier = start_slow(["checks"])[0]
-    writer = start_held_up(march_pass)
-    later = start_command("store checks")
-    _ = later.wait_for_exit(1s)
-    earlier.signal(:cont)
-    for process in [earlier, writer, later] { expect process.wait_for_exit(5s) == 0 }
-    expect earlier.stdout() == checks_header
-    expect later.stdout() == "{checks_header}A,2026-03-15T10:00:00Z,passed,\n"
-  })
-}
-
-table Report  | command: Str {
-  list        | "list --electrode A"
-  corrections | "corrections"
-  touched     | "touched A 2026-06-15T10:00:00Z"
-  checks      | "checks"
-  withdrawn   | "withdrawn"
-}
-
-type Reports = List<Report> where 1 <= it.size <= 3
-
-test "any change goes after the reports that are running, and before all that come later" (
-  earlier: Reports,
-  change: ChangeAfterWithdrawals,
-  later: Reports,
-  has_count: Bool,
-) with scenarios {
-  with_tool(() => {
-    fill_store_with_withdrawals()
-    if not has_count { remove_file("store/journal.count") }
-    files = store_files()
-    before = earlier.map(report => run_command("store {report.command}").stdout)
-    expect store_files() == files
-
-    running = start_slow(earlier.map(report => report.command))
-    writer = start_held_up(change.command)
-    waiting = later.map(report => start_command("store {report.command}"))
-    for report in waiting { _ = report.wait_for_exit(1s) }
-    for report in running { report.signal(:cont) }
-    for process in running + [writer] + waiting { expect process.wait_for_exit(5s) == 0 }
-    expect running.map(report => report.stdout()) == before
-    expect waiting.map(report => report.stdout())
-      == later.map(report => run_command("store {report.command}").stdout)
-  })
-}
-
-test "a change that a full disk refuses says that it wasn't saved" with scenarios {
-  with_tool(() => {
-    _ = output_of("import spring.csv")
-    listing = output_of("list")
-    write_long_file(["A"])
-    set_disk_fault(:full)
-    outcome = run_command("store import long.csv")
-    expect outcome.exit_code == 3 and outcome.stdout == ""
-    expect outcome.stderr.contains("electrodes: the change wasn't saved: ")
-    expect output_of("list") == listing
-  })
-}
-
-test "a check that was killed before its sync isn't confirmed until it's safe" with scenarios {
-  with_tool(() => {
-    _ = output_of("import spring.csv")
-    writer = start_unsynced(may_failure)
-    writer.signal(:kill)
-    _ = writer.wait_for_exit(1m)
-
-    set_disk_fault(:full)
-    outcome = run_command("store {may_failure}")
-    expect outcome.exit_code == 3 and outcome.stdout == ""
-    expect outcome.stderr.contains("the disk needs room for a copy of the journal")
-
-    set_disk_fault(:ok)
-    expect output_of(may_failure).starts_with("already recorded: ")
-    scenarios.power_loss()
-    expect column_of("list", 4) == ["-862.500", "-864.000", "-865.500", "-900.000"]
-  })
-}
-
-test "a store that can't be opened is an error, and not a refusal" with scenarios {
-  with_tool(() => {
-    outcome = run_command("spring.csv {each("list", may_failure)}")
-    expect outcome.exit_code == 3 and outcome.stdout == ""
-    expect outcome.stderr.starts_with("electrodes: spring.csv")
   })
 }

@@ -1,5 +1,7 @@
 // Helpers that prepare a store, and look at, copy or damage its files.
-import server/scenarios { read_file_bytes, remove_file, run_command, write_file }
+import server/scenarios {
+  read_file_bytes, remove_file, run_command, set_disk_fault, start_command, write_file,
+}
 import server/wal
 import ./commands { output_of, run_all, whole_reports }
 import ./samples {
@@ -108,6 +110,15 @@ pub fn copy_files(from: Str, to: Str, names: [Str] = ["journal.0", "journal.1", 
   for name in names {
     if read_file_bytes("{from}/{name}") is some(contents) { write_file("{to}/{name}", contents) }
   }
+}
+
+// Starts a change on a slow disk, and returns once its record is written but not yet synced.
+pub fn start_unsynced(command: Str) -> scenarios.HostProcess {
+  before = journal_bytes()
+  set_disk_fault(:slow(10s))
+  writer = start_command("store {command}")
+  scenarios.wait_for(5m, () => journal_bytes() != before)
+  writer
 }
 
 // ---- Damage and loss ----
