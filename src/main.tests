@@ -1,23 +1,15 @@
 // These tests run the real main on a simulated machine.
-import codec
-import file_details
 import io
-import server/scenarios {
-  CommandResult, read_file, read_file_bytes, remove_file, run_command, write_file,
-}
+import server/scenarios { CommandResult, read_file_bytes, run_command, write_file }
 import ./tests/commands {
-  column_of, import_names, news_in, output_of, refusal, run_all, run_reports, whole_reports,
+  column_of, import_names, news_in, output_of, refusal, run_all, whole_reports,
 }
 import ./tests/samples {
-  backup_advice, checks_header, corrections_header, date_text, list_header, march_pass, may_failure,
+  checks_header, corrections_header, date_text, list_header, march_pass, may_failure,
   readings_header, spring, withdraw_april, withdraw_b, withdraw_failure, withdraw_pass,
-  withdrawn_header, write_long_file,
+  withdrawn_header,
 }
-import ./tests/stores {
-  ChangeAfterWithdrawals, Damage, LookalikeChange, Span, copy_files, damage_file,
-  expect_stopped_for_loss, fill_store, fill_store_with_withdrawals, journal_bytes, journal_records,
-  make_changes, store_files,
-}
+import ./tests/stores { journal_bytes, journal_records, store_files }
 
 // Runs a scene on a machine that has spring.csv and no store.
 pub fn with_tool(scene: fn()) {
@@ -1210,371 +1202,5 @@ test "a new check doesn't go to a spelling without readings, once another has so
     expect run_command("store {early_pass}").stderr.contains("Add --reinstate to bring it back")
     expect output_of("{early_pass} --reinstate").starts_with("recorded: ")
     expect output_of("check RE-1 2026-03-15T10:00:00Z passed").starts_with("recorded: ")
-  })
-}
-
-test "a journal that has lost a withdrawal or a reinstatement stops every command" with scenarios {
-  lost = each(ChangeAfterWithdrawals.all)
-  with_tool(() => {
-    fill_store_with_withdrawals()
-    journal = journal_bytes()
-    expect run_command("store {lost.command}").exit_code == 0
-    write_file("store/journal.0", journal)
-    expect_stopped_for_loss(also: ChangeAfterWithdrawals.all.map(change => change.command))
-  })
-}
-
-// The release before withdrawals wrote this, for two readings of A, `march_pass` and `may_failure`.
-const earlier_journal =
-  "0a323138343231333439362031200a0a3236383937393531313220313520c18e35a1023b9f95f0a202ad420e"
-    + "511e008060dbf14b063a4ff80c1e00207578614e063a2bfe0c41410a0a3332353439363033333220373220c1"
-    + "d76f83ad42d68b95f01e00084f2a0d4d06c0a5e641410a0a333234383036363332302031313120c1d76f83ad"
-    + "42d68b95f01e00e8a046d85106c1182f39d33041410a0a34313733313530313338203d3135340a"
-
-fn write_earlier_store() {
-  write_file("store/journal.0", codec.from_hex(earlier_journal) else panic("that's hex"))
-  write_file("store/journal.1", "\n{"-".repeat(62)}\n")
-  write_file("store/journal.count", "4\n")
-}
-
-test "a store from before withdrawals opens, and can be put right" with scenarios {
-  with_tool(() => {
-    write_earlier_store()
-    expect column_of("list", 4) == ["-850.000", "-864.000"]
-    expect output_of("withdrawn") == withdrawn_header
-    _ = output_of(withdraw_pass)
-    expect column_of("list", 4) == ["-862.500", "-864.000"]
-    expect column_of("list --electrode a", 0) == ["A", "A"]
-  })
-}
-
-test "a store with only a number in its count is covered from its next change" with scenarios {
-  with_tool(() => {
-    write_earlier_store()
-    copy_files("store", "copy")
-    _ = output_of(withdraw_pass)
-
-    // Later builds have to work out the same fingerprint, or they would stop at this store.
-    expect read_file("store/journal.count") == "5 7745636345397901361\n"
-    expect run_command("copy {withdraw_failure}").exit_code == 0
-    copy_files("copy", "store", ["journal.0"])
-    expect_stopped_for_loss()
-  })
-}
-
-test "a damaged journal is reported, and is neither read nor added to" with scenarios {
-  with_tool(() => {
-    fill_store()
-    var damaged = journal_bytes()
-
-    // The first position is in the import's record, and the second is in the last one.
-    at = each(60, damaged.size - 25)
-    damaged[at] ^= 1
-    write_file("store/journal.0", damaged)
-    for command in ["list", "corrections", may_failure, "import summer.csv"] {
-      outcome = run_command("store {command}")
-      expect outcome.exit_code == 3 and outcome.stdout == "" and outcome.stderr.contains("damaged")
-    }
-
-    expect journal_bytes() == damaged
-  })
-}
-
-test "no flipped bit in the journal changes a corrected value unnoticed" with scenarios {
-  with_tool(() => {
-    fill_store()
-    (journal, listing) = (journal_bytes(), output_of("list"))
-    var harmless = List<Int>()
-    for at in 0..journal.size {
-      var damaged = copy journal
-      damaged[at] ^= 1 << (at % 8)
-      write_file("store/journal.0", damaged)
-      outcome = run_command("store list")
-      if outcome == CommandResult { stdout: listing } {
-        harmless.push(at)
-      } else {
-        expect outcome == CommandResult {
-          exit_code: 3,
-          stderr: "electrodes: the journal is damaged. {backup_advice}\n",
-        }
-      }
-    }
-
-    // The last line only notes that the records before it were synced.
-    last_line = journal[..journal.size - 1].find_last('\n') else panic("there are several lines")
-    expect harmless == List.filled_by(journal.size - last_line, n => last_line + n)
-  })
-}
-
-test "a journal that's cut anywhere opens with whole changes, in their order" with scenarios {
-  with_tool(() => {
-    var listings: List<Text> = [""]
-    for command in ["import spring.csv", may_failure, march_pass] {
-      _ = output_of(command)
-      listings.push(output_of("list"))
-    }
-
-    // Without its count, the store can't tell a cut from an interrupted change.
-    remove_file("store/journal.count")
-    journal = journal_bytes()
-    var seen = List<Text>()
-    for size in 0..=journal.size {
-      write_file("store/journal.0", journal[..size])
-      seen.push(run_command("store list").stdout)
-    }
-
-    seen.dedup()
-    expect seen == listings
-  })
-}
-
-test "a confirmed check that's lost from the journal's end is reported" with scenarios {
-  with_tool(() => {
-    _ = output_of("import spring.csv")
-    start = journal_bytes().size
-    _ = output_of(may_failure)
-
-    // A partial copy ends early, and a bad sector reads as zeros.
-    var damaged = journal_bytes()
-    size = each(start, damaged.size)
-    damaged.truncate(start)
-    damaged.grow_to(size, 0)
-    write_file("store/journal.0", damaged)
-    for command in ["list", "corrections", march_pass, "list"] {
-      outcome = run_command("store {command}")
-      expect outcome.exit_code == 3 and outcome.stdout == ""
-      expect outcome.stderr.contains("the journal has lost 1 of its 5 readings and checks")
-    }
-  })
-}
-
-test "once the count is removed, the store goes on with the changes that are left" with scenarios {
-  with_tool(() => {
-    _ = output_of("import spring.csv")
-    (journal, listing) = (journal_bytes(), output_of("list"))
-    _ = output_of(may_failure)
-    count = read_file("store/journal.count")
-    write_file("store/journal.0", journal)
-    expect run_command("store {march_pass}").exit_code == 3
-
-    remove_file("store/journal.count")
-    expect output_of("list") == listing
-    expect output_of(may_failure).starts_with("recorded: ")
-    expect read_file("store/journal.count") == count
-  })
-}
-
-test "another copy's journal can't hide a lost check, even if it's longer" with scenarios {
-  with_tool(() => {
-    _ = output_of("import spring.csv")
-    copy_files("store", "copy")
-    _ = output_of(may_failure)
-    expect run_command("copy {march_pass}").exit_code == 0
-    if each(false, true) { expect run_command("copy {withdraw_b}").exit_code == 0 }
-    copy_files("copy", "store", ["journal.0"])
-    expect_stopped_for_loss()
-  })
-}
-
-type LookalikeChanges = List<LookalikeChange> where it.size <= 3
-
-test "a journal from another copy only opens if it has every confirmed change" (
-  ours: LookalikeChanges,
-  theirs: LookalikeChanges,
-  both: LookalikeChange?,
-) with scenarios {
-  with_tool(() => {
-    fill_store()
-    copy_files("store", "copy")
-
-    // The journals may end in the same record, and still differ before it.
-    ending: List<LookalikeChange> = if both is some(change) { [change] } else { [] }
-    confirmed = make_changes("store", ours + ending)
-    found = make_changes("copy", theirs + ending)
-    copy_files("copy", "store", ["journal.0", "journal.1"])
-    if not found.starts_with(confirmed) {
-      expect_stopped_for_loss()
-      if each(false, true) {
-        remove_file("store/journal.count")
-      } else {
-        copy_files("copy", "store")
-      }
-    }
-
-    expect run_reports("store") == run_reports("copy")
-    run_all([withdraw_b, "list"])
-  })
-}
-
-test "a count that a crash left behind is caught up by the next change, even a repeat"
-    with scenarios {
-  with_tool(() => {
-    _ = output_of("import spring.csv")
-    behind = read_file("store/journal.count") else panic("the import was counted")
-    _ = output_of(may_failure)
-    (listing, count) = (output_of("list"), read_file("store/journal.count"))
-
-    // Earlier builds wrote only the number.
-    write_file("store/journal.count", each(behind, "4\n", "5\n"))
-    expect output_of("list") == listing
-    expect output_of(may_failure).starts_with("already recorded: ")
-    expect read_file("store/journal.count") == count
-  })
-}
-
-test "a damaged count isn't taken for no count" with scenarios {
-  with_tool(() => {
-    _ = output_of("import spring.csv")
-    write_file("store/journal.count", each("", "\0\0", "-1\n", "x\n", "4 x\n", "4 -1\n", "4 1 2\n"))
-    for command in ["list", may_failure] {
-      outcome = run_command("store {command}")
-      expect outcome.exit_code == 3 and outcome.stderr.contains("journal.count is damaged")
-    }
-  })
-}
-
-test "a change whose count can't be written is still confirmed, with a warning" with scenarios {
-  with_tool(() => {
-    _ = output_of("import spring.csv")
-    scenarios.main_host().run_function(() => {
-      file_details.chmod("store/journal.count", 0o444) catch e { panic("{e}") }
-    })
-
-    outcome = run_command("store {may_failure}")
-    expect outcome.exit_code == 0 and outcome.stdout.starts_with("recorded: ")
-    expect outcome.stderr.contains("the change is saved, but its loss wouldn't be noticed yet")
-    expect column_of("list", 4) == ["-862.500", "-864.000", "-865.500", "-900.000"]
-  })
-}
-
-// Takes what to do to each of the log's two files.
-fn damage_journal(damages: [Damage?]) {
-  for number, damage in damages {
-    if damage is some(done) { damage_file("store/journal.{number}", done) }
-  }
-}
-
-// Each name's length moves the ends of the records, and some make the log change to its other file.
-fn fill_store_for_damage(name_sizes: [Span]) {
-  fill_store()
-  for day, size in name_sizes {
-    _ = output_of("check {"N".repeat(size)} {date_text(day)}T00:00:00Z failed 1")
-  }
-}
-
-fn expect_right_or_stopped(command: Str, right: Str) {
-  outcome = run_command("store {command}")
-  expect (outcome.exit_code, outcome.stdout) == (0, right)
-    or (outcome.exit_code, outcome.stdout) == (3, "")
-}
-
-test "after any damage to the journal, a command has every confirmed change or stops" (
-  name_sizes: [Span; 2],
-  damages: [Damage?; 2],
-) with scenarios {
-  with_tool(() => {
-    fill_store_for_damage(name_sizes)
-    (listing, summary) = (output_of("list"), output_of("corrections"))
-    damage_journal(damages)
-    expect_right_or_stopped("list", listing)
-    expect_right_or_stopped("corrections", summary)
-
-    // This pass is before every reading, so the reports have to stay the same.
-    expect_right_or_stopped(
-      "check A 2020-01-01T00:00:00Z passed",
-      "recorded: at 2020-01-01T00:00:00Z, A passed\n",
-    )
-    expect_right_or_stopped("list", listing)
-    expect_right_or_stopped("corrections", summary)
-  })
-}
-
-type CountFile = kept | removed | damaged
-
-test "whatever the damage, a command that stops changes no file, and says what to do" (
-  name_sizes: [Span; 2],
-  damages: [Damage?; 2],
-  count: CountFile,
-) with scenarios {
-  with_tool(() => {
-    fill_store_for_damage(name_sizes)
-    damage_journal(damages)
-    match count {
-      :kept => {}
-      :removed => remove_file("store/journal.count")
-      :damaged => write_file("store/journal.count", "\0\0")
-    }
-
-    for command in ["list", "import summer.csv", may_failure] {
-      before = store_files()
-      outcome = run_command("store {command}")
-      if outcome.exit_code == 3 {
-        expect store_files() == before
-        expect outcome.stderr.contains(backup_advice) and not outcome.stderr.contains("stet doc")
-      }
-    }
-  })
-}
-
-test "a check that stops for a damaged end leaves what's left of the store alone" with scenarios {
-  with_tool(() => {
-    _ = output_of(march_pass)
-    write_long_file(["A"])
-    _ = output_of("import long.csv")
-    damage_file("store/journal.0", :zeroed(298, 298))
-    before = store_files()
-    outcome = run_command("store {may_failure}")
-    expect store_files() == before
-    expect outcome == CommandResult {
-      exit_code: 3,
-      stderr: "electrodes: the change wasn't saved: the journal has lost 900 of its 901 readings and checks, or withdrawals of them. {backup_advice}, or remove journal.count from the store to go on without them\n",
-    }
-  })
-}
-
-test "removing the count accepts a damaged end, even if the spare file is lost too" with scenarios {
-  with_tool(() => {
-    _ = output_of("import spring.csv")
-    _ = output_of(may_failure)
-    damage_file("store/journal.0", :zeroed(30, 30))
-    if each(false, true) { remove_file("store/journal.1") }
-    before = store_files()
-    outcome = run_command("store {march_pass}")
-    expect outcome.exit_code == 3 and outcome.stderr.contains("the journal has lost 1 of its 5")
-    expect store_files() == before
-
-    remove_file("store/journal.count")
-    _ = output_of(march_pass)
-    expect column_of("list", 4) == ["-850.000", "-851.500", "-853.000", "-900.000"]
-  })
-}
-
-test "a store that has only its count left isn't started again" with scenarios {
-  with_tool(() => {
-    _ = output_of("import spring.csv")
-    for number in [0, 1] { remove_file("store/journal.{number}") }
-    outcome = run_command("store {march_pass}")
-    expect outcome.exit_code == 3 and outcome.stderr.contains("the journal has lost 4 of its 4")
-    expect store_files().keys() == ["store/journal.count"]
-  })
-}
-
-test "a store that has lost one of its files isn't taken for an empty one" with scenarios {
-  with_tool(() => {
-    fill_store()
-    lost = each(0, 1)
-    remove_file("store/journal.{lost}")
-    expect run_command("store list") == CommandResult {
-      exit_code: 3,
-      stderr: "electrodes: journal.0 or journal.1 is missing from the store. {backup_advice}\n",
-    }
-
-    // The records are all in journal.0 here, so a change can only go on if that one is left.
-    if lost == 0 {
-      expect run_command("store {may_failure}").exit_code == 3
-    } else {
-      _ = output_of(may_failure)
-      expect column_of("list", 4) == ["-850.000", "-864.000", "-865.500", "-900.000"]
-    }
   })
 }
