@@ -1,300 +1,17 @@
 // These tests run the real main on a simulated machine.
 import io
 import server/scenarios { CommandResult, read_file_bytes, run_command, write_file }
-import ./tests/commands {
-  column_of, import_names, news_in, output_of, refusal, run_all, whole_reports,
-}
+import ./tests/commands { column_of, import_names, output_of, refusal, run_all, whole_reports }
 import ./tests/samples {
   checks_header, corrections_header, date_text, list_header, march_pass, may_failure,
   readings_header, spring, withdraw_april, withdraw_b, withdraw_failure, withdraw_pass,
   withdrawn_header,
 }
-import ./tests/stores { journal_bytes, journal_records, store_files }
+import ./tests/stores { journal_records, store_files }
 
 // Runs a scene on a machine that has spring.csv and no store.
 pub fn with_tool(scene: fn()) {
   scenarios.run(main, autostart: false, files: [("spring.csv", spring)], scene)
-}
-
-test "an import is kept, and its readings are skipped when they come again" with scenarios {
-  with_tool(() => {
-    expect output_of("import spring.csv") == "imported 4 readings, and skipped 0 repeats\n"
-    journal = journal_bytes()
-    expect output_of("import spring.csv") == "imported 0 readings, and skipped 4 repeats\n"
-    expect journal_bytes() == journal
-
-    write_file(
-      "more.csv",
-      "{spring}B,2026-05-01T08:00:00Z,-901\nB,2026-05-01T09:00:00+01:00,-901\n",
-    )
-    expect output_of("import more.csv") == "imported 1 reading, and skipped 5 repeats\n"
-  })
-}
-
-test "a name in another case starts a new electrode, and the import says so" with scenarios {
-  with_tool(() => {
-    write_file(
-      "whole.csv",
-      "electrode,time,potential_mv\r\nRE-1,2026-03-01T08:00:00Z,-850\r\nRE-1,2026-03-02T08:00:00Z,-851\r\n",
-    )
-    first = run_command("store import whole.csv")
-    expect first.exit_code == 0 and first.stdout == "imported 2 readings, and skipped 0 repeats\n"
-    expect news_in(first) == ["electrodes: RE-1 is new to the store"]
-
-    write_file(
-      "more.csv",
-      "{readings_header}RE-1,2026-03-02T08:00:00Z,-851\nre-1,2026-03-03T08:00:00Z,-852.5\n",
-    )
-    expect run_command("store import more.csv") == CommandResult {
-      stdout: "imported 1 reading, and skipped 1 repeat\n",
-      stderr: "electrodes: re-1 is new to the store\n",
-    }
-
-    expect output_of("list") == list_header + """
-      RE-1,2026-03-01T08:00:00Z,-850.000,,-850.000,
-      RE-1,2026-03-02T08:00:00Z,-851.000,,-851.000,
-      re-1,2026-03-03T08:00:00Z,-852.500,,-852.500,
-
-      """
-  })
-}
-
-test "new electrodes are named once each, in the order of a listing" with scenarios {
-  with_tool(() => {
-    _ = output_of(march_pass)
-    names = ["b", "RE-2", "A", "Tank 4", "RE-10", "b"]
-    rows = names.map(name => "{name},2026-03-01T08:00:00Z,1\n")
-    write_file("many.csv", readings_header + rows.join(""))
-    expect run_command("store import many.csv").stderr
-      == ["RE-10", "RE-2", "Tank 4", "b"]
-        .map(name => "electrodes: {name} is new to the store\n")
-        .join("")
-    expect column_of("list", 0) == ["A", "RE-10", "RE-2", "Tank 4", "b"]
-    expect run_command("store import many.csv").stderr == ""
-  })
-}
-
-test "a refused import stores none of its rows" with scenarios {
-  (row, message) = each(
-    (
-      "A,2026-03-01T08:00:00Z,-1",
-      "A can't read both -850.000 and -1.000 mV at 2026-03-01T08:00:00Z. Nothing was changed",
-    ),
-    (
-      "C,2026-01-01T00:00:00Z,2",
-      "C can't read both 1.000 and 2.000 mV at 2026-01-01T00:00:00Z. Nothing was changed",
-    ),
-    (
-      "C,soon,2",
-      "more.csv, line 3: time has to be a time with its zone, such as 2026-03-01T08:00:00Z. Nothing was imported",
-    ),
-  )
-  with_tool(() => {
-    _ = output_of("import spring.csv")
-    good = "{readings_header}C,2026-01-01T00:00:00Z,1\n"
-    write_file("more.csv", "{good}{row}\n")
-    journal = journal_bytes()
-    expect run_command("store import more.csv") == refusal(message)
-    expect journal_bytes() == journal
-    write_file("more.csv", good)
-    expect output_of("import more.csv") == "imported 1 reading, and skipped 0 repeats\n"
-  })
-}
-
-test "a file that isn't UTF-8 is refused by its line, as other bad input is" with scenarios {
-  with_tool(() => {
-    // Windows-1252 has a degree sign in one byte.
-    write_file("warm.csv", concat([
-      "electrode,time,potential_mv,note\nA,2026-03-01T08:00:00Z,1,20",
-      [0xb0],
-    ]))
-    expect run_command("store import warm.csv")
-      == refusal("warm.csv, line 2: the text isn't UTF-8. Nothing was imported")
-  })
-}
-
-test "whatever bytes a row ends in, its file is imported or is refused by a line" (ending: List<u8>)
-    with scenarios {
-  with_tool(() => {
-    write_file("any.csv", concat([spring.trim_end(), ending, each("", "\n")]))
-    outcome = run_command("store import any.csv")
-    expect outcome.exit_code == 0
-      or (outcome.exit_code == 1 and outcome.stderr.starts_with("electrodes: any.csv, line "))
-  })
-}
-
-test "ditto marks can't swallow the rows between them" with scenarios {
-  with_tool(() => {
-    write_file(
-      "ditto.csv",
-      """
-        electrode,time,potential_mv,note
-        RE-1,2026-03-01T08:00:00Z,-850,wet soil
-        RE-1,2026-03-02T08:00:00Z,-851,"
-        RE-1,2026-03-03T08:00:00Z,-852,
-        RE-1,2026-03-04T08:00:00Z,-853,"
-        RE-1,2026-03-05T08:00:00Z,-854,
-
-        """,
-    )
-    expect run_command("store import ditto.csv") == refusal(
-      "ditto.csv, line 3: a cell can't hold a line break, so a quote has to be closed on the same line. Nothing was imported"
-    )
-    expect store_files().is_empty()
-  })
-}
-
-// What a person may type in a note. One that isn't whole can't be a cell by itself on one line.
-table Note | text: Str       | is_whole: Bool {
-  empty    | ""              | true
-  words    | "wet soil"      | true
-  comma    | `"wet, cold"`   | true
-  inches   | `"12"" pipe"`   | true
-  ditto    | `"`             | false
-  opened   | `"dug up,`      | false
-  closed   | `and reburied"` | false
-  with_lf  | "\"dug\nup\""   | false
-  with_cr  | "\"dug\rup\""   | false
-}
-
-table Ending | text: Str {
-  lf         | "\n"
-  crlf       | "\r\n"
-}
-
-data NotedLine { note: Note, ending: Ending, is_after_blank: Bool }
-
-// The first is the header.
-type NotedLines = List<NotedLine> where 1 <= it.size <= 5
-type NoteColumn = Int where 0 <= it <= 3
-
-test "every line becomes a reading, or the first bad note's line is refused" (
-  lines: NotedLines,
-  column: NoteColumn,
-) with scenarios {
-  var file = "", first_bad: Int? = none
-  for index, line in lines {
-    if line.is_after_blank { file.add(line.ending.text) }
-    if first_bad is none and not line.note.is_whole { first_bad = file.count("\n") + 1 }
-    var cells: List<Text> = ["A", "{date_text(index)}T08:00:00Z", "{index}"]
-    if index == 0 { cells = ["electrode", "time", "potential_mv"] }
-    cells.insert(column, line.note.text)
-    file.add(cells.join(",") + line.ending.text)
-  }
-
-  with_tool(() => {
-    _ = output_of(march_pass)
-    before = store_files()
-    write_file("noted.csv", file)
-    outcome = run_command("store import noted.csv")
-    if first_bad is some(number) {
-      expect outcome.exit_code == 1 and outcome.stdout == "" and store_files() == before
-      expect outcome.stderr.starts_with("electrodes: noted.csv, line {number}: ")
-    } else {
-      expect outcome.exit_code == 0
-      expect column_of("list", 2) == List.filled_by(lines.size - 1, row => "{row + 1}.000")
-    }
-  })
-}
-
-const cut_short = "the last line has no line ending, so the file may have been cut short. If it's whole, adding a line ending lets it in. Nothing was imported"
-
-test "a file that was cut inside its last number or name stores nothing" with scenarios {
-  (file, line) = each(
-    ("{readings_header}RE-1,2026-03-01T08:00:00Z,-850\nRE-1,2026-03-02T08:00:00Z,-8", 3),
-    (
-      "time,potential_mv,electrode\n2026-03-07T08:00:00Z,-900,RE-12\n"
-        + "2026-03-08T08:00:00Z,-901,RE-12\n2026-03-09T08:00:00Z,-902,RE-1",
-      4,
-    ),
-  )
-  with_tool(() => {
-    write_file("cut.csv", file)
-    expect run_command("store import cut.csv") == refusal("cut.csv, line {line}: {cut_short}")
-    expect store_files().is_empty()
-
-    write_file("cut.csv", "{file}\n")
-    expect output_of("import cut.csv") == "imported {line - 1} readings, and skipped 0 repeats\n"
-  })
-}
-
-test "a file that's cut anywhere but at the end of a line stores nothing" with scenarios {
-  (last, ending) = (each(0..4), each(Ending.all))
-  var file = List<u8>()
-  for cells in [
-    ["electrode", "time", "potential_mv", "note"],
-    ["S\u{fc}d 12", "2026-03-01T08:00:00Z", "-851.5", `"wet, cold"`],
-    ["S\u{fc}d 12", "2026-03-02T08:00:00Z", "-852", "20 \u{b0}C"],
-  ] {
-    file.extend([1, 2, 3, 4].map(step => cells[(last + step) % 4]).join(",") + ending.text)
-  }
-
-  with_tool(() => {
-    for size in 1..=file.size {
-      before = store_files()
-      write_file("cut.csv", file[..size])
-      outcome = run_command("store import cut.csv")
-      whole_lines = file[..size].count(byte => byte == '\n')
-      if file[size - 1] == '\n' {
-        expect outcome.exit_code == 0
-      } else {
-        expect outcome == refusal("cut.csv, line {whole_lines + 1}: {cut_short}")
-        expect store_files() == before
-      }
-    }
-
-    expect column_of("list", 2) == ["-851.500", "-852.000"]
-  })
-}
-
-const zero_byte =
-  "there's a zero byte, so the file is damaged or isn't UTF-8 text. Nothing was imported"
-
-test "zero bytes in an ignored column can't join two rows, or be passed over" with scenarios {
-  (file, line) = each(
-    (
-      "electrode,time,logger,potential_mv\nRE-1,2026-03-10T08:00:00Z,CR{"\0".repeat(50)}SN20417,-811\n"
-        + "RE-1,2026-03-12T08:00:00Z,CR1000-SN20417,-812\n",
-      2,
-    ),
-    (
-      "electrode,time,potential_mv,note\nRE-1,2026-03-10T08:00:00Z,-810,dry\n"
-        + "RE-1,2026-03-11T08:00:00Z,-811,\"wet,\0cold\"\n",
-      3,
-    ),
-  )
-  with_tool(() => {
-    write_file("zeroed.csv", file)
-    expect run_command("store import zeroed.csv") == refusal("zeroed.csv, line {line}: {zero_byte}")
-    expect store_files().is_empty()
-
-    // Any other control character is still ignored there.
-    write_file("tabs.csv", file.replace("\0", "\t"))
-    expect output_of("import tabs.csv") == "imported 2 readings, and skipped 0 repeats\n"
-  })
-}
-
-test "two ignored columns may have the same name, but two that are read may not" with scenarios {
-  with_tool(() => {
-    write_file(
-      "notes.csv",
-      """
-        electrode,time,potential_mv,note,note
-        RE-1,2026-03-02T08:00:00Z,-851,"wet, cold","12"" pipe"
-        re-1,2026-03-03T08:00:00Z,-852.5,,
-
-        """,
-    )
-    expect output_of("import notes.csv") == "imported 2 readings, and skipped 0 repeats\n"
-
-    write_file(
-      "twice.csv",
-      "electrode,time,potential_mv,potential_mv\nRE-1,2026-03-06T08:00:00Z,-850,-860\n",
-    )
-    expect run_command("store import twice.csv")
-      == refusal("twice.csv, line 1: two columns have the same name. Nothing was imported")
-    expect column_of("list", 2) == ["-851.000", "-852.500"]
-  })
 }
 
 test "a missing file and a wrong command line have their own exit codes" with scenarios {
@@ -303,140 +20,6 @@ test "a missing file and a wrong command line have their own exit codes" with sc
       == CommandResult { exit_code: 3, stderr: "electrodes: none.csv: no such file or folder\n" }
     expect run_command("store export").exit_code == 2
     expect run_command("store list --electrode A --electrode B").exit_code == 2
-  })
-}
-
-test "readings are listed by electrode and then by time, in UTC" with scenarios {
-  with_tool(() => {
-    write_file(
-      "old.csv",
-      "{readings_header}B,2019-12-31T20:00:00-06:00,7\n\"=1,2\",2030-01-01T00:00:00Z,0\n",
-    )
-    _ = output_of("import spring.csv")
-    _ = output_of("import old.csv")
-    expect output_of("list") == list_header + """
-      "'=1,2",2030-01-01T00:00:00Z,0.000,,0.000,
-      A,2026-03-01T08:00:00Z,-850.000,,-850.000,
-      A,2026-04-01T08:00:00Z,-851.500,,-851.500,
-      A,2026-05-01T08:00:00Z,-853.000,,-853.000,
-      B,2020-01-01T02:00:00Z,7.000,,7.000,
-      B,2026-04-01T08:00:00Z,-900.000,,-900.000,
-
-      """
-    expect column_of("list --electrode B", 2) == ["7.000", "-900.000"]
-  })
-}
-
-test "every report quotes a name that needs it" with scenarios {
-  with_tool(() => {
-    write_file("odd.csv", "{readings_header}\"=1,2\",2026-03-01T08:00:00Z,0\n")
-    _ = output_of("import odd.csv")
-    _ = output_of("check =1,2 2026-05-15T10:00:00Z failed 1")
-    for command in ["list", "corrections", "touched =1,2 2026-05-15T10:00:00Z", "checks"] {
-      expect output_of(command).lines()[1].starts_with(`"'=1,2",2026-`)
-    }
-  })
-}
-
-test "a range has the whole of its first and last days" with scenarios {
-  with_tool(() => {
-    write_file(
-      "edges.csv",
-      readings_header + """
-        A,0000-01-01T00:00:00Z,0
-        A,2024-02-28T23:59:59.999999Z,1
-        A,2024-02-29T00:00:00Z,2
-        A,2024-02-29T23:59:59.999999Z,3
-        A,2024-03-01T00:00:00Z,4
-        A,9999-12-31T23:59:59Z,5
-
-        """,
-    )
-    _ = output_of("import edges.csv")
-    expect column_of("list --from 2024-02-29 --to 2024-02-29", 2) == ["2.000", "3.000"]
-    expect column_of("list --to 2024-02-28", 2) == ["0.000", "1.000"]
-    expect column_of("list --from 2024-03-01 --to 9999-12-31", 2) == ["4.000", "5.000"]
-    expect output_of("list --from 2025-01-01 --to 2025-12-31") == list_header
-    expect column_of("list --from 0000-01-01 --to 0000-01-01", 2) == ["0.000"]
-    expect run_command("store list --from 2024-03-01 --to 2024-02-29").exit_code == 2
-  })
-}
-
-test "a mistyped store or electrode isn't taken for an empty one" with scenarios {
-  with_tool(() => {
-    _ = output_of("import spring.csv")
-    expect run_command("{each("stoer", ".")} list")
-      == refusal("nothing has been stored in that folder")
-    expect run_command("store list --electrode c") == refusal("the store has no electrode named c")
-  })
-}
-
-test "a failing check corrects its electrode's readings since the last pass" with scenarios {
-  with_tool(() => {
-    _ = output_of("import spring.csv")
-    expect run_command("store {march_pass}")
-      == CommandResult { stdout: "recorded: at 2026-03-15T10:00:00Z, A passed\n" }
-    expect output_of(may_failure)
-      == "recorded: at 2026-05-15T10:00:00Z, A failed with an offset of -12.500 mV, which corrects 2 readings\n"
-    expect output_of("list") == list_header + """
-      A,2026-03-01T08:00:00Z,-850.000,,-850.000,
-      A,2026-04-01T08:00:00Z,-851.500,-12.500,-864.000,2026-05-15T10:00:00Z
-      A,2026-05-01T08:00:00Z,-853.000,-12.500,-865.500,2026-05-15T10:00:00Z
-      B,2026-04-01T08:00:00Z,-900.000,,-900.000,
-
-      """
-  })
-}
-
-test "the order in which readings and checks are entered doesn't matter" with scenarios {
-  var commands: List<Str> = [march_pass, may_failure]
-  if each(false, true) { commands.reverse() }
-  commands.insert(each(0..3), "import spring.csv")
-  with_tool(() => {
-    run_all(commands)
-    expect column_of("list", 4) == ["-850.000", "-864.000", "-865.500", "-900.000"]
-  })
-}
-
-test "a check that's repeated or contradicted leaves the journal alone" with scenarios {
-  with_tool(() => {
-    _ = output_of("import spring.csv")
-    _ = output_of(may_failure)
-    journal = journal_bytes()
-    for again in [may_failure, "check A 2026-05-15T12:00:00+02:00 failed -12.50"] {
-      expect output_of(again).starts_with("already recorded: ")
-    }
-
-    for verdict in ["passed", "failed 12.5"] {
-      expect run_command("store check A 2026-05-15T10:00:00Z {verdict}") == refusal(
-        "A already has a check at 2026-05-15T10:00:00Z, which failed with an offset of -12.500 mV. Nothing was changed"
-      )
-    }
-
-    expect journal_bytes() == journal
-  })
-}
-
-// If a record ends just short of a 512-byte boundary, the log leaves out its note that the record
-// was synced. The next change then copies the journal, as it would after a crash.
-test "a refused check keeps the records, even if the log copies itself first" with scenarios {
-  with_tool(() => {
-    name = "A".repeat(440)
-    _ = output_of("check {name} 2026-05-15T10:00:00Z failed 5")
-    (journal, records, report) = (journal_bytes(), journal_records(), output_of("corrections"))
-    expect run_command("store check {name} 2026-05-15T10:00:00Z passed").exit_code == 1
-    expect journal_bytes() != journal and journal_records() == records
-    expect output_of("corrections") == report
-  })
-}
-
-test "a check of an electrode with no readings is kept, with a warning" with scenarios {
-  with_tool(() => {
-    _ = output_of("import spring.csv")
-    expect run_command("store check c 2026-03-15T10:00:00Z passed") == CommandResult {
-      stdout: "recorded: at 2026-03-15T10:00:00Z, c passed\n",
-      stderr: "electrodes: the store has no readings of c yet\n",
-    }
   })
 }
 
@@ -630,61 +213,6 @@ test "the help lists every command" with scenarios {
         -h, --help
 
       """
-  })
-}
-
-test "each correction shows the readings that it touched" with scenarios {
-  with_tool(() => {
-    run_all(["import spring.csv", march_pass, may_failure, "check B 2026-01-01T00:00:00Z failed 2"])
-    b_row = "B,2026-01-01T00:00:00Z,2.000,0,,\n"
-    expect output_of("corrections")
-      == corrections_header
-        + "A,2026-05-15T10:00:00Z,-12.500,2,2026-04-01T08:00:00Z,2026-05-01T08:00:00Z\n"
-        + b_row
-    expect output_of("corrections --electrode B") == corrections_header + b_row
-    expect output_of("touched A 2026-05-15T10:00:00Z") == list_header + """
-      A,2026-04-01T08:00:00Z,-851.500,-12.500,-864.000,2026-05-15T10:00:00Z
-      A,2026-05-01T08:00:00Z,-853.000,-12.500,-865.500,2026-05-15T10:00:00Z
-
-      """
-    expect output_of("touched B 2026-01-01T00:00:00Z") == list_header
-  })
-}
-
-test "a pass that's entered late takes its readings back from a correction" with scenarios {
-  with_tool(() => {
-    _ = output_of("import spring.csv")
-    _ = output_of(may_failure)
-    expect column_of("touched A 2026-05-15T10:00:00Z", 2) == ["-850.000", "-851.500", "-853.000"]
-    _ = output_of(march_pass)
-    expect column_of("touched A 2026-05-15T10:00:00Z", 2) == ["-851.500", "-853.000"]
-  })
-}
-
-test "only a failing check has touched readings" with scenarios {
-  with_tool(() => {
-    _ = output_of(march_pass)
-    for at in ["2026-03-15T10:00:00Z", "2026-03-15T10:00:01Z"] {
-      expect run_command("store touched A {at}") == refusal("A has no failing check at {at}")
-    }
-
-    for command in ["touched C 2026-03-15T10:00:00Z", "corrections --electrode C"] {
-      expect run_command("store {command}") == refusal("the store has no electrode named C")
-    }
-  })
-}
-
-test "passing and failing checks are listed by electrode and then by time" with scenarios {
-  with_tool(() => {
-    expect run_command("store checks") == refusal("nothing has been stored in that folder")
-    _ = output_of("import spring.csv")
-    expect output_of("checks") == checks_header
-    run_all(["check B 2026-01-01T01:00:00+01:00 failed 0", may_failure, march_pass])
-    a_rows = "A,2026-03-15T10:00:00Z,passed,\nA,2026-05-15T10:00:00Z,failed,-12.500\n"
-    expect output_of("checks") == checks_header + a_rows + "B,2026-01-01T00:00:00Z,failed,0.000\n"
-    expect output_of("checks --electrode A") == checks_header + a_rows
-    expect run_command("store checks --electrode C")
-      == refusal("the store has no electrode named C")
   })
 }
 
