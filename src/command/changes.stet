@@ -3,7 +3,9 @@ import cli
 import error
 import io
 import rules/electrode { Correction, Entry, Verdict }
-import rules/history { AmbiguousName, Change, Check, Conflict, History, StrayCheck, Withdrawal }
+import rules/history {
+  AmbiguousName, Change, Check, ConfusableName, Conflict, History, StrayCheck, Withdrawal,
+}
 import storage/journal
 import ./failure { Failure, ambiguous, no_store }
 import ./logger_file
@@ -108,7 +110,7 @@ fn commit(store: Path, take change: Change, reinstates: Bool) -> journal.Committ
       Conflict(conflict) => Failure.refused("{describe_conflict(conflict)}. Nothing was changed")
       AmbiguousName(name) => ambiguous(name)
       StrayCheck(stray) => Failure.refused("{describe_stray(stray)}. Nothing was changed")
-      journal.ConfusableName(confusable) =>
+      ConfusableName(confusable) =>
         Failure.refused("{describe_confusable(confusable.name)}. Nothing was changed")
       journal.NoStore(_) => no_store()
       io.Error(problem) => Failure.broken(problem.unquoted())

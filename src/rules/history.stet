@@ -7,27 +7,7 @@ part names, withdrawals
 import bytes { Bytes }
 import unicode
 import ./electrode { Electrode, Entry, Measured, Target, Verdict }
-
-// Any name that a journal may hold. A new electrode's also has to be plain.
-pub type Name = Text
-  where is_name(it), "can't be empty, start or end with a space, or hold a control character"
-
-fn is_name(text: Str) -> Bool {
-  chars = text.char_list()
-  chars.first() is some(first)
-    and not first.is_space()
-    and chars.last() is some(last)
-    and not last.is_space()
-    and not chars.any(char => char.is_unsafe_to_print())
-}
-
-// Names are compared exactly, so a second spelling that looks the same would split one electrode's
-// history in two, and its checks would only correct one part.
-pub fn is_plain(name: Str) -> Bool {
-  unicode.nfc(name) == name and name.char_list().all(char => {
-    not unicode.is_default_ignorable(char) and (char == ' ' or not char.is_space())
-  })
-}
+import ./label { is_label }
 
 pub data Reading { at: Moment, raw: Measured }
 pub data Series { electrode: Name, readings: List<Reading> }
@@ -64,15 +44,6 @@ pub spec fn Change.gives(self, name: Str, entry: Entry) -> Bool {
 pub spec fn Change.has_two_values(self) -> Bool {
   any name: Text, at: Moment, raw: Measured, other: Measured {
     @gives_reading(name, at, raw) and @gives_reading(name, at, other) and other != raw
-  }
-}
-
-// The change gives readings or a check to this electrode.
-pub spec fn Change.names(self, name: Str) -> Bool {
-  match self {
-    :checked(check) => check.electrode == name
-    :imported(all) => any series in all { series.electrode == name }
-    :withdrew(_) => false
   }
 }
 
@@ -153,57 +124,6 @@ pub spec fn History.accepts(self, change: Change) -> Bool {
     :withdrew(withdrawal) => @has_standing(withdrawal.electrode, withdrawal.target)
       or @has_withdrawn(withdrawal.electrode, withdrawal.target)
   }
-}
-
-// Returns a name that the change would bring in, and that isn't plain. One that has been stored
-// stays usable, since its readings still have to be corrected or reinstated.
-pub fn History.find_confusable_name(self, change: Change) -> Text? {
-  claim if result is some(name) {
-    change.names(name) and not @has_held(name) and not is_plain(name)
-  }
-
-  claim if result is none {
-    every name: Text {
-      if change.names(name) { @has_held(name) or is_plain(name) }
-    }
-  }
-
-  match change {
-    :checked(check) => if @is_confusable(check.electrode) { return check.electrode }
-    :imported(all) => for series in all {
-      if @is_confusable(series.electrode) { return series.electrode }
-    }
-    :withdrew(_) => {}
-  }
-
-  none
-}
-
-fn History.is_confusable(self, name: Str) -> Bool { not @has_held(name) and not is_plain(name) }
-
-// Lists the electrodes that the change names, and that have nothing standing, by name.
-pub fn History.new_names(self, change: Change) -> List<Text> {
-  claim every name: Text {
-    result.has(name) == (change.names(name) and not @electrodes.has(name))
-  }
-
-  claim every i in 1..result.size { result[i - 1] < result[i] }
-
-  var names = Set<Text>()
-  match change {
-    :checked(check) => if not @electrodes.has(check.electrode) { names.add(check.electrode) }
-    :imported(all) => for done, series in all {
-      invariant every name: Text {
-        names.has(name)
-          == (not @electrodes.has(name) and any seen in all[..done] { seen.electrode == name })
-      }
-
-      if not @electrodes.has(series.electrode) { names.add(series.electrode) }
-    }
-    :withdrew(_) => {}
-  }
-
-  names.keys().sorted()
 }
 
 // Leaves out of an import the readings that are stored already, since a logger's downloads overlap.

@@ -41,11 +41,6 @@ test "a different value for the same electrode and time is refused" {
   )
 }
 
-test "a name has no space at its ends, and no control character" {
-  expect is_name(each("A", "Tank 4, north", "Süd-1"))
-  expect not is_name(each("", " A", "A ", "A\u{a0}", "A\nB", "A\u{1b}"))
-}
-
 test "a name that could pass for another is only taken if it's stored already" {
   expect is_plain(each("A", "Tank 4, north", "S\u{fc}d-1", "東-1", "Бак 2", "टंकी"))
 

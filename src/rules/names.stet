@@ -1,13 +1,116 @@
-// Which electrode is meant by a name that was typed on the command line, in any capitals.
+// The rules for electrodes' names.
 //
-// Everywhere else names are compared exactly, so a store may hold both RE-1 and re-1.
+// A history compares names exactly, so it may hold both RE-1 and re-1. Three rules keep a command
+// from splitting one electrode in two by accident:
+// - A new name can't have characters that would let it pass for another.
+// - A name that's typed on the command line finds its electrode in any capitals.
+// - A new check is refused as stray if its readings are under another spelling.
+//
+// None of them applies to a replay, since a journal may be older than they are.
 part of history
+
+// Any name that a journal may hold. A new electrode's also has to be plain.
+pub type Name = Text where is_label(it)
+
+// ---- Which names a history has ----
+
+// Something of this electrode stands, or has been withdrawn.
+pub fn History.has_held(self, name: Str) -> Bool {
+  @electrodes.has(name) or @withdrawn.any(withdrawn => withdrawn.electrode == name)
+}
+
+pub fn History.standing_names(self) -> Set<Text> {
+  claim every name: Text { result.has(name) == @electrodes.has(name) }
+
+  Set.of(@electrodes.keys())
+}
+
+// These include the electrodes that have had everything withdrawn.
+pub fn History.held_names(self) -> Set<Text> {
+  claim every name: Text { result.has(name) == @has_held(name) }
+
+  var names = @standing_names()
+  for withdrawn in @withdrawn { names.add(withdrawn.electrode) }
+  names
+}
+
+// The change gives readings or a check to this electrode.
+pub spec fn Change.names(self, name: Str) -> Bool {
+  match self {
+    :checked(check) => check.electrode == name
+    :imported(all) => any series in all { series.electrode == name }
+    :withdrew(_) => false
+  }
+}
+
+// Lists the electrodes that the change names, and that have nothing standing, by name.
+pub fn History.new_names(self, change: Change) -> List<Text> {
+  claim every name: Text {
+    result.has(name) == (change.names(name) and not @electrodes.has(name))
+  }
+
+  claim every i in 1..result.size { result[i - 1] < result[i] }
+
+  var names = Set<Text>()
+  match change {
+    :checked(check) => if not @electrodes.has(check.electrode) { names.add(check.electrode) }
+    :imported(all) => for done, series in all {
+      invariant every name: Text {
+        names.has(name)
+          == (not @electrodes.has(name) and any seen in all[..done] { seen.electrode == name })
+      }
+
+      if not @electrodes.has(series.electrode) { names.add(series.electrode) }
+    }
+    :withdrew(_) => {}
+  }
+
+  names.keys().sorted()
+}
+
+// ---- Names that could pass for another ----
+
+// A new electrode's name could be mistaken for another.
+pub data ConfusableName { name: Text }
+
+// Names are compared exactly, so a second spelling that looks the same would split one electrode's
+// history in two, and its checks would only correct one part.
+pub fn is_plain(name: Str) -> Bool {
+  unicode.nfc(name) == name and name.char_list().all(char => {
+    not unicode.is_default_ignorable(char) and (char == ' ' or not char.is_space())
+  })
+}
+
+// Returns a name that the change would bring in, and that isn't plain. One that has been stored
+// stays usable, since its readings still have to be corrected or reinstated.
+pub fn History.find_confusable_name(self, change: Change) -> Text? {
+  claim if result is some(name) {
+    change.names(name) and not @has_held(name) and not is_plain(name)
+  }
+
+  claim if result is none {
+    every name: Text {
+      if change.names(name) { @has_held(name) or is_plain(name) }
+    }
+  }
+
+  match change {
+    :checked(check) => if @is_confusable(check.electrode) { return check.electrode }
+    :imported(all) => for series in all {
+      if @is_confusable(series.electrode) { return series.electrode }
+    }
+    :withdrew(_) => {}
+  }
+
+  none
+}
+
+fn History.is_confusable(self, name: Str) -> Bool { not @has_held(name) and not is_plain(name) }
+
+// ---- Typed names ----
 
 // Several electrodes differ from the typed name only in case, and none is spelled just so.
 pub data AmbiguousName { typed: Text, spellings: List<Text> }
-
-// A new check's electrode has no readings, and these other spellings of it have.
-pub data StrayCheck { electrode: Text, spellings: List<Text> }
 
 // They're the same, but that one may have a letter from A to Z where the other has its small form.
 pub spec fn is_alike(one: Str, other: Str) -> Bool {
@@ -36,21 +139,6 @@ pub spec fn is_ambiguous(names: Set<Text>, typed: Str) -> Bool {
       and is_alike(one, typed)
       and is_alike(other, typed)
   }
-}
-
-pub fn History.standing_names(self) -> Set<Text> {
-  claim every name: Text { result.has(name) == @electrodes.has(name) }
-
-  Set.of(@electrodes.keys())
-}
-
-// These include the electrodes that have had everything withdrawn.
-pub fn History.held_names(self) -> Set<Text> {
-  claim every name: Text { result.has(name) == @has_held(name) }
-
-  var names = @standing_names()
-  for withdrawn in @withdrawn { names.add(withdrawn.electrode) }
-  names
 }
 
 // Returns the spelling that a typed name has among these, or the name as typed if it has none.
@@ -148,6 +236,11 @@ pub spec fn History.gains_a_spelling(self, change: Change) -> Bool {
     and any name: Text { @has_held(name) and is_alike(name, check.electrode) }
 }
 
+// ---- Stray checks ----
+
+// A new check's electrode has no readings, and these other spellings of it have.
+pub data StrayCheck { electrode: Text, spellings: List<Text> }
+
 pub fn History.has_readings(self, name: Str) -> Bool {
   claim result == any at: Moment { @raw(name, at) is not none }
 
@@ -162,8 +255,7 @@ pub spec fn History.is_stray(self, check: Check) -> Bool {
     and any name: Text { is_alike(name, check.electrode) and @has_readings(name) }
 }
 
-// Such a check would miss the readings that it was meant for. This isn't one of `apply`'s rules,
-// since a journal may already hold some.
+// Such a check would miss the readings that it was meant for.
 pub fn History.refuse_stray(self, check: Check) fails StrayCheck {
   claim fails == @is_stray(check)
 

@@ -2,8 +2,7 @@
 // report can see it, and is kept with its reason in a list that only ever grows.
 part of history
 
-pub type Reason = Text
-  where is_name(it), "can't be empty, start or end with a space, or hold a control character"
+pub type Reason = Text where is_label(it)
 
 // The journal keeps the request, and replaying it takes whatever stood at that point.
 pub data Withdrawal { electrode: Name, target: Target, reason: Reason }
@@ -133,11 +132,6 @@ spec fn History.is_taken_from(self, first: Int, name: Str, entry: Entry) -> Bool
   any number, withdrawn in @withdrawn {
     number >= first and withdrawn.electrode == name and withdrawn.entries.has(entry)
   }
-}
-
-// Something of this electrode stands, or has been withdrawn.
-pub fn History.has_held(self, name: Str) -> Bool {
-  @electrodes.has(name) or @withdrawn.any(withdrawn => withdrawn.electrode == name)
 }
 
 // It has been withdrawn, and hasn't been reinstated since.

@@ -11,7 +11,7 @@ import error
 import io
 import system { Disk, Fs }
 import rules/electrode { Entry }
-import rules/history { Change, Conflict, History, is_alike }
+import rules/history { Change, ConfusableName, Conflict, History, is_alike }
 import server/wal
 import ./tally { Tally }
 import ./watch { Watch }
@@ -28,9 +28,6 @@ pub data Committed {
 
 // After a crash, the log needs room for a copy of itself before it can vouch for its last record.
 pub type NeedsRoom {}
-
-// A new electrode's name could be mistaken for another.
-pub data ConfusableName { name: Text }
 
 // A crash during the first change can leave an empty journal, which has to look the same as none.
 pub type NoStore {}
