@@ -98,7 +98,7 @@ pub fn History.count(self) -> Int {
 }
 
 // Everything that the change gives is stored already, or all that it would take is withdrawn.
-pub spec fn History.holds(self, change: Change) -> Bool {
+pub spec fn History.is_repeat_in_replay(self, change: Change) -> Bool {
   match change {
     :checked(check) => @verdict(check.electrode, check.at) == check.verdict
     :imported(all) => every series in all {
@@ -109,9 +109,9 @@ pub spec fn History.holds(self, change: Change) -> Bool {
   }
 }
 
-// A change may be stored unless it would give one electrode two values for the same time, whether
+// A replay takes a change unless it would give one electrode two values for the same time, whether
 // the other is stored already or is in the same import, or would withdraw what was never there.
-pub spec fn History.accepts(self, change: Change) -> Bool {
+pub spec fn History.accepts_in_replay(self, change: Change) -> Bool {
   match change {
     :checked(check) =>
       @verdict(check.electrode, check.at) is not some(stored) or stored == check.verdict
@@ -158,8 +158,8 @@ pub fn History.without_repeats(self, change: Change) -> Change {
 // Applies a change, and returns how many readings or checks it added or withdrew. After a conflict,
 // part of an import may have been applied, so the history must be thrown away.
 pub fn History.apply(edit self, change: Change) -> Int fails Conflict {
-  // Only a contradiction is refused.
-  claim succeeds == (old self).accepts(change)
+  // It only refuses a second value for one time, or a withdrawal of what was never there.
+  claim succeeds == (old self).accepts_in_replay(change)
 
   // No change alters or loses a reading or check that stands, unless it withdraws that very one.
   claim every name: Text, entry: Entry {
@@ -199,7 +199,10 @@ pub fn History.apply(edit self, change: Change) -> Int fails Conflict {
   claim if succeeds { result == @size() - (old self).size() }
 
   // A change is only journaled if it added something, so one that didn't must have had no effect.
-  claim if succeeds { result >= 0 and (result == 0) == (old self).holds(change) }
+  claim if succeeds {
+    result >= 0 and (result == 0) == (old self).is_repeat_in_replay(change)
+  }
+
   claim if succeeds and result == 0 { identical(self, old self) }
 
   // A check is refused only if it contradicts a stored one. It leaves the other electrodes exactly

@@ -39,9 +39,9 @@ pub spec fn Withdrawn.records(self, withdrawal: Withdrawal, history: History) ->
 
 // Returns how many readings or checks it took, which is 0 if they were withdrawn already.
 fn History.withdraw(edit self, withdrawal: Withdrawal) -> Int {
-  claim succeeds == (old self).accepts(:withdrew(withdrawal))
+  claim succeeds == (old self).accepts_in_replay(:withdrew(withdrawal))
   claim if succeeds {
-    result >= 0 and (result == 0) == (old self).holds(:withdrew(withdrawal))
+    result >= 0 and (result == 0) == (old self).is_repeat_in_replay(:withdrew(withdrawal))
   }
 
   claim if succeeds { result == @size() - (old self).size() }
@@ -144,16 +144,17 @@ pub fn History.is_withdrawn(self, name: Str, entry: Entry) -> Bool {
 
 // A command is stricter than a replay. Unless it reinstates, a withdrawn check is refused, and a
 // withdrawn reading is skipped, so that it can only clash with another row of its own file.
-pub spec fn History.admits(self, change: Change, reinstates: Bool) -> Bool {
-  if reinstates { return @accepts(change) }
+pub spec fn History.accepts_as_command(self, change: Change, reinstates: Bool) -> Bool {
+  if reinstates { return @accepts_in_replay(change) }
   match change {
-    :checked(check) => @accepts(change) and not @is_held_back(check.electrode, check.entry())
+    :checked(check) =>
+      @accepts_in_replay(change) and not @is_held_back(check.electrode, check.entry())
     :imported(_) => not change.has_two_values() and every name: Text, at: Moment, raw: Measured {
       if change.gives_reading(name, at, raw) and @raw(name, at) is some(stored) {
         stored == raw or @was_taken(name, Entry { at, value: :reading(raw) })
       }
     }
-    :withdrew(_) => @accepts(change)
+    :withdrew(_) => @accepts_in_replay(change)
   }
 }
 
@@ -162,8 +163,8 @@ spec fn History.is_held_back(self, name: Str, entry: Entry) -> Bool {
 }
 
 // The command is a repeat, as an import of withdrawn readings is unless it reinstates them.
-pub spec fn History.has_nothing_from(self, change: Change, reinstates: Bool) -> Bool {
-  if change is not :imported(_) { return @holds(change) }
+pub spec fn History.is_repeat_as_command(self, change: Change, reinstates: Bool) -> Bool {
+  if change is not :imported(_) { return @is_repeat_in_replay(change) }
   every name: Text, entry: Entry {
     if change.gives(name, entry) {
       @stands(name, entry) or (not reinstates and @was_taken(name, entry))

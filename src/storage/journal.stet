@@ -408,16 +408,18 @@ fn save(
 
   // A change that's refused, or that's stored already, appends nothing.
   claim before wal.BlockingLog.append(_, _) {
-    (old history).admits(change, reinstates)
-      and not (old history).has_nothing_from(change, reinstates)
+    (old history).accepts_as_command(change, reinstates)
+      and not (old history).is_repeat_as_command(change, reinstates)
   }
 
   // Any other change is saved, unless the log fails.
-  claim (fails Conflict) == not (old history).admits(change, reinstates)
+  claim (fails Conflict) == not (old history).accepts_as_command(change, reinstates)
   claim succeeds
-    == ((old history).admits(change, reinstates) and wal.BlockingLog.append never failed)
+    == ((old history).accepts_as_command(change, reinstates)
+      and wal.BlockingLog.append never failed)
   claim if succeeds {
-    (wal.BlockingLog.append returned _) == not (old history).has_nothing_from(change, reinstates)
+    (wal.BlockingLog.append returned _)
+      == not (old history).is_repeat_as_command(change, reinstates)
   }
 
   // The history gains and loses exactly what the change says, and the count says how much that was.
@@ -437,7 +439,7 @@ fn save(
 
   claim if succeeds { result.added == history.size() - (old history).size() }
   claim if succeeds {
-    (result.added == 0) == (old history).has_nothing_from(change, reinstates)
+    (result.added == 0) == (old history).is_repeat_as_command(change, reinstates)
   }
 
   // Nothing is erased.
@@ -496,14 +498,14 @@ data Prepared { added: Int, held_back: Int, record: List<u8>? }
 // Withdrawn values are kept out here. Whatever reaches a record stands when it's replayed, so one
 // that reinstates them looks like any other import or check.
 fn prepare(edit history: History, change: Change, reinstates: Bool) -> Prepared fails Conflict {
-  claim succeeds == (old history).admits(change, reinstates)
+  claim succeeds == (old history).accepts_as_command(change, reinstates)
   claim if succeeds { history.follows(old history, change, reinstates) }
   claim if succeeds {
     result.added >= 0 and result.added == history.size() - (old history).size()
   }
 
   claim if succeeds {
-    (result.added == 0) == (old history).has_nothing_from(change, reinstates)
+    (result.added == 0) == (old history).is_repeat_as_command(change, reinstates)
   }
 
   claim if succeeds and result.added == 0 { identical(history, old history) }
@@ -527,7 +529,10 @@ fn prepare(edit history: History, change: Change, reinstates: Bool) -> Prepared 
   }
 
   prove if change is :imported(_) { fresh is :imported(_) } else { fresh == change }
-  prove history.accepts(fresh) == history.admits(change, reinstates) by { cases change }
+  prove history.accepts_in_replay(fresh) == history.accepts_as_command(change, reinstates) by {
+    cases change
+  }
+
   prove if fresh is :imported(all) {
     every series in all {
       every reading in series.readings { fresh.gives(series.electrode, reading.entry()) }
@@ -535,10 +540,14 @@ fn prepare(edit history: History, change: Change, reinstates: Bool) -> Prepared 
   }
 
   prove if fresh is :imported(_) {
-    history.holds(fresh) == every name: Text, entry: Entry { not fresh.gives(name, entry) }
+    history.is_repeat_in_replay(fresh)
+      == every name: Text, entry: Entry { not fresh.gives(name, entry) }
   }
 
-  prove history.holds(fresh) == history.has_nothing_from(change, reinstates) by { cases change }
+  prove history.is_repeat_in_replay(fresh) == history.is_repeat_as_command(change, reinstates) by {
+    cases change
+  }
+
   added = history.apply(fresh)
   Prepared { added, held_back, record: if added > 0 { bytes.encode(fresh) } else { none } }
 }
@@ -548,7 +557,8 @@ fn replay(edit history: History, record: [u8]) -> Bool {
   // No record is passed over, and none that the history can take is turned down.
   claim bytes.try_decode<Change>.calls.size == 1
   claim any bytes.try_decode<Change>(given) returned decoded {
-    given == record and result == (decoded is some(change) and (old history).accepts(change))
+    given == record
+      and result == (decoded is some(change) and (old history).accepts_in_replay(change))
   }
 
   claim if result {
