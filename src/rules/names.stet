@@ -207,14 +207,10 @@ pub spec fn History.is_respelling(self, change: Change, typed: Change) -> Bool {
   }
 }
 
+// It's the name that the typed one finds, or is just as typed if the history has held none like it.
 spec fn History.is_spelling_of(self, name: Str, typed: Str) -> Bool {
-  if @has_held(name) {
-    name == typed or every other: Text {
-      (@has_held(other) and is_alike(other, typed)) == (other == name)
-    }
-  } else {
-    name == typed and every other: Text { not (@has_held(other) and is_alike(other, typed)) }
-  }
+  finds(@held_names(), typed, name)
+    or (name == typed and every other: Text { not (@has_held(other) and is_alike(other, typed)) })
 }
 
 // It has every spelling that the earlier history had. Unless the change is an import, the only new
