@@ -2,25 +2,19 @@
 pub module
 
 import cli
+import system
 import time
-import rules/electrode { Measured, Millivolts, Period, Target, Verdict }
+import rules/electrode { Measured, Period, Target, Verdict, parse_measured }
 import rules/history { Check, Name, Reason, Withdrawal }
+import rules/label { label_rule }
 import storage/journal
 import ./changes
+import ./failure { Failure }
 import ./reports
 import ./times
 
 // Keeps reference electrodes' readings in the folder STORE, and corrects them when a check fails.
 data Arguments { store: cli.File, command: Command }
-  where has_valid_name(command),
-    "ELECTRODE can't be empty, start or end with a space, or hold a control character",
-    has_valid_offset(command),
-    "OFFSET has to be a number with at most 3 decimal places, and 15 digits before its point",
-    has_verdict(command),
-    "a check has to end in `passed` or `failed OFFSET`, and then any --reinstate",
-    has_valid_reason(command),
-    "REASON can't be empty, start or end with a space, or hold a control character",
-    has_valid_span(command), "FIRST is after LAST"
 
 type Command =
   // add the readings in a CSV file (electrode,time,potential_mv)
@@ -54,51 +48,8 @@ type Command =
   // print each reading and check that has been withdrawn, with the reason
   | withdrawn(Selection)
 
-// A name may start with a dash, so it's read as an AnyText, which can't have a `where` of its own.
-fn has_valid_name(command: Command) -> Bool {
-  command is not (:check(typed, _, _, _, _)
-      | :withdraw_check(typed, _, _)
-      | :withdraw_readings(typed, _, _, _))
-    or Name.of(typed.text()) is not none
-}
-
-fn has_valid_reason(command: Command) -> Bool {
-  command is not (:withdraw_check(_, _, typed) | :withdraw_readings(_, _, _, typed))
-    or Reason.of(typed.text()) is not none
-}
-
-fn has_valid_span(command: Command) -> Bool {
-  command is not :withdraw_readings(_, first, last, _) or first.at <= last.at
-}
-
-fn has_valid_offset(command: Command) -> Bool {
-  command is not :check(_, _, :failed, some(typed), _) or offset_in(typed.text()) is not none
-}
-
-fn has_verdict(command: Command) -> Bool {
-  command is not :check(_, _, outcome, offset, reinstate)
-    or outcome.ending(offset, reinstate) is not none
-}
-
 // These are operands and not subcommands, which a `--` before the name would hide.
 type Outcome = passed | failed
-
-data Ending { verdict: Verdict, reinstates: Bool }
-
-// A check's --reinstate is read as an operand. As an option it would be hidden by a `--` before the
-// name, and would itself hide an electrode of that name.
-fn Outcome.ending(self, first: cli.AnyText?, second: cli.AnyText?) -> Ending? {
-  var words = [first, second].filter_map(word => word?.text())
-  reinstates = words.last() == "--reinstate"
-  if reinstates { _ = words.pop() }
-  match (self, words[..]) {
-    (:passed, []) => Ending { verdict: :passed, reinstates }
-    (:failed, [offset]) => Ending { verdict: :failed(try offset_in(offset)), reinstates }
-    else => none
-  }
-}
-
-fn offset_in(typed: Str) -> Measured? { Measured.of(try Millivolts.read(typed)) }
 
 data Importing {
   reinstate: Bool,  // treat withdrawn readings as new ones
@@ -150,10 +101,17 @@ pub fn run() -> u8 {
     return cli.report(e)
   }
 
-  dispatch(arguments.store.path(), arguments.command) catch failure { return failure.report() }
+  dispatch(arguments.store.path(), arguments.command) catch e {
+    return match e {
+      cli.Error(mistake) => cli.report(mistake)
+      Failure(failure) => failure.report()
+    }
+  }
+
   0
 }
 
+// Reads the operands that `cli` left as text, and then runs the command.
 fn dispatch(store: Path, command: Command) {
   // A report never changes the store.
   claim if command is :list(_) | :corrections(_) | :touched(_, _) | :checks(_) | :withdrawn(_) {
@@ -167,14 +125,15 @@ fn dispatch(store: Path, command: Command) {
   match command {
     :import_file(file, importing) => changes.import_file(store, file, importing.reinstate)
     :check(typed, checked, outcome, offset, reinstate) => {
-      ending = outcome.ending(offset, reinstate) else panic("it was checked with the arguments")
-      check = Check { electrode: name_in(typed), at: checked.at, verdict: ending.verdict }
+      electrode = read_name(typed)
+      ending = read_ending(outcome, [offset, reinstate].filter_map(word => word?.text()))
+      check = Check { electrode, at: checked.at, verdict: ending.verdict }
       changes.record_check(store, check, ending.reinstates)
     }
     :withdraw_check(electrode, checked, reason) =>
-      changes.withdraw(store, withdrawal_of(electrode, :check(checked.at), reason))
+      changes.withdraw(store, read_withdrawal(electrode, :check(checked.at), reason))
     :withdraw_readings(electrode, first, last, reason) =>
-      changes.withdraw(store, withdrawal_of(electrode, :readings(first.at, last.at), reason))
+      changes.withdraw(store, read_withdrawal(electrode, :readings(first.at, last.at), reason))
     :list(listing) => reports.list(store, listing.electrode, listing.period())
     :corrections(selection) => reports.corrections(store, selection.electrode)
     :touched(electrode, checked) => reports.touched(store, electrode.text(), checked.at)
@@ -183,11 +142,52 @@ fn dispatch(store: Path, command: Command) {
   }
 }
 
-fn name_in(typed: cli.AnyText) -> Name {
-  Name.of(typed.text()) else panic("the name was checked with the arguments")
+fn invalid(message: LogLine) -> cli.Error { cli.invalid("electrodes", message) }
+
+// A name may start with a dash, so it's taken as an AnyText, which can't have a `where` of its own.
+fn read_name(typed: cli.AnyText) -> Name {
+  Name.of(typed.text()) else fail not_a_label("ELECTRODE")
 }
 
-fn withdrawal_of(electrode: cli.AnyText, target: Target, typed_reason: cli.AnyText) -> Withdrawal {
-  reason = Reason.of(typed_reason.text()) else panic("the reason was checked with the arguments")
-  Withdrawal { electrode: name_in(electrode), target, reason }
+fn not_a_label(operand: Str) -> cli.Error {
+  invalid(system.unquoted_line("{operand} {label_rule}"))
+}
+
+fn read_withdrawal(
+  typed_name: cli.AnyText,
+  target: Target,
+  typed_reason: cli.AnyText,
+) -> Withdrawal {
+  electrode = read_name(typed_name)
+  reason = Reason.of(typed_reason.text()) else fail not_a_label("REASON")
+  if target is :readings(first, last) and first > last { fail invalid("FIRST is after LAST") }
+  Withdrawal { electrode, target, reason }
+}
+
+data Ending { verdict: Verdict, reinstates: Bool }
+
+// Reads the words after a check's outcome. Its --reinstate is one of them, since as an option it
+// would be hidden by a `--` before the name, and would itself hide an electrode of that name.
+fn read_ending(outcome: Outcome, words: [Text]) -> Ending {
+  (verdict, rest) = match (outcome, words) {
+    (:passed, _) => (Verdict.passed, words)
+    (:failed, [offset, ..]) => (Verdict.failed(read_offset(offset)), words[1..])
+    (:failed, []) => fail wrong_ending()
+  }
+
+  match rest {
+    [] => Ending { verdict, reinstates: false }
+    ["--reinstate"] => Ending { verdict, reinstates: true }
+    else => fail wrong_ending()
+  }
+}
+
+fn wrong_ending() -> cli.Error {
+  invalid("a check has to end in `passed` or `failed OFFSET`, and then any --reinstate")
+}
+
+fn read_offset(typed: Str) -> Measured {
+  parse_measured(typed) else fail invalid(
+    "OFFSET has to be a number with at most 3 decimal places, and 15 digits before its point"
+  )
 }

@@ -1,7 +1,7 @@
 // Reads a CSV file of readings. One bad row refuses the whole file.
 import csv
 import time
-import rules/electrode { Measured, Millivolts }
+import rules/electrode { parse_measured }
 import rules/history { Name, Reading, Series }
 
 pub data BadFile { line: Int, problem: Text }
@@ -104,12 +104,10 @@ const potential_rule = "a number with at most 15 digits before its point and 3 a
 
 fn reading_in(rows: csv.LineReader, columns: Header) -> Reading {
   at = time.parse(rows.row[columns.time].trim()) else fail bad_cell(rows, "time", time_rule)
-  raw = parse_potential(rows.row[columns.potential].trim())
+  raw = parse_measured(rows.row[columns.potential].trim())
     else fail bad_cell(rows, "potential_mv", potential_rule)
   Reading { at, raw }
 }
-
-fn parse_potential(text: Str) -> Measured? { Measured.of(try Millivolts.read(text)) }
 
 fn zero_byte(before: [u8]) -> BadFile {
   BadFile {

@@ -1,3 +1,5 @@
+import rules/electrode { Measured }
+
 const header = "electrode,time,potential_mv\n"
 
 fn reading(at: Str, raw: Measured) -> Reading {

@@ -11,6 +11,9 @@ pub type Millivolts = Decimal(3)
 // A raw potential or an offset. The range is only there so that their sum can't overflow.
 pub type Measured = Millivolts where -1_000_000_000_000_000 < it < 1_000_000_000_000_000
 
+// Returns none if the text isn't a number, or is too large or too fine. It's never rounded.
+pub fn parse_measured(text: Str) -> Measured? { Measured.of(try Millivolts.read(text)) }
+
 // What a check against the master electrode found. A failing one holds the offset to add.
 pub type Verdict = passed | failed(offset: Measured)
 
