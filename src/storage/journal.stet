@@ -13,10 +13,9 @@ import system { Disk, Fs }
 import rules/electrode { Entry }
 import rules/history { Change, ConfusableName, Conflict, History, is_alike }
 import server/wal
+import ./layout { log_file, log_file_name, log_name, log_numbers }
 import ./tally { Tally }
 import ./watch { Watch }
-
-const log_name = "journal"
 
 pub data Committed {
   change: Change,         // With its electrode spelled as it's stored.
@@ -119,11 +118,9 @@ fn read_whole(folder: Path, confirmed: Tally) -> Replayed {
 
 fn damaged() -> error.Error { error.other("the journal is damaged. {tally.backup_advice}") }
 
-fn log_file(folder: Path, number: Int) -> Path { "{folder}/{log_name}.{number}" }
-
 // Reading the log fails in the same way whether one of its two files is missing, or both are.
 fn has_written_file(folder: Path) -> Bool {
-  [0, 1].any(number => io.stat(log_file(folder, number)) is some(file) and file.size > 0)
+  log_numbers.any(number => io.stat(log_file(folder, number)) is some(file) and file.size > 0)
 }
 
 // Replays what opening the log would find, and leaves the store's files as they were.
@@ -157,15 +154,15 @@ fn preview(folder: Path, confirmed: Tally) -> Replayed {
     return Replayed { history: History.new(), fingerprints: [] }
   }
 
-  missing = [0, 1].find_where(number => not io.exists(log_file(folder, number)))
+  missing = log_numbers.find_where(number => not io.exists(log_file(folder, number)))
     else return read_whole(folder, confirmed)
 
   // One of the two files is a spare, which the log can do without. But it can only be read with
   // both, so an empty file stands in for the missing one meanwhile.
   // The folder is held open, so that if it's replaced, the other store doesn't lose that file.
   held = io.Folder.open_to_edit(folder)
-  stand_in = "{log_name}.{missing}"
-  _ = held.create_new(stand_in, replacing: "{log_name}.{1 - missing}")
+  stand_in = log_file_name(missing)
+  _ = held.create_new(stand_in, replacing: log_file_name(1 - missing))
   replayed = read_whole(folder, confirmed) catch e {
     remove_stand_in(held, stand_in)
     fail e

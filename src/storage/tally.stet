@@ -7,6 +7,7 @@
 import error
 import io
 import xxh
+import ./layout { tally_file }
 
 // What to tell the crew whenever a command stops for damage or loss.
 internal const backup_advice: LogLine = "Keep the store's files as they are, and restore a backup"
@@ -21,7 +22,7 @@ internal fn add_fingerprint(edit fingerprints: List<u64>, record: [u8]) {
 
 // A store has no tally until its first change is complete, or once a user has accepted a loss.
 internal fn read(folder: Path) -> Tally {
-  saved = io.read("{folder}/journal.count") catch io.Error { reason: :missing, .. } {
+  saved = io.read(tally_file(folder)) catch io.Error { reason: :missing, .. } {
     return Tally { count: 0, fingerprint: none }
   }
 
@@ -61,7 +62,7 @@ internal fn refuse_loss(confirmed: Tally, size: Int, fingerprints: [u64]) {
 
 // The journal is synced by now, so a failure here is no reason to report that the change failed.
 internal fn write(folder: Path, count: Int, fingerprint: u64) {
-  io.save("{folder}/journal.count", "{count} {fingerprint}\n") catch e {
+  io.save(tally_file(folder), "{count} {fingerprint}\n") catch e {
     Log.line("electrodes: the change is saved, but its loss wouldn't be noticed yet: {e}")
   }
 }

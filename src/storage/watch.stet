@@ -5,33 +5,35 @@
 import error
 import io
 import system { At, Disk, FolderAccess, Fs, FsError, OpenFile }
+import ./layout { log_file, log_numbers, tally_file }
 
 // How the store's files looked when the change began, or after its own latest write.
 internal type Watch {
   folder: Path,
-  logs: List<io.Stat?>,
-  count: io.Stat?,
+  log_stats: List<io.Stat?>,
+  tally_stat: io.Stat?,
   was_replaced: Bool = false,
 }
 
 internal fn Watch.new(folder: Path) -> Watch {
-  Watch { folder, count: look_at(folder, "journal.count"), logs: look_at_logs(folder) }
+  Watch { folder, tally_stat: look_at(tally_file(folder)), log_stats: look_at_logs(folder) }
 }
 
 // An empty file is as good as none, since a change may create one.
-fn look_at(folder: Path, name: Str) -> io.Stat? {
-  stat = try io.stat("{folder}/{name}")
+fn look_at(file: Path) -> io.Stat? {
+  stat = try io.stat(file)
   if stat.size > 0 { stat } else { none }
 }
 
 fn look_at_logs(folder: Path) -> List<io.Stat?> {
-  [look_at(folder, "journal.0"), look_at(folder, "journal.1")]
+  log_numbers.map(number => look_at(log_file(folder, number)))
 }
 
 fn Watch.is_replaced(edit self) -> Bool {
   // This is remembered, so that one refused write can't be followed by others.
-  @was_replaced =
-    @was_replaced or look_at(@folder, "journal.count") != @count or look_at_logs(@folder) != @logs
+  @was_replaced = @was_replaced
+    or look_at(tally_file(@folder)) != @tally_stat
+    or look_at_logs(@folder) != @log_stats
   @was_replaced
 }
 
@@ -48,7 +50,7 @@ fn Watch.refusal(edit self) -> FsError? {
 
 fn Watch.note_own_write(edit self) {
   // If they can't be looked at, the next write finds that they differ, and is refused.
-  @logs = look_at_logs(@folder) catch _ { return }
+  @log_stats = look_at_logs(@folder) catch _ { return }
 }
 
 pub Watch is Disk {
