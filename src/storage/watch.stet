@@ -48,38 +48,31 @@ fn Watch.refusal(edit self) -> FsError? {
   if is_replaced { :changed } else { none }
 }
 
-fn Watch.note_own_write(edit self) {
+// Makes a write unless the store has been replaced, and notes how that left the log's files.
+fn Watch.guard<T>(edit self, write: fn() -> T) -> T fails FsError {
+  if @refusal() is some(reason) { fail reason }
+  outcome = write()
+
   // If they can't be looked at, the next write finds that they differ, and is refused.
-  @log_stats = look_at_logs(@folder) catch _ { return }
+  @log_stats = look_at_logs(@folder) catch _ { return outcome }
+  outcome
 }
 
 pub Watch is Disk {
   fn write_at(edit self, file: OpenFile, at: Int, data: [u8]) -> Disk.write_at {
-    if @refusal() is some(reason) { return :failed(reason) }
-    outcome = Disk.write_at(file, at, data)
-    @note_own_write()
-    outcome
+    @guard(() => Disk.write_at(file, at, data)) catch reason { :failed(reason) }
   }
 
   fn resize(edit self, file: OpenFile, size: Int) -> Disk.resize {
-    if @refusal() is some(reason) { return :failed(reason) }
-    outcome = Disk.resize(file, size)
-    @note_own_write()
-    outcome
+    @guard(() => Disk.resize(file, size)) catch reason { :failed(reason) }
   }
 
   fn truncate_and_reopen(edit self, file: OpenFile, size: Int) -> Disk.truncate_and_reopen {
-    if @refusal() is some(reason) { return :failed(reason) }
-    outcome = Disk.truncate_and_reopen(file, size)
-    @note_own_write()
-    outcome
+    @guard(() => Disk.truncate_and_reopen(file, size)) catch reason { :failed(reason) }
   }
 
   fn reserve(edit self, file: OpenFile, at: Int, count: Int) -> Disk.reserve {
-    if @refusal() is some(reason) { return :failed(reason) }
-    outcome = Disk.reserve(file, at, count)
-    @note_own_write()
-    outcome
+    @guard(() => Disk.reserve(file, at, count)) catch reason { :failed(reason) }
   }
 
   fn copy_range(
@@ -90,10 +83,7 @@ pub Watch is Disk {
     to_at: Int,
     count: Int,
   ) -> Disk.copy_range {
-    if @refusal() is some(reason) { return :failed(reason) }
-    outcome = Disk.copy_range(from, at, to, to_at, count)
-    @note_own_write()
-    outcome
+    @guard(() => Disk.copy_range(from, at, to, to_at, count)) catch reason { :failed(reason) }
   }
 
   // This is the last step of saving journal.count.
@@ -102,9 +92,14 @@ pub Watch is Disk {
     Disk.publish(draft, even_if_canceled, stays_open)
   }
 
+  // `io.save` calls this to discard its own draft after a failure, so a refusal would leave that
+  // behind. It only removes the very file that was opened, and never one that has taken its name.
+  forward unlink
+
+  // None of these alters the bytes of a file that's there. The log may create one, but it's empty.
   forward open, open_like, open_to_change, open_above, save_target, draft, draft_in_turn, draft_like
   forward create_to_replace, read_at, read_at_yielding, sync, sync_yielding, size, stat_file, lock
-  forward is_locked, sync_parent, unlink, keep_open, free_space, close, real_path
+  forward is_locked, sync_parent, keep_open, free_space, close, real_path
 }
 
 // The log would make the folder again if it had just been moved, in the way of its replacement.
@@ -119,5 +114,10 @@ pub Watch is Fs {
     Fs.mkdir_above(at, end, access)
   }
 
-  forward begin, read, write, list, list_with_stat, stat_path, prefetch, rename, remove
+  // Nothing under the watch calls these, as journal.tests checks. The log changes its files in
+  // place, and journal.count is saved by `Disk.publish`. Code that did call one would need a guard.
+  forward write, rename, remove
+
+  // These only read.
+  forward begin, read, list, list_with_stat, stat_path, prefetch
 }
