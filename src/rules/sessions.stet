@@ -1,5 +1,5 @@
 // Proofs that replaying the journal gives what the commands that wrote it had. None of this runs.
-part of journal
+part of records
 
 // Replaying a change's record does exactly what applying the change did.
 pub fn replay_repeats_the_session(history: History, change: Change) -> ProofOnly<Bool> {
