@@ -41,7 +41,7 @@ pub fn import_file(store: Path, file: cli.File, reinstates: Bool) {
     )
   }
 
-  added = committed.added
+  added = committed.affected
   Console.print(
     "imported {added.with_noun("reading", "readings")}, and skipped {(rows - added).with_noun("repeat", "repeats")}"
   )
@@ -63,7 +63,7 @@ pub fn record_check(store: Path, typed: Check, reinstates: Bool) {
     io.print_error("electrodes: the store has no readings of {check.electrode} yet")
   }
 
-  status = if committed.added > 0 { "recorded" } else { "already recorded" }
+  status = if committed.affected > 0 { "recorded" } else { "already recorded" }
   summary =
     "{status}: at {times.text(check.at)}, {check.electrode} {describe_verdict(check.verdict)}"
   match check.verdict {
@@ -83,13 +83,13 @@ pub fn withdraw(store: Path, typed: Withdrawal) {
   claim if succeeds { Console.print called }
 
   committed = commit(store, :withdrew(typed), reinstates: false)
-  if committed.added == 0 { return Console.print("already withdrawn") }
+  if committed.affected == 0 { return Console.print("already withdrawn") }
 
   :withdrew(withdrawal) = committed.change else panic("only the name can differ")
   name = withdrawal.electrode
   match withdrawal.target {
     :readings(_, _) =>
-      Console.print("withdrew {committed.added.with_noun("reading", "readings")} of {name}")
+      Console.print("withdrew {committed.affected.with_noun("reading", "readings")} of {name}")
     :check(at) => {
       changed = count_changed_by_last_withdrawal(committed.history).with_noun("reading", "readings")
       Console.print("withdrew the check of {name} at {times.text(at)}, which changes {changed}")

@@ -8,7 +8,7 @@ import ./electrode { Entry }
 import ./history { Change, Conflict, History }
 
 pub data Prepared {
-  added: Int,         // How many readings or checks the change added or withdrew.
+  affected: Int,      // How many readings or checks the change added or withdrew.
   held_back: Int,     // How many of its readings were left out for equaling a withdrawn one.
   record: List<u8>?,  // A repeat has none.
 }
@@ -21,14 +21,14 @@ pub fn prepare(edit history: History, change: Change, reinstates: Bool) -> Prepa
   claim succeeds == (old history).accepts_as_command(change, reinstates)
   claim if succeeds { history.follows(old history, change, reinstates) }
   claim if succeeds {
-    result.added >= 0 and result.added == history.size() - (old history).size()
+    result.affected >= 0 and result.affected == history.size() - (old history).size()
   }
 
   claim if succeeds {
-    (result.added == 0) == (old history).is_repeat_as_command(change, reinstates)
+    (result.affected == 0) == (old history).is_repeat_as_command(change, reinstates)
   }
 
-  claim if succeeds and result.added == 0 { identical(history, old history) }
+  claim if succeeds and result.affected == 0 { identical(history, old history) }
   claim if succeeds { history.keeps_spellings(old history, change) }
   claim if succeeds and change is :checked(check) {
     history.verdict(check.electrode, check.at) == check.verdict
@@ -68,8 +68,8 @@ pub fn prepare(edit history: History, change: Change, reinstates: Bool) -> Prepa
     cases change
   }
 
-  added = history.apply(fresh)
-  Prepared { added, held_back, record: if added > 0 { bytes.encode(fresh) } else { none } }
+  affected = history.apply(fresh)
+  Prepared { affected, held_back, record: if affected > 0 { bytes.encode(fresh) } else { none } }
 }
 
 // Returns false if the record isn't a change that this history can take.

@@ -21,7 +21,7 @@ import ./watch { Watch }
 pub data Committed {
   change: Change,         // With its electrode spelled as it's stored.
   history: History,       // As the change left it.
-  added: Int,             // How many readings or checks it added or withdrew.
+  affected: Int,          // How many readings or checks it added or withdrew.
   held_back: Int,         // How many of its readings were left out for equaling a withdrawn one.
   new_names: List<Text>,  // The electrodes that it brought in.
 }
@@ -125,7 +125,7 @@ fn has_written_file(folder: Path) -> Bool {
 }
 
 // Replays what opening the log would find, and leaves the store's files as they were.
-fn preview(folder: Path, confirmed: Tally) -> Replayed {
+fn read_with_stand_in(folder: Path, confirmed: Tally) -> Replayed {
   // It writes to no file, and removes exactly the one that it made, unless that has been filled.
   claim never uses files except [
     files.read,
@@ -204,7 +204,7 @@ fn open_log(folder: Path, fingerprints: [u64]) -> wal.BlockingLog {
 // refused. It waits while another command uses the store.
 pub fn commit(folder: Path, take change: Change, reinstates: Bool) -> Committed {
   // A change that added anything is only confirmed once the log has synced it.
-  claim if succeeds and result.added > 0 { wal.BlockingLog.append returned _ }
+  claim if succeeds and result.affected > 0 { wal.BlockingLog.append returned _ }
 
   claim if succeeds and result.change is :checked(check) {
     result.history.verdict(check.electrode, check.at) == check.verdict
@@ -252,7 +252,7 @@ pub fn commit(folder: Path, take change: Change, reinstates: Bool) -> Committed 
     files.read,
     tally.read,
     tally.write,
-    preview,
+    read_with_stand_in,
     wal.open_blocking,
     wal.BlockingLog.repair,
     save,
@@ -260,7 +260,7 @@ pub fn commit(folder: Path, take change: Change, reinstates: Bool) -> Committed 
   claim if succeeds {
     last save(_, updated, given, _) returned saved
       and given == result.change
-      and saved.added == result.added
+      and saved.affected == result.affected
       and saved.held_back == result.held_back
       and identical(updated, result.history)
   }
@@ -313,8 +313,10 @@ pub fn commit(folder: Path, take change: Change, reinstates: Bool) -> Committed 
       or Watch.new failed _
       or Watch.refuse_replacement failed _
       or tally.read failed _
-      or preview failed _
-      or (change is :withdrew(_) and last preview returned found and found.history.is_empty())
+      or read_with_stand_in failed _
+      or (change is :withdrew(_)
+        and last read_with_stand_in returned found
+        and found.history.is_empty())
       or open_log failed _
       or wal.BlockingLog.repair returned false
       or History.respelled(_, change) failed _
@@ -336,7 +338,7 @@ pub fn commit(folder: Path, take change: Change, reinstates: Bool) -> Committed 
   confirmed = tally.read(folder)
 
   // A store that's being replaced can look damaged, or be missing.
-  replayed = preview(folder, confirmed) catch e {
+  replayed = read_with_stand_in(folder, confirmed) catch e {
     watch.refuse_replacement()
     fail e
   }
@@ -372,7 +374,7 @@ fn add_change(
     if respelled is :checked(check) { history.refuse_stray(check) }
 
     unknown = history.new_names(respelled)
-    Prepared { added, held_back, record } = save(edit log, edit history, respelled, reinstates)
+    Prepared { affected, held_back, record } = save(edit log, edit history, respelled, reinstates)
     if record is some(saved) { tally.add_fingerprint(edit fingerprints, saved) }
 
     // An electrode stays unknown if all of its readings were held back.
@@ -385,7 +387,7 @@ fn add_change(
       tally.write(folder, count, fingerprints.last() else panic("a history is made of records"))
     }
 
-    Committed { change: respelled, history, added, held_back, new_names }
+    Committed { change: respelled, history, affected, held_back, new_names }
   }
 }
 
@@ -435,9 +437,9 @@ fn save(
     }
   }
 
-  claim if succeeds { result.added == history.size() - (old history).size() }
+  claim if succeeds { result.affected == history.size() - (old history).size() }
   claim if succeeds {
-    (result.added == 0) == (old history).is_repeat_as_command(change, reinstates)
+    (result.affected == 0) == (old history).is_repeat_as_command(change, reinstates)
   }
 
   // Nothing is erased.
