@@ -12,6 +12,31 @@ part of history
 // Any name that a journal may hold. A new electrode's also has to be plain.
 pub type Name = Text where is_label(it)
 
+// Puts a command's change through all three rules, and returns it with its stored spelling.
+pub fn History.vet_names(self, take change: Change) -> Change
+    fails AmbiguousName | ConfusableName | StrayCheck {
+  claim if succeeds {
+    @is_respelling(result, change) and not @gains_a_spelling(result)
+  }
+
+  claim if succeeds { @find_confusable_name(result) is none }
+  claim if succeeds and result is :checked(check) { not @is_stray(check) }
+
+  // It has no other reason to refuse, and it judges a check by the spelling that it would get.
+  claim if fails {
+    @has_ambiguous_name(change) or any given: Change {
+      @is_respelling(given, change)
+        and (@find_confusable_name(given) is not none
+          or (given is :checked(check) and @is_stray(check)))
+    }
+  }
+
+  respelled = @respelled(change)
+  if @find_confusable_name(respelled) is some(name) { fail ConfusableName { name } }
+  if respelled is :checked(check) { @refuse_stray(check) }
+  respelled
+}
+
 // ---- Which names a history has ----
 
 // Something of this electrode stands, or has been withdrawn.
@@ -174,12 +199,7 @@ pub fn spelling_among(names: Set<Text>, typed: Str) -> Text fails AmbiguousName 
 // Gives a check or a withdrawal its electrode's stored spelling. An import's names come from a
 // file, and are left as they are.
 pub fn History.respelled(self, take change: Change) -> Change fails AmbiguousName {
-  claim fails == match change {
-    :checked(check) => is_ambiguous(@held_names(), check.electrode)
-    :withdrew(withdrawal) => is_ambiguous(@held_names(), withdrawal.electrode)
-    :imported(_) => false
-  }
-
+  claim fails == @has_ambiguous_name(change)
   claim if succeeds { @is_respelling(result, change) }
   claim if succeeds { not @gains_a_spelling(result) }
 
@@ -191,6 +211,14 @@ pub fn History.respelled(self, take change: Change) -> Change fails AmbiguousNam
       electrode: spelling_among(@held_names(), withdrawal.electrode),
     })
     :imported(all) => :imported(all)
+  }
+}
+
+spec fn History.has_ambiguous_name(self, change: Change) -> Bool {
+  match change {
+    :checked(check) => is_ambiguous(@held_names(), check.electrode)
+    :withdrew(withdrawal) => is_ambiguous(@held_names(), withdrawal.electrode)
+    :imported(_) => false
   }
 }
 

@@ -13,7 +13,7 @@ import error
 import io
 import system { Disk, Fs }
 import rules/electrode { Entry }
-import rules/history { Change, ConfusableName, Conflict, History, is_alike }
+import rules/history { Change, Conflict, History, is_alike }
 import rules/records { Prepared, prepare, replay }
 import server/wal
 import ./layout { log_file, log_file_name, log_name, log_numbers }
@@ -126,10 +126,8 @@ pub fn commit(folder: Path, take change: Change, reinstates: Bool) -> Committed 
       and identical(updated, result.history)
   }
 
-  // A check is only called stray by the stored history, and under the spelling that it would get.
-  claim before History.refuse_stray(stored, check) {
-    is_replayed(stored) and stored.is_respelling(:checked(check), change)
-  }
+  // Names are only judged by the stored history.
+  claim before History.vet_names(stored, typed) { is_replayed(stored) and typed == change }
 
   // Which electrodes are new is decided by the history from before the change.
   claim before save(_, stored, given, _) {
@@ -180,10 +178,7 @@ pub fn commit(folder: Path, take change: Change, reinstates: Bool) -> Committed 
         and found.history.is_empty())
       or open_log failed _
       or wal.BlockingLog.repair returned false
-      or History.respelled(_, change) failed _
-      or (last History.respelled(_, change) returned given
-        and History.find_confusable_name(_, given) returned some(_))
-      or History.refuse_stray failed _
+      or History.vet_names failed _
       or save failed _
   }
 

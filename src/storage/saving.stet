@@ -18,24 +18,14 @@ fn add_change(
 
     // The name is looked up under the lock, or two commands at once could each bring in a spelling.
     // The record has the stored one, so replaying it never has to look a name up.
-    respelled = history.respelled(change)
-    if history.find_confusable_name(respelled) is some(name) { fail ConfusableName { name } }
-    if respelled is :checked(check) { history.refuse_stray(check) }
-
+    respelled = history.vet_names(change)
     unknown = history.new_names(respelled)
     Prepared { affected, held_back, record } = save(edit log, edit history, respelled, reinstates)
     if record is some(saved) { tally.add_fingerprint(edit fingerprints, saved) }
+    tally.catch_up(folder, confirmed, history.count(), fingerprints)
 
     // An electrode stays unknown if all of its readings were held back.
     new_names = unknown.filter(name => history.electrodes.has(name))
-
-    // A repeat writes the tally too, if it's an earlier build's or the first try was interrupted
-    // just before this.
-    count = history.count()
-    if count != confirmed.count or (count != 0 and confirmed.fingerprint is none) {
-      tally.write(folder, count, fingerprints.last() else panic("a history is made of records"))
-    }
-
     Committed { change: respelled, history, affected, held_back, new_names }
   }
 }

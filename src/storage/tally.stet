@@ -60,8 +60,16 @@ internal fn refuse_loss(confirmed: Tally, size: Int, fingerprints: [u64]) {
   }
 }
 
+// Writes the tally unless it's up to date. Even a repeat may have to, if the tally is an earlier
+// build's or the first try was interrupted just before this.
+internal fn catch_up(folder: Path, confirmed: Tally, count: Int, fingerprints: [u64]) {
+  if count != confirmed.count or (count != 0 and confirmed.fingerprint is none) {
+    write(folder, count, fingerprints.last() else panic("a history is made of records"))
+  }
+}
+
 // The journal is synced by now, so a failure here is no reason to report that the change failed.
-internal fn write(folder: Path, count: Int, fingerprint: u64) {
+fn write(folder: Path, count: Int, fingerprint: u64) {
   io.save(tally_file(folder), "{count} {fingerprint}\n") catch e {
     Log.line("electrodes: the change is saved, but its loss wouldn't be noticed yet: {e}")
   }
