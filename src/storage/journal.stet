@@ -64,9 +64,7 @@ pub fn load(folder: Path) -> History {
 // Saves a change. If there's no store, an import or a check creates it, and a withdrawal is
 // refused. It waits while another command uses the store.
 pub fn commit(folder: Path, take change: Change, reinstates: Bool) -> Committed {
-  // A change that added anything is only confirmed once the log has synced it.
-  claim if succeeds and result.affected > 0 { wal.BlockingLog.append returned _ }
-
+  // What's confirmed is in the history, and if it's new, in one record that the log has synced.
   claim if succeeds and result.change is :checked(check) {
     result.history.verdict(check.electrode, check.at) == check.verdict
   }
@@ -80,89 +78,45 @@ pub fn commit(folder: Path, take change: Change, reinstates: Bool) -> Committed 
     }
   }
 
-  // There is only one record, and it holds the very change that was applied.
+  claim if succeeds and result.affected > 0 { wal.BlockingLog.append returned _ }
   claim wal.BlockingLog.append.calls.size <= 1
-  claim before wal.BlockingLog.append(_, record) {
-    last History.apply(_, applied) returned _ and bytes.spells(record, applied)
-  }
 
-  // Opening the log may trim or copy it, so that waits until nothing is known to be lost.
-  claim before wal.open_blocking(_, _, _) {
-    last tally.read(folder) returned confirmed and tally.refuse_loss(confirmed, _, _) returned _
-  }
-
-  // The change is judged against the whole journal, and only `save` adds to that.
-  claim before save(_, _, _, _) {
-    wal.open_blocking(folder, log_name) returned _ and replay never returned false
-  }
-
-  claim before save(_, _, _, _) {
-    wal.read(folder, log_name) returned _ or has_written_file(folder) returned false
-  }
-
-  claim before replay(found, _) { is_replayed(found) }
-  claim before save(_, stored, given, asked) {
-    stored.is_respelling(given, change) and asked == reinstates and is_replayed(stored)
-  }
-
-  claim before save(_, stored, _, _) { has_lost_nothing(stored) }
-  claim before save(_, stored, given, _) { stored.find_confusable_name(given) is none }
+  // Only `add_change` writes. That may trim the log or copy it, so it waits until the whole journal
+  // has been replayed, and nothing is known to be lost.
   claim never uses files except [
     io.make_folders,
     io.lock,
     files.read,
-    tally.read,
-    tally.write,
     read_with_stand_in,
-    wal.open_blocking,
-    wal.BlockingLog.repair,
-    save,
+    add_change,
   ]
+  claim before replay(found, _) { is_replayed(found) }
+  claim before add_change(_, _, confirmed, replayed, _, _) {
+    (wal.read(folder, log_name) returned _ or has_written_file(folder) returned false)
+      and replay never returned false
+      and is_replayed(replayed.history)
+      and has_lost_nothing(replayed.history)
+      and last tally.read(folder) returned counted
+      and counted == confirmed
+      and tally.refuse_loss(confirmed, _, _) returned _
+  }
+
+  // It's given this very change, once, and has the last word.
+  claim add_change.calls.size <= 1
+  claim before add_change(_, store, _, _, given, asked) {
+    identical(store, folder) and given == change and asked == reinstates
+  }
+
+  claim succeeds or add_change never returned _
   claim if succeeds {
-    last save(_, updated, given, _) returned saved
-      and given == result.change
-      and saved.affected == result.affected
-      and saved.held_back == result.held_back
-      and identical(updated, result.history)
+    last add_change returned committed and identical(committed, result)
   }
-
-  // Names are only judged by the stored history.
-  claim before History.vet_names(stored, typed) { is_replayed(stored) and typed == change }
-
-  // Which electrodes are new is decided by the history from before the change.
-  claim before save(_, stored, given, _) {
-    last History.new_names(asked, about) returned _ and identical(asked, stored) and about == given
-  }
-
-  claim if succeeds {
-    last History.new_names(_, _) returned names
-      and result.new_names == names.filter(name => result.history.electrodes.has(name))
-  }
-
-  // After a crash, even a repeat isn't confirmed until the log can vouch for what it replayed.
-  claim before save(_, _, _, _) { last wal.BlockingLog.repair returned true }
-
-  // Only what's synced is counted, so a crash can't be mistaken for a loss.
-  claim before tally.write(_, written, _) {
-    last save(_, updated, _, _) returned _ and written == updated.size()
-  }
-
-  // A change isn't confirmed while the count is behind or has no fingerprint, without a try at
-  // writing it.
-  claim fails
-    or tally.write(folder, _, _) called
-    or (last tally.read(folder) returned counted
-      and counted.count == result.history.size()
-      and (counted.count == 0 or counted.fingerprint is not none))
 
   // A withdrawal creates no store.
   claim if change is :withdrew(_) { io.make_folders never called }
-  claim before wal.open_blocking(_, _, _) {
+  claim before add_change(_, _, _, _, _, _) {
     change is not :withdrew(_) or has_written_file(folder) returned true
   }
-
-  // Once a change is saved, nothing turns it down.
-  claim succeeds or save never returned _
 
   // It only turns a change down if the store can't be used, or the change can't be taken.
   claim if fails {
@@ -176,10 +130,7 @@ pub fn commit(folder: Path, take change: Change, reinstates: Bool) -> Committed 
       or (change is :withdrew(_)
         and last read_with_stand_in returned found
         and found.history.is_empty())
-      or open_log failed _
-      or wal.BlockingLog.repair returned false
-      or History.vet_names failed _
-      or save failed _
+      or add_change failed _
   }
 
   needs_store = change is :withdrew(_)

@@ -11,6 +11,75 @@ fn add_change(
   take change: Change,
   reinstates: Bool,
 ) -> Committed {
+  // Only `save` adds to the journal. After a crash, even a repeat has to wait until the log can
+  // vouch for what it replayed.
+  claim never uses files except [
+    files.read,
+    wal.open_blocking,
+    wal.BlockingLog.repair,
+    save,
+    tally.write,
+  ]
+  claim before save(_, _, _, _) {
+    wal.open_blocking(folder, log_name) returned _ and last wal.BlockingLog.repair returned true
+  }
+
+  // The change is judged against the history that was replayed, and only its spelling is altered.
+  claim before History.vet_names(stored, typed) {
+    identical(stored, replayed.history) and typed == change
+  }
+
+  claim before save(_, stored, given, asked) {
+    identical(stored, replayed.history)
+      and stored.is_respelling(given, change)
+      and stored.find_confusable_name(given) is none
+      and asked == reinstates
+  }
+
+  // A record holds the very change that was applied.
+  claim before wal.BlockingLog.append(_, record) {
+    last History.apply(_, applied) returned _ and bytes.spells(record, applied)
+  }
+
+  // The result is what was saved. Which electrodes are new goes by the history from before that.
+  claim if succeeds {
+    last save(_, updated, given, _) returned saved
+      and given == result.change
+      and saved.affected == result.affected
+      and saved.held_back == result.held_back
+      and identical(updated, result.history)
+  }
+
+  claim before save(_, stored, given, _) {
+    last History.new_names(asked, about) returned _ and identical(asked, stored) and about == given
+  }
+
+  claim if succeeds {
+    last History.new_names(_, _) returned names
+      and result.new_names == names.filter(name => result.history.electrodes.has(name))
+  }
+
+  // The tally only counts what's synced, so a crash can't be mistaken for a loss. If it's behind or
+  // has no fingerprint, no change is confirmed without a try at writing it.
+  claim before tally.write(_, written, _) {
+    last save(_, updated, _, _) returned _ and written == updated.size()
+  }
+
+  claim fails
+    or tally.write(folder, _, _) called
+    or (confirmed.count == result.history.size()
+      and (confirmed.count == 0 or confirmed.fingerprint is not none))
+
+  // These are its only reasons to turn a change down, and none comes once the change is saved.
+  claim if fails {
+    open_log failed _
+      or wal.BlockingLog.repair returned false
+      or History.vet_names failed _
+      or save failed _
+  }
+
+  claim succeeds or save never returned _
+
   var history = take replayed.history, fingerprints = take replayed.fingerprints
   with Disk, Fs = edit watch {
     var log = open_log(folder, fingerprints)
