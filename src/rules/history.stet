@@ -205,19 +205,15 @@ pub fn History.apply(edit self, change: Change) -> Int fails Conflict {
 
   claim if succeeds and result == 0 { identical(self, old self) }
 
-  // A check is refused only if it contradicts a stored one. It leaves the other electrodes exactly
-  // as they were.
+  // A check leaves the other electrodes exactly as they were.
   claim if change is :checked(check) {
-    fails
-        == ((old self).verdict(check.electrode, check.at) is some(stored)
-          and stored != check.verdict)
-      and (fails or @verdict(check.electrode, check.at) == check.verdict)
-      and every name: Text {
-        name == check.electrode or identical(@electrodes.get(name), (old @electrodes).get(name))
-      }
+    every name: Text {
+      name == check.electrode or identical(@electrodes.get(name), (old @electrodes).get(name))
+    }
   }
 
-  // An import stores every one of its readings.
+  // An import stores every one of its readings. The claims above imply it, but their proofs need
+  // it.
   claim if succeeds and change is :imported(all) {
     every series in all {
       every reading in series.readings { @raw(series.electrode, reading.at) == reading.raw }

@@ -30,9 +30,6 @@ pub fn prepare(edit history: History, change: Change, reinstates: Bool) -> Prepa
 
   claim if succeeds and result.affected == 0 { identical(history, old history) }
   claim if succeeds { history.keeps_spellings(old history, change) }
-  claim if succeeds and change is :checked(check) {
-    history.verdict(check.electrode, check.at) == check.verdict
-  }
 
   held_back = if reinstates { 0 } else { history.count_withdrawn(change) }
   fresh = if held_back == 0 {

@@ -31,11 +31,15 @@ fn read_whole(folder: Path, confirmed: Tally) -> Replayed {
   claim if succeeds { wal.read(folder, log_name) returned _ }
   claim if succeeds { replay never returned false }
   claim before replay(found, _) { is_replayed(found) }
-  claim if succeeds { is_replayed(result.history) }
   claim if succeeds { result.was_held_to(confirmed) }
 
+  // These two are the halves of `is_replayed(result.history)`, which is far harder to prove whole.
+  claim fails or replay called or result.history.is_empty()
+  claim fails
+    or replay never called
+    or (last replay(left, _) returned _ and identical(left, result.history))
+
   // A journal that could be read is only turned down if it has lost something.
-  claim succeeds or wal.read never returned _ or tally.refuse_loss failed _
   claim succeeds or wal.read failed _ or tally.refuse_loss failed _
 
   var history = History.new(), fingerprints = List<u64>()

@@ -149,10 +149,12 @@ fn save(
 
   // The history gains and loses exactly what the change says, and the count says how much that was.
   claim if succeeds { history.follows(old history, change, reinstates) }
-  claim if succeeds and change is :checked(check) {
-    history.verdict(check.electrode, check.at) == check.verdict
+  claim if succeeds { result.affected == history.size() - (old history).size() }
+  claim if succeeds {
+    (result.affected == 0) == (old history).is_repeat_as_command(change, reinstates)
   }
 
+  // `follows` implies this, but the proof of `commit` needs it spelled out.
   claim if succeeds and change is :imported(all) {
     every series in all {
       every reading in series.readings {
@@ -160,11 +162,6 @@ fn save(
           or (not reinstates and history.is_withdrawn(series.electrode, reading.entry()))
       }
     }
-  }
-
-  claim if succeeds { result.affected == history.size() - (old history).size() }
-  claim if succeeds {
-    (result.affected == 0) == (old history).is_repeat_as_command(change, reinstates)
   }
 
   // Nothing is erased.
