@@ -81,7 +81,7 @@ pub fn commit(folder: Path, take change: Change, reinstates: Bool) -> Committed 
   claim if succeeds and result.affected > 0 { wal.BlockingLog.append returned _ }
   claim wal.BlockingLog.append.calls.size <= 1
 
-  // Only `add_change` writes. That may trim the log or copy it, so it waits until the whole journal
+  // Only `add_change` opens the log. That may trim or copy it, so it waits until the whole journal
   // has been replayed, and nothing is known to be lost.
   claim never uses files except [
     io.make_folders,
