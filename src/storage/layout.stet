@@ -7,4 +7,6 @@ internal const log_numbers = [0, 1]
 
 internal fn log_file_name(number: Int) -> Text { "{log_name}.{number}" }
 internal fn log_file(folder: Path, number: Int) -> Path { "{folder}/{log_file_name(number)}" }
+
+// If this name came from a constant it would count as data, and a save would refuse a link there.
 internal fn tally_file(folder: Path) -> Path { "{folder}/journal.count" }
